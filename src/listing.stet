@@ -1,0 +1,144 @@
+// Which files make up a checkpoint, and what they look like at one moment.
+import codec
+import file_details
+import glob
+import io
+import sha256
+import system { FileTime }
+
+// Names such as "output/restart.*", relative to a folder. One that names a folder takes in all
+// that's below it.
+pub data Selection { patterns: List<Text> }
+
+pub const everything = Selection { patterns: ["*"] }
+
+pub data Entry { name: Text, kind: Kind }
+pub type Kind = file(Details) | folder(mode: Mode) | link(target: Text)
+pub type Mode = Int where 0 <= it <= 0o777
+
+pub data Details {
+  size: Int,
+  allocated: Int,  // the bytes that it takes on the disk, which leaves out its holes
+  mode: Mode,
+  modified: FileTime,
+  changed: FileTime,  // unlike `modified`, a program can't set this back
+}
+
+// Each folder comes before what's in it. Sockets, pipes and devices are left out.
+pub data Listing { entries: List<Entry> = [] }
+
+// Whether the pattern and the name agree as far as the shorter one goes.
+fn agrees(pattern: Str, name: Str) -> Bool {
+  (wanted, parts) = (pattern.split('/').list(), name.split('/').list())
+  for index, part in parts.first_items(wanted.size) {
+    if not glob.matches_wildcard(wanted[index], part) { return false }
+  }
+
+  true
+}
+
+pub fn Selection.covers(self, name: Str) -> Bool {
+  @patterns.any(pattern => agrees(pattern, name) and name.count("/") >= pattern.count("/"))
+}
+
+pub fn Selection.list(self, top: io.Folder) -> Listing {
+  var listing = Listing {}
+  listing.add_below(top, "", name => @patterns.any(pattern => agrees(pattern, name)))
+  listing.entries.retain(entry => @covers(entry.name))
+  listing
+}
+
+pub fn Selection.list_the_rest(self, top: io.Folder) -> Listing {
+  var listing = Listing {}
+  listing.add_below(top, "", name => not @covers(name))
+  listing
+}
+
+// A running simulation may remove anything meanwhile, which is then left out.
+fn Listing.add_below(edit self, top: io.Folder, start: Str, is_wanted: fn(Str) -> Bool) {
+  var folders: List<Text> = [start]
+  while folders.pop() is some(folder) {
+    children = top.list_names(folder) catch io.Error { reason: :missing, .. } { continue }
+    for child in children {
+      name = if folder == "" { copy child } else { "{folder}/{child}" }
+      if not is_wanted(name) { continue }
+      found = kind_of(top, name) catch io.Error { reason: :missing, .. } { continue }
+      kind = found else continue
+      if kind is :folder(_) { folders.push(name) }
+      @entries.push(Entry { name, kind })
+    }
+  }
+}
+
+fn kind_of(top: io.Folder, name: Str) -> Kind? {
+  found = try file_details.metadata_in(top, name)
+  mode = found.mode & 0o777
+  match found.kind {
+    :file => :file(Details {
+      size: found.size,
+      allocated: found.blocks * 512,
+      mode,
+      modified: found.modified,
+      changed: found.changed,
+    })
+    :folder => :folder(mode)
+    :link => :link(system.decode_file_name(file_details.link_target_in(top, name)))
+    else => none
+  }
+}
+
+pub fn Listing.has_files(self) -> Bool { @entries.any(entry => entry.kind is not :folder(_)) }
+
+pub fn Listing.names(self) -> Set<Text> { Set.of(@entries.map(entry => entry.name)) }
+
+pub fn Listing.allocated(self) -> Int {
+  @entries.sum(entry => if entry.kind is :file(details) { details.allocated } else { 0 })
+}
+
+// Whether a file is new or has changed. Removing old ones doesn't count, as that's not yet a save.
+pub fn Listing.has_writes_since(self, earlier: Listing) -> Bool {
+  was = Map.of(earlier.entries, entry => (entry.name, entry.kind))
+  @entries.any(entry => entry.kind is :file(_) and was.get(entry.name) != entry.kind)
+}
+
+// Stands for the files' names, sizes and times, which outlast a reboot and a faithful copy.
+pub fn Listing.fingerprint(self) -> Text {
+  var hash = sha256.Sha256.new()
+  for entry in @entries {
+    match entry.kind {
+      :file(details) => hash.add("{entry.name}//{details.size} {details.modified}//")
+      :link(target) => hash.add("{entry.name}//{target}//")
+      :folder(_) => {}
+    }
+  }
+
+  codec.hex(hash.digest())
+}
+
+// The folder that a name is in, which is "" at the top.
+pub fn parent_of(name: Str) -> Str {
+  (parent, last) = name.cut_last('/')
+  if last is none { "" } else { parent }
+}
+
+// The name that a link leads to, or none if that's outside the folder that was listed.
+pub fn destination(link: Str, target: Str) -> Text? {
+  if target.starts_with("/") { return none }
+  var parts = parent_of(link).split('/').filter(part => part != "")
+  for part in target.split('/') {
+    if part == ".." { _ = try parts.pop() } else if part is not "" | "." { parts.push(part) }
+  }
+
+  parts.join("/")
+}
+
+// The first link to something that isn't listed. A copy would still depend on the live files.
+pub fn Listing.outward_link(self) -> Text? {
+  names = @names()
+  for entry in @entries {
+    :link(target) = entry.kind else continue
+    if not (destination(entry.name, target) is some(name) and names.has(name)) { return entry.name }
+  }
+
+  none
+}
