@@ -1,0 +1,48 @@
+import system { FakeDisk }
+import ./fakes { FakeHoles }
+import ./holes { Extent }
+
+with Fs, Disk, FileInfo, FileControl = FakeDisk.new(), Holes = FakeHoles {}
+
+fn list(folder: Path) -> Listing { listing.everything.list(io.Folder.open_to_read(folder)) }
+
+fn copy_a_to_b() {
+  copy_all(io.Folder.open_to_read("a"), io.Folder.open_or_create("b"), list("a"))
+}
+
+test "a copy has the same files, links, modes and times" {
+  Fs.files["a/deep/er/file"] = copy "stars".bytes
+  Fs.files["a/empty"] = []
+  file_details.chmod("a/empty", 0o555)
+  file_details.make_symlink("deep/er", "a/latest")
+  _ = tasks.sleep(1h)
+  copy_a_to_b()
+  expect list("b").fingerprint() == list("a").fingerprint()
+  expect io.read_text("b/latest/file") == "stars"
+  expect file_details.metadata("b/empty", false)?.mode == 0o555
+}
+
+test "only the data is written, with or without the kernel's help"
+    with Holes = FakeHoles {
+      extents: [Extent { start: 4096, end: 8192 }, Extent { start: 1 << 20, end: (2 << 20) + 5 }],
+    } {
+  var contents = List.filled(3 << 20, u8(0))
+  for extent in Holes.extents {
+    for at in extent.start..extent.end { contents[at] = u8(at % 251) }
+  }
+
+  io.make_folders("a")
+  io.save("a/sparse", contents)
+  free_before = Fs.free_bytes
+  if each(true, false) { Disk.copy_range.answer_next(:failed(:cross_device)) }
+  copy_a_to_b()
+  expect free_before - Fs.free_bytes == 4096 + (1 << 20) + 5
+  expect io.read("b/sparse") == contents
+}
+
+test "a copy that runs out of room fails" {
+  Fs.files["a/file"] = List.filled(10_000, u8(1))
+  Fs.free_bytes = 5000
+  expect check_room("a", 10_000) fails error.Error { .. }
+  expect copy_a_to_b() fails io.Error { reason: :full, .. }
+}
