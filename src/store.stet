@@ -1,0 +1,156 @@
+// One simulation's checkpoints. A folder only appears in proven/ or leaves it by a rename, so
+// whatever is there after a crash is whole.
+import error
+import io
+import ./copying
+import ./listing { Listing, Selection }
+
+pub data Store { folder: Path }
+
+// How many proven checkpoints to keep.
+pub type Keep = Int where 1 <= it
+
+pub data StillWriting {}
+
+pub StillWriting is Shown {
+  fn text(self) -> LogLine { "the files changed while they were being copied" }
+}
+
+// The checkpoint that has been set aside, and is waiting for its trial.
+pub fn Store.candidate(self) -> Path { "{@folder}/candidate" }
+
+pub fn Store.scratch(self) -> Path { "{@folder}/scratch" }
+
+pub fn Store.trial_log(self) -> Path { "{@folder}/trial.log" }
+
+pub fn Store.rejected(self) -> Path { "{@folder}/rejected" }
+
+pub fn Store.proven(self, number: Int) -> Path { "{@folder}/proven/{number.zero_pad(6)}" }
+
+fn Store.trash(self) -> Path { "{@folder}/trash" }
+
+// Makes the folders, and removes whatever a crash left half done.
+pub fn Store.tidy(self) {
+  io.make_folders("{@folder}/proven")
+  io.remove_tree(@candidate(), durable: false)
+  io.remove_tree(@scratch(), durable: false)
+  io.remove_tree(@trash(), durable: false)
+}
+
+pub fn Store.proven_numbers(self) -> List<Size> {
+  names = io.list_names("{@folder}/proven") catch io.Error { reason: :missing, .. } { return [] }
+  names.filter_map(name => number_in(name)).sorted()
+}
+
+fn number_in(name: Str) -> Size? {
+  number = try Size.of(try name.parse_digits(10))
+  if number.zero_pad(6) == name { number } else { none }
+}
+
+pub fn Store.newest(self) -> Size? {
+  claim if succeeds and result is some(newest) {
+    last Store.proven_numbers returned numbers
+      and numbers.has(newest)
+      and numbers.all(number => number <= newest)
+  }
+
+  @proven_numbers().max()
+}
+
+// Copies `files` to be the candidate, provided that they're still the whole checkpoint afterward.
+pub fn Store.set_aside(self, live: io.Folder, checkpoint: Selection, files: Listing) {
+  claim if succeeds { last Selection.list returned after and after == files }
+
+  if files.outward_link() is some(link) {
+    fail error.other("the link {link} leads out of the checkpoint")
+  }
+
+  @tidy()
+  copying.check_room(@folder, 2 * files.allocated())  // That leaves room for the next save.
+  copying.copy_all(live, io.Folder.open_or_create(@candidate()), files)
+  if checkpoint.list(live) != files { fail StillWriting {} }
+}
+
+// Makes the candidate the newest proven checkpoint, and only then lets older ones go.
+pub fn Store.promote(self, keep: Keep) -> Size {
+  claim before Store.retire(_, older) {
+    any Store.publish(_) returned newer { older < newer }
+  }
+
+  claim never uses files except [files.read, Store.publish, Store.retire]
+
+  earlier = @proven_numbers()
+  number = @publish()
+  for older in earlier.first_items(max(earlier.size - (keep - 1), 0)) {
+    if older >= number { continue }
+    @retire(older) catch e { Log.line("couldn't remove {@proven(older)}: {e}") }
+  }
+
+  number
+}
+
+fn Store.publish(self) -> Size {
+  claim before io.rename_new(from, _, _) { io.sync_tree(from) returned _ }
+  claim if succeeds {
+    any io.rename_new(_, _, durable) returned _ { durable }
+  }
+
+  claim never uses files except [files.read, io.sync_tree, io.rename_new]
+
+  number = (@newest() else 0) + 1
+  candidate = @candidate()
+  io.sync_tree(candidate)
+  io.rename_new(candidate, @proven(number))
+  number
+}
+
+fn Store.retire(self, number: Size) {
+  io.rename_new(@proven(number), @trash())
+  io.remove_tree(@trash(), durable: false)
+}
+
+// Keeps the latest failure to be looked at, with what its trial printed.
+pub fn Store.reject(self) {
+  io.remove_tree(@rejected(), durable: false)
+  io.make_folders(@rejected(), durable: false)
+  io.rename(@candidate(), "{@rejected()}/checkpoint", durable: false)
+  if io.exists(@trial_log()) {
+    io.rename(@trial_log(), "{@rejected()}/trial.log", durable: false)
+  }
+}
+
+// Replaces the live checkpoint with a copy of a proven one. It's safe to repeat after a crash.
+pub fn Store.restore(self, number: Size, live: io.Folder, checkpoint: Selection) {
+  proven = io.Folder.open_to_read(@proven(number))
+  files = listing.everything.list(proven)
+  if not files.has_files() { fail error.other("{@proven(number)} has been emptied") }
+
+  // A folder that stays may be a mount point, or have striping that the user chose.
+  names = files.names()
+  for entry in reverse checkpoint.list(live).entries {
+    if not (entry.kind is :folder(_) and names.has(entry.name)) { live.remove_tree(entry.name) }
+  }
+
+  copying.copy_all(proven, live, files)
+}
+
+// Clears the way for a start from the beginning. With no proven checkpoint, the live files may be
+// all that's left of the work, so they're kept. Returns where, if there were any.
+pub fn Store.move_out_unproven(self, live: io.Folder, checkpoint: Selection) -> Path? {
+  files = checkpoint.list(live)
+  if not files.has_files() { return none }
+
+  var number = 1
+  while io.exists("{@folder}/unproven/{number}") { number += 1 }
+  place: Path = "{@folder}/unproven/{number}"
+  @tidy()
+  copying.copy_all(live, io.Folder.open_or_create(@candidate()), files)
+  io.sync_tree(@candidate())
+  io.make_folders("{@folder}/unproven")
+  io.rename_new(@candidate(), place)
+  for entry in files.entries {
+    if entry.kind is not :folder(_) { live.remove(entry.name) }
+  }
+
+  place
+}
