@@ -1,0 +1,33 @@
+import system { FakeDisk }
+import unix { FakeProcess, Process }
+
+fn machine() -> FakeDisk {
+  var disk = FakeDisk.new()
+
+  blocked = "8000000000000000"
+
+  // A script runs mpirun, which catches SIGUSR1. So do its ranks, and a stranger.
+  for (pid, parent, caught) in [(10, 1, 0), (11, 10, 0x200), (12, 11, 0x200), (20, 1, 0x200)] {
+    status =
+      "PPid:\t{parent}\nRssAnon:\t   {pid} kB\nSigBlk:\t{blocked}\nSigCgt:\t{caught.hex(16)}\n"
+    disk.files["/proc/{pid}/status"] = status.into_bytes()
+  }
+
+  disk
+}
+
+with Fs, Disk, FileInfo, FileControl = machine(),
+  Process, ProcessControl = FakeProcess { live_pids: [10, 11, 12, 20] }
+
+test "the signal goes to the outermost process that handles it" {
+  expect signal_if_handled(10, :usr1)
+  expect Process.sent_signals.map(sent => sent.pid) == [11]
+}
+
+test "a signal that would kill isn't sent" {
+  expect not signal_if_handled(10, :usr2) and Process.sent_signals.is_empty()
+}
+
+test "a signal that's blocked counts as handled" { expect signal_if_handled(10, :rt30) }
+
+test "memory is added up over the descendants" { expect memory_in_use(10) == 33 * 1024 }
