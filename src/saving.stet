@@ -1,0 +1,83 @@
+// Asks a running simulation to save, and watches its folder until the writing has finished.
+import exec { ChildId, Exec }
+import io
+import tasks
+import ./config { Simulation }
+import ./listing { Listing, Selection }
+import ./processes
+
+// `cost` runs from the signal to the last sign of writing.
+pub data Saved { files: Listing, cost: Duration }
+
+pub type NotSaved = not_listening | ended | wrote_nothing | still_open(Text) | still_changing
+
+pub NotSaved is Shown {
+  fn text(self) -> LogLine {
+    match self {
+      :not_listening => "it isn't handling its save signal"
+      :ended => "it ended before its save was finished"
+      :wrote_nothing => "it wrote no checkpoint file in time"
+      :still_open(name) => "it still had {name} open for writing when the time ran out"
+      :still_changing => "it was still writing when the time ran out"
+    }
+  }
+}
+
+// `folder` is the simulation's own, or a trial's copy of it.
+pub fn request(
+  child: ChildId,
+  folder: io.Folder,
+  simulation: Simulation,
+  timeout: Duration,
+) -> Saved {
+  before = simulation.checkpoint.list(folder)
+  if not processes.signal_if_handled(Exec.pid(child), simulation.signal) {
+    fail NotSaved.not_listening
+  }
+
+  patience = Patience { quiet_time: simulation.quiet_time, timeout }
+  wait_for_writing(folder, simulation.checkpoint, before, patience, () => Exec.has_ended(child))
+}
+
+data Patience { quiet_time: Duration, timeout: Duration }
+
+// The writing has finished once something has been written, and then for `quiet_time` nothing has
+// changed or been open for writing. This polls, because inotify misses what other nodes write to a
+// cluster's disk, and what's written through a mapping.
+fn wait_for_writing(
+  folder: io.Folder,
+  checkpoint: Selection,
+  before: Listing,
+  patience: Patience,
+  has_ended: fn() -> Bool,
+) -> Saved {
+  began = Clock.monotonic()
+  var seen = copy before, cost = 0s
+  loop {
+    files = checkpoint.list(folder)
+    activity = activity_in(folder, before, seen, files)
+
+    // Files that stop changing because their writer died aren't finished.
+    if has_ended() { fail NotSaved.ended }
+    elapsed = Clock.monotonic() - began
+    if activity is not none { cost = elapsed }
+    if activity is none and elapsed - cost >= patience.quiet_time { return Saved { files, cost } }
+    if elapsed >= patience.timeout { fail activity else NotSaved.still_changing }
+    seen = files
+
+    // Looking this often measures the cost to within about 5%.
+    if tasks.sleep((elapsed / 20).clamp(10ms, 1s)) is not :woke { fail NotSaved.ended }
+  }
+}
+
+// Why the save can't have finished, if there's a reason.
+fn activity_in(folder: io.Folder, before: Listing, seen: Listing, files: Listing) -> NotSaved? {
+  if not files.has_writes_since(before) { return :wrote_nothing }
+  if files != seen { return :still_changing }
+  for entry in files.entries {
+    // A network disk can't tell, so there only the quiet time counts.
+    if folder.is_open_for_writing(entry.name) == true { return :still_open(entry.name) }
+  }
+
+  none
+}

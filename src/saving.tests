@@ -1,0 +1,59 @@
+import sim
+import system { FakeDisk }
+
+with Fs, Disk, FileInfo, FileControl = FakeDisk.new()
+
+// Watches a simulation that does what `write` does, and dies after `life`.
+fn watch(life: Duration, write: concurrent fn() fails io.Error) -> Saved {
+  sim.set_max_delay(0ms)
+  io.save("old.chk", "from an earlier save")
+  (folder, checkpoint) = (io.Folder.open_to_read("."), Selection { patterns: ["*.chk"] })
+  (before, death) = (checkpoint.list(folder), Clock.monotonic() + life)
+  patience = Patience { quiet_time: 5s, timeout: 10m }
+  tasks.all(
+    () => wait_for_writing(folder, checkpoint, before, patience, () => Clock.monotonic() > death),
+    write,
+  ).0
+}
+
+fn pause(time: Duration) { _ = tasks.sleep(time) }
+
+test "it waits for a slow start and for every file, and leaves the quiet time out of the cost" {
+  saved = watch(1h, () => {
+    pause(60s)
+    for rank in 0..4 {
+      pause(4s)
+      io.save("./{rank}.chk", "stars")
+    }
+  })
+
+  expect saved.files.entries.size == 5 and 76s <= saved.cost <= 77s
+}
+
+test "a file that's held open isn't finished, however long it's quiet" {
+  saved = watch(1h, () => {
+    file = io.open_to_write("new.chk")
+    file.add("half")
+    pause(100s)
+    file.add(" and half")
+    file.close()
+  })
+
+  expect saved.files.entries[0].kind is :file(details) and details.size == 13
+  expect 100s <= saved.cost <= 101s
+}
+
+test "an old checkpoint isn't taken for a new one" {
+  expect watch(1h, () => io.save("energy.log", "1")) fails NotSaved.wrote_nothing
+}
+
+test "a save isn't finished by its writer's death" {
+  expect watch(3s, () => io.save("0.chk", "the first of many")) fails NotSaved.ended
+}
+
+test "a file that's never closed is named" {
+  expect watch(1h, () => {
+    _file = io.open_to_write("new.chk")
+    pause(20m)
+  }) fails NotSaved.still_open("new.chk")
+}
