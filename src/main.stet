@@ -1,17 +1,20 @@
 // Tells long simulations when to save, and trusts a checkpoint only after a trial restart.
 import cli
 import io
+import ./fence
 import ./toy
 
 // Tells long simulations when to save, and trusts a checkpoint only after a trial restart.
 type Invocation =
-  | toy(toy.Options)  // run a toy simulation, which saves at SIGUSR1
+  | toy(toy.Options)          // run a toy simulation, which saves at SIGUSR1
+  | confine(fence: cli.File)  // used by the coordinator, to start a trial
 
 Invocation is cli.Cli
 
 fn perform(invocation: Invocation) {
   match invocation {
     :toy(options) => toy.run(options)
+    :confine(file) => fence.enter(file.path())
   }
 }
 

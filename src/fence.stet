@@ -1,0 +1,93 @@
+// What keeps a trial away from the live run. A scratch copy isn't enough, since a parameter file
+// often names the live folder by its full path.
+import error
+import exec
+import io
+import json { Json }
+import settings
+import system
+import unix { ProcessControl, Resource }
+import ./confinement { Confinement }
+import ./listing
+
+// The paths are absolute, and have no links in them.
+pub data Fence {
+  scratch: Text,          // the only place that it may write, apart from /dev
+  hidden: List<Text>,     // what it can't even read, so that it can't pass on the wrong checkpoint
+  protected: List<Text>,  // what it can't write, even if it's in /dev/shm
+  memory_limit: Size,
+  command: List<Text>,
+}
+
+pub Fence is Json
+
+pub fn check_kernel() {
+  // Earlier versions let a process truncate any file.
+  if Confinement.landlock_version() < 3 {
+    fail error.other("trials need Linux 6.2 or later with Landlock on, to protect the live files")
+  }
+}
+
+// A process can only restrict itself, so a trial begins as another copy of this program. That calls
+// this, and becomes the fence's command. It only ever fails.
+pub fn enter(file: Path) {
+  claim before exec.replace(_, _) { Confinement.restrict returned _ }
+
+  fence = settings.json_file<Fence>(file)
+  [program, ..] = fence.command else fail error.other("the fence has no command")
+  check_kernel()
+  Confinement.lower_memory_priority()
+
+  readable = all_but("/", fence.hidden)
+  writable = all_but("/dev", fence.protected) + [fence.scratch]
+  Confinement.restrict(as_bytes(readable), as_bytes(writable))
+
+  // A limit on address space would stop GPU and MPI libraries, which reserve far more than they
+  // use.
+  limit(:heap, fence.memory_limit)
+  limit(:core, 0)
+  reason = exec.replace(exec.any_program(program, fence.command[1..]))
+  fail error.other("can't run {program}: {reason}")
+}
+
+fn limit(resource: Resource, most: Int) {
+  // It's denied if the hard limit is lower already.
+  if ProcessControl.set_resource_limit(resource, most, most) is :failed(reason)
+      and reason is not :denied {
+    fail error.other("can't limit the trial: {reason}")
+  }
+}
+
+fn as_bytes(paths: [Text]) -> List<List<u8>> { paths.map(path => system.raw_name_bytes(path)) }
+
+// Landlock only allows whole trees. So to leave some paths out of `top`, this names all that lies
+// beside them, and beside each folder on the way to them.
+fn all_but(top: Str, excluded: [Text]) -> List<Text> {
+  root = top.trim_suffix("/")
+  if excluded.any(path => "{root}/".starts_with("{path}/")) { return [] }
+
+  var on_the_way = Set<Text>()
+  for path in excluded.filter(path => path.starts_with("{root}/")) {
+    var folder = copy path
+    while folder != root {
+      folder = copy listing.parent_of(folder)
+      on_the_way.add(folder)
+    }
+  }
+
+  if on_the_way.is_empty() { return [top] }
+  left_out = Set.of(excluded)
+  var allowed = List<Text>()
+  for folder in on_the_way {
+    if excluded.any(path => "{folder}/".starts_with("{path}/")) { continue }
+    names = io.list_names(system.any_path("{folder}/")) catch e {
+      if e.reason is :denied | :missing { continue }
+      fail e
+    }
+
+    paths = names.map(name => "{folder}/{name}")
+    allowed.append(paths.filter(path => not on_the_way.has(path) and not left_out.has(path)))
+  }
+
+  allowed
+}
