@@ -22,11 +22,15 @@ pub fn copy_entry(from: io.Folder, to: io.Folder, entry: Entry) {
     // The copy has to be filled and removed, even if the original is read-only.
     :folder(mode) => to.make_folders(entry.name, mode: mode | 0o700, durable: false)
     :file(details) => copy_file(from, to, entry.name, details)
-    :link(target) => to.with_parent(entry.name, (folder, name) => {
-      (target_bytes, name_bytes) = (system.raw_name_bytes(target), system.raw_name_bytes(name))
-      if FileControl.any_link_in(target_bytes, folder.handle, name_bytes) is :failed(e) { fail e }
-    })
+    :link(target) => make_link(to, entry.name, target)
   }
+}
+
+pub fn make_link(top: io.Folder, path: Str, target: Str) {
+  top.with_parent(path, (folder, name) => {
+    (target_bytes, name_bytes) = (system.raw_name_bytes(target), system.raw_name_bytes(name))
+    if FileControl.any_link_in(target_bytes, folder.handle, name_bytes) is :failed(e) { fail e }
+  })
 }
 
 // Only the runs of data are read or written, so a hole costs neither space nor time.

@@ -1,4 +1,8 @@
+import ./config { Simulation, Trial }
+import ./history { Policy }
 import ./holes { Extent, Holes }
+import ./listing { Selection }
+import ./store { Store }
 
 // The fake disk doesn't know where its holes are, so this says that every file has these extents.
 pub data FakeHoles { extents: List<Extent> = [Extent { start: 0, end: 1 << 40 }] }
@@ -7,5 +11,29 @@ pub FakeHoles is Holes {
   fn next_data(self, _path: [u8], from: Size) -> Extent? {
     extent = try @extents.first_where(extent => extent.end > from)
     Extent { start: max(extent.start, from), end: extent.end }
+  }
+}
+
+// It runs in /work/run, and saves the folder "restart".
+pub fn merger() -> Simulation {
+  Simulation {
+    name: "merger",
+    folder: "/work/run",
+    start: ["sim"],
+    restart: ["sim", "--restart"],
+    signal: :usr1,
+    checkpoint: Selection { patterns: ["restart"] },
+    quiet_time: 5s,
+    save_timeout: 10m,
+    policy: Policy { assumed_life: 24h.ms(), shortest_interval: 1m.ms() },
+    keep: 2,
+    trial: Trial {
+      command: none,
+      skip: Selection { patterns: ["snapshots/*"] },
+      run_time: 10s,
+      time_limit: 2m,
+      memory_limit: 1 << 30,
+    },
+    store: Store { folder: "/work/store/merger" },
   }
 }
