@@ -1,5 +1,7 @@
 // A child and its descendants, as /proc shows them.
 import codec
+import error
+import exec
 import io
 import system
 import tasks
@@ -72,4 +74,20 @@ pub fn signal_if_handled(root: Int, signal: SignalKind) -> Bool {
 
 pub fn memory_in_use(root: Int) -> Int {
   descend(all_processes(), root, _ => false).sum(process => process.memory)
+}
+
+pub fn start(command: Command, options: exec.Start) -> exec.Child {
+  match exec.start(command, options) {
+    :started(child) => child
+    :not_runnable => fail error.other("the command isn't a program")
+    :failed(reason) => fail error.other("the command can't be run: {reason}")
+  }
+}
+
+pub fn describe(ending: exec.StopResult) -> LogLine {
+  match ending {
+    :exited(code) => "exited with {code}"
+    :killed(signal) => "was killed by signal {signal}"
+    :gone | :timed_out => "was stopped"
+  }
 }

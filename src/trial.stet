@@ -1,0 +1,125 @@
+// A short restart from the candidate checkpoint, to see whether it can be trusted.
+import error
+import exec { ChildId, Exec }
+import io
+import json
+import tasks
+import unix { Machine }
+import ./config { Simulation }
+import ./copying
+import ./fence { Fence }
+import ./listing
+import ./processes
+import ./saving { NotSaved }
+import ./scratch
+
+pub type Verdict = passed | failed(LogLine)
+
+// It fails if no trial could be held, which says nothing about the candidate. `protected` has the
+// store and every simulation's folder.
+pub fn run(simulation: Simulation, protected: [Path]) -> Verdict {
+  memory_limit = simulation.trial.memory_limit else half_of_memory()
+  folder = scratch.prepare(simulation)
+  child = start(simulation, folder, make_fence(simulation, protected, memory_limit))
+  (verdict, breach) = tasks.race(
+    () => exercise(child.id(), simulation, folder) catch e { Verdict.failed("{e}") },
+    () => wait_for_breach(child.id(), simulation.trial.time_limit, memory_limit),
+  )
+
+  _ = exec.stop(child, :kill, 10s)
+  if breach is some(reason) { :failed(reason) } else { verdict }
+}
+
+fn half_of_memory() -> Int {
+  :ok(memory) = Machine.memory() else fail error.other("can't tell how much memory there is")
+  memory.total / 2
+}
+
+fn make_fence(simulation: Simulation, protected: [Path], memory_limit: Int) -> Fence {
+  live = io.real_path(simulation.folder)
+  names = simulation.checkpoint.list(io.Folder.open_to_read(simulation.store.candidate())).names()
+  roots = names.keys().filter(name => not names.has(listing.parent_of(name)))
+  Fence {
+    scratch: io.real_path(simulation.store.scratch()),
+    hidden: roots.map(name => "{live}/{name}") + [io.real_path(simulation.store.folder)],
+    protected: protected.filter(path => io.exists(path)).map(path => io.real_path(path)),
+    memory_limit,
+    command: simulation.trial.command else simulation.restart,
+  }
+}
+
+fn start(simulation: Simulation, folder: Path, limits: Fence) -> exec.Child {
+  top = simulation.store.scratch()
+  io.make_folders("{top}/tmp", durable: false)
+  io.save("{top}/fence.json", json.encode(limits), durable: false)
+  options = exec.Start {
+    folder,
+    output: :file(simulation.store.trial_log(), :truncate),
+    error: :same_as_output,
+    group: :tree(0s),
+    priority: 19,
+    env: [
+      exec.Variable { name: "TMPDIR", value: "{limits.scratch}/tmp" },
+      exec.Variable { name: "CHECKPOINT_TRIAL", value: "1" },
+    ],
+  }
+
+  command = exec.any_program("/proc/self/exe", ["confine", "{limits.scratch}/fence.json"])
+  processes.start(command, options)
+}
+
+// The kernel limits each process's memory, and this limits their total. It returns none when it's
+// canceled.
+fn wait_for_breach(child: ChildId, time_limit: Duration, memory_limit: Int) -> LogLine? {
+  deadline = Clock.monotonic() + time_limit
+  while tasks.sleep(500ms) is :woke {
+    if Clock.monotonic() >= deadline { return "it took longer than {time_limit}" }
+    memory = processes.memory_in_use(Exec.pid(child)) catch e {
+      if tasks.is_canceled() { break }
+      return "its memory couldn't be measured: {e}"
+    }
+
+    if memory > memory_limit { return "it used more than {copying.size_text(memory_limit)}" }
+  }
+
+  none
+}
+
+// Being alive proves nothing, since a program can hang on a bad file. Nor does the restart
+// command's exit code, since many codes exit with 0 when they refuse one.
+fn exercise(child: ChildId, simulation: Simulation, folder: Path) -> Verdict {
+  claim if succeeds and result is :passed {
+    if simulation.trial.command is none {
+      saving.request returned _
+    } else {
+      exec.wait_for_end returned :exited(0)
+    }
+  }
+
+  trial = simulation.trial
+  if trial.command is not none {
+    ending = exec.wait_for_end(child)
+    return if ending is :exited(0) { :passed } else { :failed("it {processes.describe(ending)}") }
+  }
+
+  var pause = trial.run_time
+  loop {
+    ending = tasks.limit_waits(pause, () => exec.wait_for_end(child))
+    if ending is not :timed_out or tasks.is_canceled() {
+      return :failed("it {processes.describe(ending)} before it had saved again")
+    }
+
+    pause = 200ms
+    _ = saving.request(
+      child,
+      io.Folder.open_to_read(folder),
+      simulation,
+      trial.time_limit,
+    ) catch NotSaved(reason) {
+      if reason is :not_listening | :ended { continue }
+      return :failed("{reason}")
+    }
+
+    return :passed
+  }
+}

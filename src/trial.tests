@@ -1,0 +1,78 @@
+import exec { FakeExec, FakeStreams, Script, Scripts }
+import net
+import system { FakeDisk }
+import unix { FakeMachine, FakeProcess, Process, ProcessControl, first_child_pid }
+import ./config
+import ./fakes { FakeHoles, merger }
+import ./holes { Holes }
+
+fn disk() -> FakeDisk {
+  var fake = FakeDisk.new()
+  fake.files["/work/run/restart/0"] = []
+  fake.files["/work/store/merger/candidate/restart/0"] = []
+  fake
+}
+
+with Fs, Disk, FileInfo, FileControl = disk(),
+  Holes = FakeHoles {},
+  Exec, Scripts = FakeExec.new(),
+  Net = FakeStreams.new(),
+  unix.Children = exec.FakeChildren.new(),
+  Process, ProcessControl = FakeProcess.new(),
+  Machine = FakeMachine.new()
+
+const runs_on = Script { steps: [:sleep(24h)], ignores_signals: true }
+
+// The child catches SIGUSR1.
+fn pretend(script: Script, megabytes: Int = 1) {
+  Exec.register("/proc/self/exe", script)
+  masks = "SigBlk: {0.hex(16)}\nSigCgt: {0x200.hex(16)}"
+  status = "PPid: 1\nRssAnon: {megabytes * 1024} kB\n{masks}\n"
+  Fs.files["/proc/{first_child_pid}/status"] = status.into_bytes()
+}
+
+fn outcome(command: config.Words? = none) -> Text {
+  var simulation = merger()
+  simulation.trial.command = command
+  match run(simulation, ["/work/run", "/work/store"]) {
+    :passed => "passed"
+    :failed(reason) => "{reason}"
+  }
+}
+
+test "a restart passes when it answers the signal with a checkpoint" {
+  pretend(runs_on)
+  (said, _) = tasks.all(
+    () => outcome(),
+    () => {
+      _ = tasks.sleep(20s)
+      io.save("/work/store/merger/scratch/root/work/run/restart/0", "again")
+    },
+  )
+
+  expect said == "passed" and Exec.start_settings[0].priority == 19
+  limits = json.decode<Fence>(io.read("/work/store/merger/scratch/fence.json"))
+  expect limits.hidden == ["/work/run/restart", "/work/store/merger"]
+}
+
+test "a restart that hangs fails" {
+  pretend(runs_on)
+  expect outcome() == "it took longer than 120s"
+}
+
+test "a restart that gives up fails, even with exit code 0" {
+  code = each(0, 3)
+  pretend(Script { steps: [:sleep(each(1s, 30s))], ignores_signals: true, code })
+  expect outcome() == "it exited with {code} before it had saved again"
+}
+
+test "a restart that takes too much memory fails" {
+  pretend(runs_on, megabytes: 1025)
+  expect outcome() == "it used more than 1.0 GiB"
+}
+
+test "the user's own trial command is judged by its exit code" {
+  code = each(0, 3)
+  pretend(Script { steps: [:sleep(30s)], code })
+  expect outcome(["check"]) == if code == 0 { "passed" } else { "it exited with 3" }
+}
