@@ -1,0 +1,141 @@
+// What's remembered about a simulation between runs, and how each event changes that.
+import error
+import exec
+import io
+import json { Json }
+import ./history { History, Millis }
+import ./store { Store }
+
+pub data Record {
+  history: History = History {},
+  crashes: Size = 0,
+  phase: Phase = :idle,
+  hold: Hold? = none,
+  leftovers: Leftovers = :finished_work,
+}
+
+pub Record is Json { is_saved = true }
+
+pub type Phase = idle | running | stopping
+
+// Why it isn't to be started until the user says so.
+pub type Hold = stopped | finished | blocked(reason: Text)
+
+// What's known about the checkpoint files in the live folder.
+pub type Leftovers =
+  | finished_work            // they're the user's, or those of a run that went to its end
+  | ours(fingerprint: Text)  // a stop, a crash or a restore left files like these
+  | being_replaced
+  | unknown  // nobody saw the run end
+
+pub type Ending = finished | deliberate | crashed
+
+pub type Event =
+  | saved(cost: Millis)
+  | ran_for(Millis)
+  | left(Leftovers)
+  | starting
+  | ended(Ending, Leftovers)
+  | held(Hold)
+  | shutting_down
+  | released
+
+// A shell reports its child's signal as 128 plus its number.
+pub fn ending_of(status: exec.StopResult) -> Ending {
+  match status {
+    :exited(0) => :finished
+    :killed(1 | 2 | 15) | :exited(129 | 130 | 143) => :deliberate
+    else => :crashed
+  }
+}
+
+pub fn Record.after(self, event: Event) -> Record {
+  // A crash is counted exactly when a run that nobody asked to stop has died.
+  claim if event is :ended(:crashed, _) and @phase is :running {
+    result.crashes == @crashes + 1 and result.history == @history.with_crash()
+  } else {
+    result.crashes == @crashes and result.history.lives == @history.lives
+  }
+
+  // Nor does a stop make the time between crashes look shorter, or a crash leave it waiting.
+  claim if result.crashes == @crashes { result.history.current_life >= @history.current_life }
+  claim if event is :ended(:crashed, _) { result.hold == @hold }
+
+  // A request to stop lasts until the run has ended.
+  claim if event is :held(_) | :shutting_down { result.phase is not :running }
+  claim if result.phase is :running and @phase is not :running {
+    event is :starting and @hold is none
+  }
+
+  var next = copy self
+  match event {
+    :saved(cost) => next.history = @history.with_save(cost)
+    :ran_for(time) => next.history = @history.with_running_time(time)
+    :left(leftovers) => next.leftovers = leftovers
+    :starting => {
+      next.phase = if @hold is none { :running } else { :stopping }
+      next.leftovers = :unknown
+    }
+    :ended(ending, leftovers) => {
+      if @phase is :idle { return next }
+      (next.phase, next.leftovers) = (:idle, leftovers)
+      if @phase is :running { next.end_unasked(ending) }
+    }
+    :held(hold) => {
+      if @hold is not some(:finished) { next.hold = hold }
+      if @phase is :running { next.phase = :stopping }
+    }
+    :shutting_down => if @phase is :running { next.phase = :stopping }
+    :released => next.hold = none
+  }
+
+  next
+}
+
+fn Record.end_unasked(edit self, ending: Ending) {
+  match ending {
+    :finished => (@hold, @leftovers) = (:finished, :finished_work)
+    :deliberate => @hold = :stopped
+    :crashed => (@history, @crashes) = (@history.with_crash(), @crashes + 1)
+  }
+}
+
+// What to do, before a start, with live checkpoint files that aren't the newest proven ones.
+pub type Treatment = try_them | keep_them | replace_them
+
+// Files that a dying run may have torn never get a trial, since one might pass by luck.
+pub fn Record.treatment(self, fingerprint: Str) -> Treatment {
+  match @leftovers {
+    :finished_work => :try_them
+    :ours(left) => if left == fingerprint { :replace_them } else { :try_them }
+    :being_replaced => :replace_them
+    :unknown => :keep_them
+  }
+}
+
+fn file_in(store: Store) -> Path { "{store.folder}/record.json" }
+
+fn decode(store: Store, saved: [u8]?) -> Record {
+  contents = saved else return Record {}
+  json.decode_saved<Record>(contents) catch e {
+    fail error.other("{file_in(store)} is damaged: {e}")
+  }
+}
+
+pub fn load(store: Store) -> Record {
+  saved = io.read(file_in(store)) catch io.Error { reason: :missing, .. } { return Record {} }
+  decode(store, saved)
+}
+
+// Saves the event durably, and returns the new record. The coordinator's tasks and the user's
+// commands take turns.
+pub fn note(store: Store, event: Event) -> Record {
+  var latest = Record {}
+  io.make_folders(store.folder)
+  io.update(file_in(store), saved => {
+    latest = decode(store, saved).after(event)
+    json.encode(latest).into_bytes()
+  })
+
+  latest
+}
