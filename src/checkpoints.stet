@@ -1,0 +1,96 @@
+// A checkpoint's way from the live folder to the proven ones, and back.
+import io
+import ./config { Simulation, Words }
+import ./listing { Listing }
+import ./record
+import ./report { say }
+import ./store { Store }
+import ./trial
+
+// Sets these live files aside, and keeps them as proven if a trial passes. Returns whether it did.
+pub fn vet(simulation: Simulation, files: Listing, protected: [Path]) -> Bool {
+  is_proven = try_files(simulation, files, protected) catch e {
+    say(simulation.name, "couldn't try the checkpoint: {e}")
+    false
+  }
+
+  simulation.store.tidy() catch e { say(simulation.name, "couldn't clean up: {e}") }
+  is_proven
+}
+
+fn try_files(simulation: Simulation, files: Listing, protected: [Path]) -> Bool {
+  claim before Store.promote(_, _) {
+    Store.set_aside returned _ and last trial.run returned :passed
+  }
+
+  shelf = simulation.store
+  shelf.set_aside(io.Folder.open_to_read(simulation.folder), simulation.checkpoint, files)
+  if trial.run(simulation, protected) is :failed(reason) {
+    say(simulation.name, "the checkpoint failed its trial: {reason} (see {shelf.rejected()})")
+    shelf.reject()
+    return false
+  }
+
+  number = shelf.promote(simulation.keep)
+  say(simulation.name, "checkpoint {number} passed its trial")
+  true
+}
+
+// The user's own checkpoint is in the live folder, and can't be trusted. It's left as it is.
+pub data Unusable {}
+
+// Readies the live folder, and returns the command that goes on from there.
+pub fn prepare_start(simulation: Simulation, protected: [Path]) -> Words {
+  claim before Store.restore(_, number, _, _) {
+    last Store.newest returned some(newest) and number == newest
+  }
+
+  claim if succeeds {
+    (Store.restore returned _ and result == simulation.restart)
+      or (last Store.newest returned none and result == simulation.start)
+  }
+
+  (shelf, checkpoint) = (simulation.store, simulation.checkpoint)
+  live = io.Folder.open_to_edit(simulation.folder)
+  shelf.tidy()
+  deal_with_leftovers(simulation, live, protected)
+
+  number = shelf.newest() else {
+    move_out(simulation, live)
+    _ = record.note(shelf, :left(:finished_work))
+    say(simulation.name, "starting from the beginning")
+    return simulation.start
+  }
+
+  _ = record.note(shelf, :left(:being_replaced))
+  shelf.restore(number, live, checkpoint)
+  _ = record.note(shelf, :left(:ours(checkpoint.list(live).fingerprint())))
+  say(simulation.name, "resuming from checkpoint {number}")
+  simulation.restart
+}
+
+// The user may have run the simulation by hand, so what's in the live folder can be precious.
+fn deal_with_leftovers(simulation: Simulation, live: io.Folder, protected: [Path]) {
+  files = simulation.checkpoint.list(live)
+  fingerprint = files.fingerprint()
+  if not files.has_files() or fingerprint == proven_fingerprint(simulation.store) { return }
+  match record.load(simulation.store).treatment(fingerprint) {
+    :try_them => {
+      say(simulation.name, "trying the checkpoint that's already in its folder")
+      if not vet(simulation, files, protected) { fail Unusable {} }
+    }
+    :keep_them => move_out(simulation, live)
+    :replace_them => {}
+  }
+}
+
+fn proven_fingerprint(shelf: Store) -> Text? {
+  listing.everything.list(io.Folder.open_to_read(shelf.proven(try shelf.newest()))).fingerprint()
+}
+
+fn move_out(simulation: Simulation, live: io.Folder) {
+  // If this is interrupted, the files that remain mustn't be taken for the user's.
+  _ = record.note(simulation.store, :left(:unknown))
+  place = simulation.store.move_out_unproven(live, simulation.checkpoint) else return
+  say(simulation.name, "moved an unproven checkpoint to {place}")
+}

@@ -1,0 +1,93 @@
+import exec { Exec, FakeExec, FakeStreams, Script, Scripts }
+import net
+import system { FakeDisk }
+import unix { FakeMachine, Machine }
+import ./fakes { FakeHoles }
+import ./holes { Holes }
+
+fn disk() -> FakeDisk {
+  var fake = FakeDisk.new()
+  fake.files["/work/run/params"] = []
+  fake
+}
+
+with Fs, Disk, FileInfo, FileControl = disk(),
+  Holes = FakeHoles {},
+  Exec, Scripts = FakeExec.new(),
+  Net = FakeStreams.new(),
+  Machine = FakeMachine.new()
+
+fn merger() -> Simulation {
+  var simulation = fakes.merger()
+  simulation.trial.command = ["check"]
+  simulation.keep = 1
+  simulation
+}
+
+// The next trial passes unless this is "garbage".
+fn save(contents: Str) -> Listing {
+  io.make_folders("/work/run/restart")
+  io.save("/work/run/restart/0", contents)
+  Exec.register("/proc/self/exe", Script { code: if contents == "garbage" { 1 } else { 0 } })
+  merger().checkpoint.list(io.Folder.open_to_read("/work/run"))
+}
+
+fn note(event: record.Event) { _ = record.note(merger().store, event) }
+
+fn crash_after_saving(contents: Str) {
+  note(:starting)
+  note(:ended(:crashed, :ours(save(contents).fingerprint())))
+}
+
+// The command, and the checkpoint that it would find.
+fn next_start() -> Text {
+  command = prepare_start(merger(), []).join(" ")
+  found = io.read_text("/work/run/restart/0") catch io.Error { reason: :missing, .. } { "nothing" }
+  "{command}: {found}"
+}
+
+test "it resumes from the newest checkpoint that passed" {
+  expect next_start() == "sim: nothing"
+  expect vet(merger(), save("1"), []) and vet(merger(), save("22"), [])
+  expect not vet(merger(), save("garbage"), [])
+  crash_after_saving("torn")
+  expect next_start() == "sim --restart: 22"
+  expect io.list_names(merger().store.folder) == ["proven", "record.json", "rejected"]
+}
+
+test "with nothing proven it starts over, and keeps what the crash left" {
+  crash_after_saving("torn")
+  expect next_start() == "sim: nothing"
+  expect io.read_text("/work/store/merger/unproven/1/restart/0") == "torn"
+}
+
+test "a checkpoint of the user's own is tried and adopted" {
+  if each(true, false) { crash_after_saving("torn") }
+  _ = save("three weeks")
+  expect next_start() == "sim --restart: three weeks" and merger().store.newest() == 1
+}
+
+test "a checkpoint of the user's own that fails is left alone" {
+  _ = save("garbage")
+  expect next_start() fails Unusable {}
+  expect io.read_text("/work/run/restart/0") == "garbage"
+}
+
+test "what's found after the coordinator crashed is kept, but not trusted" {
+  expect vet(merger(), save("1"), [])
+  note(:starting)
+  _ = save("torn, or run by hand")
+  expect next_start() == "sim --restart: 1"
+  expect io.read_text("/work/store/merger/unproven/1/restart/0") == "torn, or run by hand"
+}
+
+test "a power cut during a restore never gets a partial copy trusted" {
+  expect vet(merger(), save("the proven one"), [])
+  crash_after_saving("torn")
+  changes = each(0..=50)
+  Disk.power_loss_after = changes
+  _ = next_start() catch _ { "" }
+  if changes == 50 { expect Disk.power_loss_after > 0 }  // So no change was left out.
+  Disk.restart(each(0..6))
+  expect next_start() == "sim --restart: the proven one" and merger().store.newest() == 1
+}

@@ -1,0 +1,16 @@
+// The coordinator's log, on standard error.
+import system
+import time
+
+pub fn say(name: Str, message: LogLine) {
+  Log.line("{Clock.now().round_down(1s)} {system.unquoted_line(name)}: {message}")
+}
+
+// Such as 1h2m3s, or 310ms.
+pub fn span(ms: Int) -> LogLine {
+  length = Duration.from_ms(ms)
+  system.unquoted_line(time.format_duration(length.round_down(if length < 1m { 1ms } else { 1s })))
+}
+
+expect "{span(3_723_456)}" == "1h2m3s"
+expect "{span(310)}" == "310ms"
