@@ -22,16 +22,16 @@ pub data Policy {
 }
 
 pub fn History.with_save(self, cost: Millis) -> History {
-  History { ..self, save_costs: append_recent(@save_costs, cost, remembered_saves) }
+  History { ..copy self, save_costs: append_recent(@save_costs, cost, remembered_saves) }
 }
 
 pub fn History.with_running_time(self, time: Millis) -> History {
-  History { ..self, current_life: @current_life + time }
+  History { ..copy self, current_life: @current_life + time }
 }
 
 pub fn History.with_crash(self) -> History {
   lives = append_recent(@lives, @current_life, remembered_crashes)
-  History { ..self, lives, current_life: 0 }
+  History { ..copy self, lives, current_life: 0 }
 }
 
 fn append_recent(values: [Millis], value: Millis, limit: Size) -> List<Millis> {

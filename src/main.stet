@@ -1,18 +1,24 @@
 // Tells long simulations when to save, and trusts a checkpoint only after a trial restart.
 import cli
 import io
+import ./config { Config }
+import ./coordinator
 import ./fence
 import ./toy
 
 // Tells long simulations when to save, and trusts a checkpoint only after a trial restart.
 type Invocation =
+  | run(config: cli.File)     // run the simulations until they finish
   | toy(toy.Options)          // run a toy simulation, which saves at SIGUSR1
   | confine(fence: cli.File)  // used by the coordinator, to start a trial
 
 Invocation is cli.Cli
 
+fn load(file: cli.File) -> Config { config.load(file.path(), "{file.setting().parent_folder()}") }
+
 fn perform(invocation: Invocation) {
   match invocation {
+    :run(file) => coordinator.run(load(file))
     :toy(options) => toy.run(options)
     :confine(file) => fence.enter(file.path())
   }

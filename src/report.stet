@@ -3,7 +3,7 @@ import system
 import time
 
 pub fn say(name: Str, message: LogLine) {
-  Log.line("{Clock.now().round_down(1s)} {system.unquoted_line(name)}: {message}")
+  Log.line("{system.unquoted_line("{time.format(Clock.now().round_down(1s))} {name}")}: {message}")
 }
 
 // Such as 1h2m3s, or 310ms.

@@ -1,0 +1,188 @@
+// Keeps one simulation running and checkpointed. No failure of the coordinator's own work, such as
+// a full disk, may end the run, so those are logged and tried again.
+import exec { ChildId, Exec }
+import io
+import net
+import system
+import tasks
+import ./checkpoints
+import ./config { Simulation, Words }
+import ./history { History }
+import ./processes
+import ./record { Event, Leftovers }
+import ./report { say, span }
+import ./saving
+import ./shutdown { Shutdown, pause, tick }
+
+pub data Supervisor {
+  simulation: Simulation,
+  protected: List<Path>,  // what no trial may write
+  lock: net.ConnId,       // the coordinator's lock on the store
+}
+
+// The most running time that goes unrecorded if the coordinator crashes.
+const heartbeat = 30s
+
+const longest_restart_delay = 5m
+
+pub fn Supervisor.run(self) {
+  var delay = 1s
+  while not Shutdown.is_requested() {
+    made_progress = {
+      if @is_held() {
+        _ = pause(tick)
+        continue
+      }
+
+      @run_once()
+    } catch e {
+      @say("couldn't start it: {e}")
+      false
+    }
+
+    // One that keeps dying without a new checkpoint is restarted less and less often.
+    if made_progress { delay = 1s }
+    _ = pause(delay)
+    delay = min(delay * 2, longest_restart_delay)
+  }
+}
+
+fn Supervisor.say(self, message: LogLine) { say(@simulation.name, message) }
+
+fn Supervisor.note(self, event: Event) -> Bool {
+  _ = record.note(@simulation.store, event) catch e {
+    @say("couldn't update its record: {e}")
+    return false
+  }
+
+  true
+}
+
+fn Supervisor.is_held(self) -> Bool {
+  known = record.load(@simulation.store)
+  if known.phase is :running {
+    @say("it went down with the last coordinator, which is a crash")
+  }
+
+  if known.phase is not :idle {
+    _ = record.note(@simulation.store, :ended(:crashed, :unknown))
+  }
+
+  known.hold is not none
+}
+
+// Starts the simulation, and returns when it has ended, with whether a new checkpoint was proven.
+fn Supervisor.run_once(self) -> Bool {
+  command = checkpoints.prepare_start(@simulation, @protected) catch checkpoints.Unusable {} {
+    reason = "the checkpoint in its folder couldn't be proven, so mend the trial or move the files"
+    _ = record.note(@simulation.store, :held(:blocked(reason)))
+    @say("on hold: {system.unquoted_line(reason)}")
+    return true
+  }
+
+  child = @start(command)
+  history = record.note(@simulation.store, :starting).history
+  @say("running as process {Exec.pid(child)}")
+  tasks.all(() => @keep_checkpointing(child.id(), history), () => @keep_time(child.id())).0
+}
+
+fn Supervisor.start(self, command: Words) -> exec.Child {
+  options = exec.Start {
+    folder: @simulation.folder,
+    output: :file("{@simulation.store.folder}/output.log", :append),
+    error: :same_as_output,
+    // All its processes end with it, or with the coordinator. Until they have, the lock that they
+    // were given keeps another coordinator from starting a second copy.
+    group: :tree(0s),
+    extra_fds: [@lock],
+  }
+
+  processes.start(exec.any_program(command[0], command[1..]), options)
+}
+
+data Schedule { history: History, last_save: MonotonicTime, failures: Size = 0 }
+
+type Cue = save | ended
+
+// Returns when the run has ended, with whether any of its checkpoints was proven.
+fn Supervisor.keep_checkpointing(self, child: ChildId, history: History) -> Bool {
+  var schedule = Schedule { history, last_save: Clock.monotonic() }, has_proven = false
+  loop {
+    cue = @wait_for_cue(child, edit schedule)
+    if cue is :ended { break }
+    saved = @save(child)
+    schedule.last_save = Clock.monotonic()
+    if saved is some(save) and checkpoints.vet(@simulation, save.files, @protected) {
+      (schedule.failures, has_proven) = (0, true)
+    } else {
+      schedule.failures += 1
+    }
+  }
+
+  has_proven
+}
+
+fn Supervisor.wait_for_cue(self, child: ChildId, edit schedule: Schedule) -> Cue {
+  var is_announced = false
+  while not Exec.has_ended(child) {
+    // If the record can't be read, the evidence that was read last still stands.
+    if (record.load(@simulation.store) catch _ { none }) is some(known) {
+      schedule.history = known.history
+    }
+
+    wait = schedule.history.wait_before_save(@simulation.policy, schedule.failures)
+    left = schedule.last_save + Duration.from_ms(wait) - Clock.monotonic()
+    if left <= 0s { return :save }
+    if not replace(edit is_announced, true) { @say("next save in {span(left.ms())}") }
+    _ = tasks.sleep(min(left, tick))
+  }
+
+  :ended
+}
+
+fn Supervisor.save(self, child: ChildId) -> saving.Saved? {
+  saved = {
+    folder = io.Folder.open_to_read(@simulation.folder)
+    saving.request(child, folder, @simulation, @simulation.save_timeout)
+  } catch e {
+    @say("no checkpoint: {e}")
+    return none
+  }
+
+  @say("saved in {span(saved.cost.ms())}")
+  _ = @note(:saved(saved.cost.ms()))
+  saved
+}
+
+// Records the running time, and how the run ends. It's a task of its own, so that a long copy or
+// trial doesn't hold that up.
+fn Supervisor.keep_time(self, child: ChildId) {
+  var recorded_until = Clock.monotonic()
+  loop {
+    status = tasks.limit_waits(tick, () => exec.wait_for_end(child))
+    now = Clock.monotonic()
+    if status is not :timed_out or now - recorded_until >= heartbeat {
+      _ = @note(:ran_for((now - recorded_until).ms()))
+      recorded_until = now
+    }
+
+    if status is not :timed_out { return @record_end(status) }
+  }
+}
+
+fn Supervisor.record_end(self, status: exec.StopResult) {
+  leftovers = {
+    files = @simulation.checkpoint.list(io.Folder.open_to_read(@simulation.folder))
+    Leftovers.ours(files.fingerprint())
+  } catch _ {
+    :unknown
+  }
+
+  ending = record.ending_of(status)
+  while not @note(:ended(ending, leftovers)) and pause(5s) {}
+  @say(match ending {
+    :finished => "finished"
+    :deliberate => "on hold: it {processes.describe(status)}, which looks deliberate"
+    :crashed => "crashed: it {processes.describe(status)}"
+  })
+}

@@ -1,0 +1,66 @@
+"""What the scripts share. They run the built program, $PROGRAM, in an empty folder."""
+import atexit
+import json
+import os
+import re
+import subprocess
+import time
+from pathlib import Path
+
+PROGRAM = os.environ["PROGRAM"]
+
+
+def toy(name, *options, **fields):
+    """A toy simulation in a new folder, with times that are short enough for a test."""
+    Path(name).mkdir()
+    start = [PROGRAM, "toy", "--save-time", "50ms", *options]
+    return {
+        "name": name, "folder": name, "start": start, "restart": start + ["--restart"],
+        "signal": "USR1", "checkpoint": ["toy.ckpt"], "quiet_time": "150ms",
+        "shortest_interval": "300ms", "assume_crash_every": "1s", "trial": {"run_time": "100ms"},
+        **fields,
+    }
+
+
+def configure(*simulations):
+    Path("sims.json").write_text(json.dumps({"simulations": simulations}))
+
+
+def command(*words):
+    return subprocess.run([PROGRAM, *words], capture_output=True, text=True, timeout=120)
+
+
+def record(name):
+    return json.loads(Path(f"checkpoints/{name}/record.json").read_text())
+
+
+def proven(name):
+    return sorted(Path(f"checkpoints/{name}/proven").glob("*"))
+
+
+def output(name):
+    return Path(f"checkpoints/{name}/output.log").read_text()
+
+
+class Coordinator:
+    def __init__(self):
+        with open("log", "w") as log:
+            self.process = subprocess.Popen([PROGRAM, "run", "sims.json"], stderr=log)
+        atexit.register(self.process.kill)
+
+    def said(self, pattern):
+        return re.findall(pattern, Path("log").read_text())
+
+    def wait_for(self, pattern, times=1):
+        """Returns the latest match, once the log has that many."""
+        deadline = time.monotonic() + 60
+        while len(found := self.said(pattern)) < times:
+            assert time.monotonic() < deadline, f"no {pattern!r} in:\n{Path('log').read_text()}"
+            time.sleep(0.02)
+        return found[-1]
+
+    def pid(self, name, start=1):
+        return int(self.wait_for(name + r": running as process (\d+)", start))
+
+    def exit_code(self):
+        return self.process.wait(timeout=120)
