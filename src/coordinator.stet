@@ -2,6 +2,7 @@
 import error
 import exec { Exec }
 import io
+import sockets
 import tasks
 import ./config { Config, Simulation }
 import ./fence
@@ -11,7 +12,7 @@ import ./supervisor { Supervisor }
 
 pub fn lock_file(setup: Config) -> Path { "{setup.store}/.lock" }
 
-// Returns when every simulation has finished.
+// Returns when every simulation has finished, or has been stopped after a signal.
 pub fn run(setup: Config) {
   fence.check_kernel()
   for simulation in setup.simulations {
@@ -32,13 +33,30 @@ pub fn run(setup: Config) {
   })
 
   with Shutdown = shutdown.Flag {} {
-    _ = tasks.all(() => tasks.map(supervisors, each => each.run()), () => watch_for_the_end(setup))
+    sockets.receive_signals([:int, :term, :hup], signals => {
+      tasks.cancel_when(() => supervise_all(supervisors), () => watch_for_the_end(setup, signals))
+    })
   }
 }
 
-fn watch_for_the_end(setup: Config) {
-  while shutdown.pause(shutdown.tick) {
-    if setup.simulations.all(simulation => has_finished(simulation)) { Shutdown.request() }
+// One that has finished can be resumed for as long as others are running.
+fn supervise_all(supervisors: [Supervisor]) { _ = tasks.map(supervisors, each => each.run()) }
+
+// Returns only when it's canceled.
+fn watch_for_the_end(setup: Config, signals: sockets.SignalQueue) {
+  while not tasks.is_canceled() {
+    match signals.next(wait: shutdown.tick) {
+      some(:int) if Shutdown.is_requested() => {
+        // The store is safe at any moment, and the children die with this process.
+        Signals.exit_with_signal(:int)
+        tasks.quit(130)
+      }
+      some(_) => {
+        Log.line("saving and stopping every simulation. Ctrl-C stops them without waiting")
+        Shutdown.request()
+      }
+      none => if setup.simulations.all(each => has_finished(each)) { Shutdown.request() }
+    }
   }
 }
 

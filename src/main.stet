@@ -4,13 +4,16 @@ import io
 import ./config { Config }
 import ./coordinator
 import ./fence
+import ./record
 import ./toy
 
 // Tells long simulations when to save, and trusts a checkpoint only after a trial restart.
 type Invocation =
-  | run(config: cli.File)     // run the simulations until they finish
-  | toy(toy.Options)          // run a toy simulation, which saves at SIGUSR1
-  | confine(fence: cli.File)  // used by the coordinator, to start a trial
+  | run(config: cli.File)                 // run the simulations until they finish
+  | stop(config: cli.File, name: Text)    // save one, stop it and put it on hold
+  | resume(config: cli.File, name: Text)  // take one off hold
+  | toy(toy.Options)                      // run a toy simulation, which saves at SIGUSR1
+  | confine(fence: cli.File)              // used by the coordinator, to start a trial
 
 Invocation is cli.Cli
 
@@ -19,6 +22,8 @@ fn load(file: cli.File) -> Config { config.load(file.path(), "{file.setting().pa
 fn perform(invocation: Invocation) {
   match invocation {
     :run(file) => coordinator.run(load(file))
+    :stop(file, name) => _ = record.note(load(file).simulation(name).store, :held(:stopped))
+    :resume(file, name) => _ = record.note(load(file).simulation(name).store, :released)
     :toy(options) => toy.run(options)
     :confine(file) => fence.enter(file.path())
   }

@@ -25,6 +25,9 @@ const heartbeat = 30s
 
 const longest_restart_delay = 5m
 
+// How long a simulation has between SIGTERM and SIGKILL.
+const stop_grace = 30s
+
 pub fn Supervisor.run(self) {
   var delay = 1s
   while not Shutdown.is_requested() {
@@ -80,6 +83,8 @@ fn Supervisor.run_once(self) -> Bool {
     return true
   }
 
+  // That may have taken a long time.
+  if Shutdown.is_requested() or @is_held() { return true }
   child = @start(command)
   history = record.note(@simulation.store, :starting).history
   @say("running as process {Exec.pid(child)}")
@@ -102,7 +107,7 @@ fn Supervisor.start(self, command: Words) -> exec.Child {
 
 data Schedule { history: History, last_save: MonotonicTime, failures: Size = 0 }
 
-type Cue = save | ended
+type Cue = save | stop | ended
 
 // Returns when the run has ended, with whether any of its checkpoints was proven.
 fn Supervisor.keep_checkpointing(self, child: ChildId, history: History) -> Bool {
@@ -110,12 +115,18 @@ fn Supervisor.keep_checkpointing(self, child: ChildId, history: History) -> Bool
   loop {
     cue = @wait_for_cue(child, edit schedule)
     if cue is :ended { break }
+    if cue is :stop { @say("saving once more before it stops") }
     saved = @save(child)
     schedule.last_save = Clock.monotonic()
     if saved is some(save) and checkpoints.vet(@simulation, save.files, @protected) {
       (schedule.failures, has_proven) = (0, true)
     } else {
       schedule.failures += 1
+    }
+
+    if cue is :stop {
+      _ = exec.stop(child, :term, stop_grace)
+      break
     }
   }
 
@@ -125,8 +136,11 @@ fn Supervisor.keep_checkpointing(self, child: ChildId, history: History) -> Bool
 fn Supervisor.wait_for_cue(self, child: ChildId, edit schedule: Schedule) -> Cue {
   var is_announced = false
   while not Exec.has_ended(child) {
+    if Shutdown.is_requested() { return :stop }
+
     // If the record can't be read, the evidence that was read last still stands.
     if (record.load(@simulation.store) catch _ { none }) is some(known) {
+      if known.phase is :stopping { return :stop }
       schedule.history = known.history
     }
 
@@ -157,13 +171,18 @@ fn Supervisor.save(self, child: ChildId) -> saving.Saved? {
 // Records the running time, and how the run ends. It's a task of its own, so that a long copy or
 // trial doesn't hold that up.
 fn Supervisor.keep_time(self, child: ChildId) {
-  var recorded_until = Clock.monotonic()
+  var recorded_until = Clock.monotonic(), is_shutdown_recorded = false
   loop {
     status = tasks.limit_waits(tick, () => exec.wait_for_end(child))
     now = Clock.monotonic()
     if status is not :timed_out or now - recorded_until >= heartbeat {
       _ = @note(:ran_for((now - recorded_until).ms()))
       recorded_until = now
+    }
+
+    // The coordinator may be killed during the last save, and that mustn't count as a crash.
+    if Shutdown.is_requested() and not is_shutdown_recorded {
+      is_shutdown_recorded = @note(:shutting_down)
     }
 
     if status is not :timed_out { return @record_end(status) }
@@ -178,9 +197,14 @@ fn Supervisor.record_end(self, status: exec.StopResult) {
     :unknown
   }
 
+  // When the machine shuts down, the simulation may get its SIGTERM before the coordinator does.
+  if not pause(500ms) { _ = @note(:shutting_down) }
+
   ending = record.ending_of(status)
+  was_asked = (record.load(@simulation.store).phase is :stopping) catch _ { false }
   while not @note(:ended(ending, leftovers)) and pause(5s) {}
   @say(match ending {
+    _ if was_asked => "stopped"
     :finished => "finished"
     :deliberate => "on hold: it {processes.describe(status)}, which looks deliberate"
     :crashed => "crashed: it {processes.describe(status)}"

@@ -42,6 +42,13 @@ def output(name):
     return Path(f"checkpoints/{name}/output.log").read_text()
 
 
+def wait_until(is_true):
+    deadline = time.monotonic() + 60
+    while not is_true():
+        assert time.monotonic() < deadline, f"gave up waiting, after:\n{Path('log').read_text()}"
+        time.sleep(0.02)
+
+
 class Coordinator:
     def __init__(self):
         with open("log", "w") as log:
@@ -53,11 +60,8 @@ class Coordinator:
 
     def wait_for(self, pattern, times=1):
         """Returns the latest match, once the log has that many."""
-        deadline = time.monotonic() + 60
-        while len(found := self.said(pattern)) < times:
-            assert time.monotonic() < deadline, f"no {pattern!r} in:\n{Path('log').read_text()}"
-            time.sleep(0.02)
-        return found[-1]
+        wait_until(lambda: len(self.said(pattern)) >= times)
+        return self.said(pattern)[-1]
 
     def pid(self, name, start=1):
         return int(self.wait_for(name + r": running as process (\d+)", start))
