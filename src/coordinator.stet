@@ -10,7 +10,16 @@ import ./record
 import ./shutdown { Shutdown }
 import ./supervisor { Supervisor }
 
-pub fn lock_file(setup: Config) -> Path { "{setup.store}/.lock" }
+fn lock_file(setup: Config) -> Path { "{setup.store}/.lock" }
+
+pub fn is_running(setup: Config) -> Bool {
+  if not io.exists(lock_file(setup)) { return false }
+  _ = io.lock(lock_file(setup), 0s, shared: true) catch io.Error { reason: :busy, .. } {
+    return true
+  }
+
+  false
+}
 
 // Returns when every simulation has finished, or has been stopped after a signal.
 pub fn run(setup: Config) {

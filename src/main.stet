@@ -5,11 +5,13 @@ import ./config { Config }
 import ./coordinator
 import ./fence
 import ./record
+import ./status
 import ./toy
 
 // Tells long simulations when to save, and trusts a checkpoint only after a trial restart.
 type Invocation =
   | run(config: cli.File)                 // run the simulations until they finish
+  | status(config: cli.File)              // show each one's state, checkpoint and interval
   | stop(config: cli.File, name: Text)    // save one, stop it and put it on hold
   | resume(config: cli.File, name: Text)  // take one off hold
   | toy(toy.Options)                      // run a toy simulation, which saves at SIGUSR1
@@ -22,6 +24,7 @@ fn load(file: cli.File) -> Config { config.load(file.path(), "{file.setting().pa
 fn perform(invocation: Invocation) {
   match invocation {
     :run(file) => coordinator.run(load(file))
+    :status(file) => Console.print(status.describe_all(load(file)))
     :stop(file, name) => _ = record.note(load(file).simulation(name).store, :held(:stopped))
     :resume(file, name) => _ = record.note(load(file).simulation(name).store, :released)
     :toy(options) => toy.run(options)

@@ -1,5 +1,7 @@
 // These tests run the real main on a simulated machine. The scripts in test/ use real processes.
-import server/scenarios { run_command, start_command, write_file }
+import server/scenarios {
+  CommandResult, check_all_or_nothing, run_command, start_command, write_file,
+}
 
 test "the toy ends with the same stars after a restart" with scenarios {
   scenarios.run(main, autostart: false, () => {
@@ -14,5 +16,45 @@ test "the toy ends with the same stars after a restart" with scenarios {
 
     write_file("toy.ckpt", "nonsense")
     expect run_command("toy --restart").stderr == "checkpointer: toy.ckpt is garbage\n"
+  })
+}
+
+const config_file = `{"simulations": [{"name": "a", "folder": "a", "start": ["sim"],`
+  + ` "restart": ["sim", "-r"], "signal": "USR1", "checkpoint": ["restart"]}]}`
+
+const record_file = `{"history": {"save_costs": [75000], "lives": [600000]}, "crashes": 1}`
+
+fn with_config(scene: fn()) {
+  files: [(Str, Str)] = [("sims.json", config_file), ("checkpoints/a/record.json", record_file)]
+  scenarios.run(main, autostart: false, files: files.map(x => (x.0, x.1.bytes)), scene)
+}
+
+test "the status gives the evidence, and follows stop and resume" with scenarios {
+  with_config(() => {
+    expect run_command("status sims.json").stdout.lines() == [
+      "a: not running",
+      "  newest proven  none",
+      "  cost of a save 1m15s",
+      "  crashes        1, and one is expected every 12h5m0s",
+      "  interval       42m34s",
+    ]
+
+    expect run_command("stop sims.json a").exit_code == 0
+    expect run_command("status sims.json").stdout.starts_with("a: on hold\n")
+    expect run_command("resume sims.json a").exit_code == 0
+    expect run_command("status sims.json").stdout.starts_with("a: not running\n")
+  })
+}
+
+test "a stop is recorded whole or not at all" with scenarios {
+  with_config(() => check_all_or_nothing("stop sims.json a", reads: ["status sims.json"]))
+}
+
+test "mistakes are reported" with scenarios {
+  with_config(() => {
+    expect run_command("stop sims.json b")
+      == CommandResult { exit_code: 1, stderr: "checkpointer: no simulation is named b\n" }
+    expect run_command("status missing.json").exit_code == 1
+    expect run_command("run").exit_code == 2
   })
 }
