@@ -14,7 +14,7 @@ fn lock_file(setup: Config) -> Path { "{setup.store}/.lock" }
 
 pub fn is_running(setup: Config) -> Bool {
   if not io.exists(lock_file(setup)) { return false }
-  _ = io.lock(lock_file(setup), 0s, shared: true) catch io.Error { reason: :busy, .. } {
+  _lock = io.lock(lock_file(setup), 0s, shared: true) catch io.Error { reason: :busy, .. } {
     return true
   }
 

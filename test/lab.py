@@ -42,6 +42,13 @@ def output(name):
     return Path(f"checkpoints/{name}/output.log").read_text()
 
 
+def is_alive(pid):
+    try:
+        return "\nState:\tZ" not in Path(f"/proc/{pid}/status").read_text()
+    except OSError:
+        return False
+
+
 def wait_until(is_true):
     deadline = time.monotonic() + 60
     while not is_true():
