@@ -2,7 +2,7 @@
 import io
 import ./config { Simulation, Words }
 import ./listing { Listing }
-import ./record
+import ./record { Leftovers }
 import ./report { say }
 import ./store { Store }
 import ./trial
@@ -64,9 +64,24 @@ pub fn prepare_start(simulation: Simulation, protected: [Path]) -> Words {
 
   _ = record.note(shelf, :left(:being_replaced))
   shelf.restore(number, live, checkpoint)
-  _ = record.note(shelf, :left(:ours(checkpoint.list(live).fingerprint())))
+  _ = record.note(shelf, :left(own_leftovers(simulation)))
   say(simulation.name, "resuming from checkpoint {number}")
   simulation.restart
+}
+
+// Identifies what a run or a restore has left in the live folder. It's synced first, or a power cut
+// could change it, and it would then be taken for the user's.
+pub fn own_leftovers(simulation: Simulation) -> Leftovers {
+  live = io.Folder.open_to_edit(simulation.folder)
+  files = simulation.checkpoint.list(live)
+  var names = Set<Text>()
+  for entry in files.entries {
+    if entry.kind is not :link(_) { names.add(entry.name) }
+    names.add(listing.parent_of(entry.name))
+  }
+
+  live.sync_all(names.keys())
+  :ours(files.fingerprint())
 }
 
 // The user may have run the simulation by hand, so what's in the live folder can be precious.

@@ -91,3 +91,12 @@ test "a power cut during a restore never gets a partial copy trusted" {
   Disk.restart(each(0..6))
   expect next_start() == "sim --restart: the proven one" and merger().store.newest() == 1
 }
+
+test "a power cut just after a restore doesn't make the copy look like the user's" {
+  expect vet(merger(), save("the proven one"), [])
+  crash_after_saving("torn")
+  _ = next_start()
+  io.sync("/work/run/restart")  // A file's name can reach the disk before its contents do.
+  Disk.restart(each(0..10))
+  expect next_start() == "sim --restart: the proven one" and merger().store.newest() == 1
+}

@@ -190,12 +190,7 @@ fn Supervisor.keep_time(self, child: ChildId) {
 }
 
 fn Supervisor.record_end(self, status: exec.StopResult) {
-  leftovers = {
-    files = @simulation.checkpoint.list(io.Folder.open_to_read(@simulation.folder))
-    Leftovers.ours(files.fingerprint())
-  } catch _ {
-    :unknown
-  }
+  leftovers = checkpoints.own_leftovers(@simulation) catch _ { Leftovers.unknown }
 
   // When the machine shuts down, the simulation may get its SIGTERM before the coordinator does.
   if not pause(500ms) { _ = @note(:shutting_down) }
