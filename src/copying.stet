@@ -42,7 +42,11 @@ fn copy_file(from: io.Folder, to: io.Folder, name: Str, details: Details) {
   path = system.raw_name_bytes(source.name)
   var at: Size = 0
   while at < size {
-    next = Holes.next_data(path, at) catch e { fail error.other("{source.name}: {e}") }
+    next = Holes.next_data(path, at) catch e {
+      if not from.exists(name) { fail source.error(:missing) }
+      fail error.other("{source.name}: {e}")
+    }
+
     extent = next else break
     at = extent.start
     end = min(extent.end, size)

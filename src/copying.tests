@@ -1,3 +1,4 @@
+import glue
 import system { FakeDisk }
 import ./fakes { FakeHoles }
 import ./holes { Extent }
@@ -45,4 +46,27 @@ test "a copy that runs out of room fails" {
   Fs.free_bytes = 5000
   expect check_room("a", 10_000) fails error.Error { .. }
   expect copy_a_to_b() fails io.Error { reason: :full, .. }
+}
+
+data VanishingHoles { removes_file: Bool }
+
+VanishingHoles is Holes {
+  fn next_data(self, _path: [u8], _from: Size) -> Extent? fails glue.LibraryError {
+    if @removes_file { _ = Fs.files.swap_remove("a/file") }
+    fail glue.LibraryError { message: "it can't be opened" }
+  }
+}
+
+test "a file whose holes can't be found isn't copied as one big hole" {
+  Fs.files["a/file"] = copy "stars".bytes
+  with Holes = VanishingHoles { removes_file: false } {
+    expect copy_a_to_b() fails error.Error { .. }
+  }
+}
+
+test "a file that vanishes as it's copied is reported as missing" {
+  Fs.files["a/file"] = copy "stars".bytes
+  with Holes = VanishingHoles { removes_file: true } {
+    expect copy_a_to_b() fails io.Error { reason: :missing, .. }
+  }
 }
