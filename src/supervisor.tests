@@ -1,0 +1,92 @@
+// These tests follow a run in simulated time. Its trials always pass.
+import exec { FakeExec, FakeStreams, Script, Scripts }
+import sim
+import system { FakeDisk, FakeLog }
+import unix { FakeMachine, FakeProcess, Machine, Process, ProcessControl }
+import ./fakes { FakeHoles }
+import ./holes { Holes }
+
+fn disk() -> FakeDisk {
+  var fake = FakeDisk.new()
+  fake.files["/work/run/params"] = []
+  fake
+}
+
+with Fs, Disk, FileInfo, FileControl = disk(),
+  Holes = FakeHoles {},
+  Exec, Scripts = FakeExec.new(),
+  Net = FakeStreams.new(),
+  unix.Children = exec.FakeChildren.new(),
+  Process, ProcessControl = FakeProcess.new(),
+  Machine = FakeMachine.new(),
+  Log = FakeLog.new(),
+  Shutdown = shutdown.Flag {}
+
+fn merger() -> Simulation {
+  var simulation = fakes.merger()
+  simulation.trial.command = ["check"]
+  simulation.policy.assumed_life = 1h.ms()
+  simulation
+}
+
+// Plays the simulation's part, and returns the minutes at which it was asked to save.
+fn play(save_time: Duration, length: Duration) -> List<Int> {
+  began = Clock.monotonic()
+  var minutes = List<Int>()
+  while Clock.monotonic() - began < length and tasks.sleep(1s) is :woke {
+    for index, call in copy Exec.calls {
+      status = "PPid: 1\nSigBlk: {0.hex(16)}\nSigCgt: {0x200.hex(16)}\n".into_bytes()
+      if call[0] == "sim" {
+        Fs.files["/proc/{unix.first_child_pid + index}/status"] = status
+      }
+    }
+
+    if Process.sent_signals.size == minutes.size { continue }
+    minutes.push((Clock.monotonic() - began) / 1m)
+    _ = tasks.sleep(save_time)
+    io.make_folders("/work/run/restart")
+    io.save("/work/run/restart/0", "stars") catch io.Error { reason: :full, .. } {}
+  }
+
+  Shutdown.request()
+  minutes
+}
+
+fn minutes_of_saves(save_time: Duration, life: Duration, length: Duration) -> List<Int> {
+  sim.set_max_delay(0ms)
+  Exec.register("sim", Script { steps: [:sleep(life)], code: 1, ignores_signals: true })
+  Exec.register("/proc/self/exe", Script {})
+  :ok(lock, _) = Exec.pipe() else panic("the fake has pipes")
+  supervisor = Supervisor { simulation: merger(), protected: [], lock: lock.id() }
+  tasks.all(() => play(save_time, length), () => supervisor.run()).0
+}
+
+// With a crash expected hourly, Young's formula gives about 3 minutes for these saves, and 12 for
+// the costly ones. Both grow as the run goes on without a crash.
+test "cheap saves come close together" {
+  expect minutes_of_saves(4s, 24h, 30m) == [1, 4, 8, 11, 15, 18, 22, 26, 29]
+}
+
+test "costly saves spread out" { expect minutes_of_saves(60s, 24h, 30m) == [1, 14, 28] }
+
+test "crashes pull the saves closer" {
+  expect minutes_of_saves(4s, 5m, 30m) == [1, 4, 7, 9, 12, 14, 16, 18, 21, 23, 26, 28, 29]
+}
+
+test "a full disk doesn't end the run, and saves go on once there's room" {
+  (minutes, _) = tasks.all(
+    () => minutes_of_saves(4s, 24h, 17m),
+    () => {
+      _ = tasks.sleep(2m)
+      Fs.free_bytes = 0
+      _ = tasks.sleep(3m)
+      Fs.free_bytes = 1 << 30
+    },
+  )
+
+  expect Log.lines.any(line => line.contains("couldn't update its record"))
+  expect Exec.calls.count(call => call[0] == "sim") == 1
+
+  // The second save writes nothing, and is tried again a minute after its 10 minutes are up.
+  expect minutes == [1, 4, 15] and merger().store.newest() == 2
+}
