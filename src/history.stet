@@ -58,7 +58,9 @@ pub fn History.mean_life(self, policy: Policy) -> Size {
 // How long to compute between saves. Young's formula, sqrt(2 * cost * life), balances the time
 // that's spent saving against the work that a crash is expected to lose.
 pub fn History.interval(self, policy: Policy) -> Int {
-  claim result >= policy.shortest_interval
+  spec square = 2 * @save_cost() * @mean_life(policy)
+  claim result >= policy.shortest_interval and square < (result + 1) * (result + 1)
+  claim result == policy.shortest_interval or result * result <= square
 
   max(square_root(2 * i128(@save_cost()) * @mean_life(policy)), policy.shortest_interval)
 }

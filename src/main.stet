@@ -1,12 +1,20 @@
 // Tells long simulations when to save, and trusts a checkpoint only after a trial restart.
 import cli
 import io
+import ./checkpoints
 import ./config { Config }
 import ./coordinator
 import ./fence
 import ./record
 import ./status
+import ./store
 import ./toy
+
+// Nothing gets round the claims on these functions.
+claim never uses store.Store.promote except [checkpoints.try_files]
+claim never uses store.Store.publish except [store.Store.promote]
+claim never uses store.Store.retire except [store.Store.promote]
+claim never uses store.Store.restore except [checkpoints.prepare_start]
 
 // Tells long simulations when to save, and trusts a checkpoint only after a trial restart.
 type Invocation =

@@ -92,7 +92,9 @@ pub fn Store.promote(self, keep: Keep) -> Size {
 fn Store.publish(self) -> Size {
   claim before io.rename_new(from, _, _) { io.sync_tree(from) returned _ }
   claim if succeeds {
-    any io.rename_new(_, _, durable) returned _ { durable }
+    any io.rename_new(from, to, durable) returned _ {
+      durable and from == @candidate() and to == @proven(result)
+    }
   }
 
   claim never uses files except [files.read, io.sync_tree, io.rename_new]

@@ -18,6 +18,8 @@ pub type Verdict = passed | failed(LogLine)
 // It fails if no trial could be held, which says nothing about the candidate. `protected` has the
 // store and every simulation's folder.
 pub fn run(simulation: Simulation, protected: [Path]) -> Verdict {
+  claim if succeeds and result is :passed { exercise returned :passed }
+
   memory_limit = simulation.trial.memory_limit else half_of_memory()
   folder = scratch.prepare(simulation)
   child = start(simulation, folder, make_fence(simulation, protected, memory_limit))
