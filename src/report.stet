@@ -3,8 +3,10 @@ import system
 import time
 
 pub fn say(name: Str, message: LogLine) {
-  Log.line("{system.unquoted_line("{time.format(Clock.now().round_down(1s))} {name}")}: {message}")
+  Log.line("{system.unquoted_line("{timestamp(Clock.now())} {name}")}: {message}")
 }
+
+pub fn timestamp(moment: Moment) -> Text { time.format(moment.round_down(1s)).replace(".000", "") }
 
 // Such as 1h2m3s, or 310ms.
 pub fn span(ms: Int) -> LogLine {
@@ -13,4 +15,5 @@ pub fn span(ms: Int) -> LogLine {
 }
 
 expect "{span(3_723_456)}" == "1h2m3s"
+expect timestamp(Moment.from_ms(61_500)) == "1970-01-01T00:01:01Z"
 expect "{span(310)}" == "310ms"

@@ -1,10 +1,9 @@
 // Describes each simulation, and the evidence behind its interval.
 import io
-import time
 import ./config { Config, Simulation }
 import ./coordinator
 import ./record { Record }
-import ./report { span }
+import ./report { span, timestamp }
 
 pub fn describe_all(setup: Config) -> Text {
   is_supervised = coordinator.is_running(setup)
@@ -43,5 +42,5 @@ fn state(known: Record, is_supervised: Bool) -> Text {
 fn newest(simulation: Simulation) -> Text {
   folder = simulation.store.proven(simulation.store.newest() else return "none")
   stat = io.stat(folder) else return "none"
-  "{folder}, from {time.format(stat.modified.moment().round_down(1s))}"
+  "{folder}, from {timestamp(stat.modified.moment())}"
 }

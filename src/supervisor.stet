@@ -29,6 +29,10 @@ const longest_restart_delay = 5m
 const stop_grace = 30s
 
 pub fn Supervisor.run(self) {
+  if (record.load(@simulation.store).hold catch _ { none }) is some(hold) {
+    @say(if hold is :finished { "already finished" } else { "on hold until it's resumed" })
+  }
+
   var delay = 1s
   while not Shutdown.is_requested() {
     made_progress = {

@@ -40,3 +40,6 @@ for file in [Path("slow/toy.ckpt"), proven("slow")[-1] / "toy.ckpt"]:
 assert proven("garbage") == [] and len(coordinator.said("garbage: starting from the beginning")) == 2
 assert Path("checkpoints/garbage/unproven/1/toy.ckpt").exists()
 assert Path("checkpoints/garbage/rejected/checkpoint/toy.ckpt").exists()
+
+again = command("run", "sims.json")
+assert again.returncode == 0 and again.stderr.count("already finished") == 3, again
