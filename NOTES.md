@@ -19,3 +19,26 @@
 4. What's set aside is the whole checkpoint, after the writing has finished, with its holes intact.
 5. Costlier saves never bring my saves closer together, and a crash never spreads them out.
 6. Stopping a simulation on purpose never counts as a crash.
+
+## Other rules
+- The signal goes to the outermost process that catches or blocks it, so a wrapper script is passed
+  over. If there's none, nothing is sent and the save counts as failed.
+- After a failed save or trial, the next comes after the shortest interval. That doubles with each
+  failure in a row, up to the usual interval.
+- The interval runs from the end of a save, but a save waits for the last one's trial. So does a
+  restart after a crash, since that trial may prove a newer checkpoint.
+- A restart waits 1s. That doubles, up to 5m, while runs end with no new proven checkpoint. The
+  coordinator never gives up.
+- A stop has one try at a last checkpoint. Then comes SIGTERM, and SIGKILL 30s later.
+- Holds and finishes outlast the coordinator. `resume` lifts either, and starts no coordinator.
+- Checkpoint files that she put in the folder, or that a finished run left, get a trial before the next
+  start. If they pass, they're the newest. If not, they're left alone and the simulation is held.
+- Files that a crash or a stop left are never tried. They're replaced by the newest proven checkpoint.
+  If there's none, or the coordinator didn't see the run end, they go to unproven/ in the store, which
+  only she empties. With nothing proven, the simulation starts from the beginning.
+- A resume doesn't rewind files that aren't part of the checkpoint, such as logs.
+- A checkpoint with a link that leads out of it is refused.
+- A checkpoint isn't copied or tried unless the store's disk would still have room for another save.
+- In a trial, changes of a file's mode, owner, times or attributes seem to work, but do nothing.
+- One coordinator uses a store at a time.
+- The exit code is 2 for a wrong command line, and 1 for any other failure.
