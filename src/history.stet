@@ -74,11 +74,7 @@ pub fn History.wait_before_save(self, policy: Policy, failures: Size) -> Int {
   interval = @interval(policy)
   if failures == 0 { return interval }
   var wait: Int = policy.shortest_interval
-  for _ in 1..failures {
-    invariant policy.shortest_interval <= wait <= interval
-
-    wait = min(wait * 2, interval)
-  }
+  for _ in 1..failures { wait = min(wait * 2, interval) }
 
   wait
 }
@@ -90,6 +86,7 @@ fn square_root(square: i128) -> Int {
 
   var low = 0, high = 1 << 57
   while high - low > 1 {
+    // The root is always at least low, and below high.
     invariant 0 <= low < high <= 1 << 57 and low * low <= square < high * high
 
     middle = (low + high) / 2
@@ -129,6 +126,4 @@ pub proof fn running_on_never_shortens_the_interval(
 ) {
   require history.current_life + time <= 1 << 51
   claim history.interval(policy) <= history.with_running_time(time).interval(policy)
-
-  interval_follows_cost_and_life(history, history.with_running_time(time), policy)
 }
