@@ -22,7 +22,7 @@
 
 ## Other rules
 - The signal goes to the outermost process that catches or blocks it, so a wrapper script is passed
-  over. If there's none, nothing is sent and the save counts as failed.
+  over. One that blocks every signal needs a thread in sigwait. If there's none, nothing is sent and the save counts as failed.
 - After a failed save or trial, the next comes after the shortest interval. That doubles with each
   failure in a row, up to the usual interval.
 - The interval runs from the end of a save, but a save waits for the last one's trial. So does a

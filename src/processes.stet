@@ -4,14 +4,14 @@ import error
 import exec
 import io
 import system
-import tasks
 import unix { ProcessControl, SignalKind }
 
 data Status {
   pid: Int,
   parent: Int,
-  handled: u64,  // a bit for each signal that it catches, or blocks in order to read it itself
-  memory: Int,   // the bytes that it has in RAM, apart from cached files
+  caught: u64,  // a bit for each signal
+  blocked: u64,
+  memory: Int,  // the bytes that it has in RAM, apart from cached files
 }
 
 fn parse_mask(hex: Str) -> u64? { (try codec.from_hex(hex)).be64(0) }
@@ -28,16 +28,13 @@ fn parse_status(pid: Int, text: Str) -> Status? {
   // A process that's exiting has no lines for memory.
   kilobytes = ["RssAnon", "RssShmem"].sum(name => (fields.get(name) else "").to_int() else 0)
   parent = try (try fields.get("PPid")).to_int()
-  Status { pid, parent, handled: caught | blocked, memory: kilobytes * 1024 }
+  Status { pid, parent, caught, blocked, memory: kilobytes * 1024 }
 }
 
 fn all_processes() -> List<Status> {
   io.list_names("/proc").filter_map(name => {
     pid = try name.to_int()
-
-    // It may have just exited, or be another user's.
-    status = io.read(system.any_path("/proc/{pid}/status")) catch _ { return none }
-    parse_status(pid, status.utf8_lossy())
+    parse_status(pid, read_detail(pid, "status"))
   })
 }
 
@@ -54,7 +51,29 @@ fn descend(processes: [Status], root: Int, is_last: fn(Status) -> Bool) -> List<
   found
 }
 
-fn Status.handles(self, signal: SignalKind) -> Bool { ((@handled >> (signal.number - 1)) & 1) == 1 }
+fn has_signal(mask: u64, signal: SignalKind) -> Bool { ((mask >> (signal.number - 1)) & 1) == 1 }
+
+// A program that blocks the signal reads it when it's ready. But a shell or libc blocks every
+// signal while it forks, which on a busy machine can last, and would then die of this one.
+fn Status.handles(self, signal: SignalKind) -> Bool {
+  if has_signal(@caught, signal) { return true }
+  blocks_everything = has_signal(@blocked, :segv)
+  has_signal(@blocked, signal) and (not blocks_everything or has_thread_in_sigwait(@pid))
+}
+
+fn has_thread_in_sigwait(pid: Int) -> Bool {
+  threads = io.list_names(system.any_path("/proc/{pid}/task")) catch _ { return false }
+  threads.any(thread => read_detail(pid, "task/{thread}/wchan").contains("sigtimedwait"))
+}
+
+// It's empty if the process has just exited, or is hidden from this user.
+fn read_detail(pid: Int, name: Str) -> Text {
+  (io.read(system.any_path("/proc/{pid}/{name}")) catch _ { return "" }).utf8_lossy()
+}
+
+pub fn has_argument(pid: Int, argument: Str) -> Bool {
+  read_detail(pid, "cmdline").split(0).has(argument)
+}
 
 // The outermost processes that handle the signal. So it passes over a wrapper script, which it
 // would kill, and goes to mpirun, which forwards it.
@@ -65,10 +84,7 @@ fn listeners(processes: [Status], root: Int, signal: SignalKind) -> List<Int> {
 
 // Returns false, and sends nothing, if no process is ready for the signal yet.
 pub fn signal_if_handled(root: Int, signal: SignalKind) -> Bool {
-  // It takes two looks, because a shell blocks every signal for a moment as it forks.
   pids = listeners(all_processes(), root, signal)
-  _ = tasks.sleep(20ms)
-  if pids != listeners(all_processes(), root, signal) { return false }
   pids.count(pid => pid > 1 and ProcessControl.signal(pid, signal) is :done) > 0
 }
 

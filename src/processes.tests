@@ -30,4 +30,13 @@ test "a signal that would kill isn't sent" {
 
 test "a signal that's blocked counts as handled" { expect signal_if_handled(10, :rt30) }
 
+test "blocking every signal only counts if a thread is waiting for one" {
+  status = "PPid: 1\nSigBlk: fffffffe7ffbfeff\nSigCgt: {0.hex(16)}\n"
+  Fs.files["/proc/20/status"] = status.into_bytes()
+  Fs.files["/proc/20/task/20/wchan"] = "kernel_clone".bytes
+  expect not signal_if_handled(20, :usr1)
+  Fs.files["/proc/20/task/21/wchan"] = "do_sigtimedwait".bytes
+  expect signal_if_handled(20, :usr1)
+}
+
 test "memory is added up over the descendants" { expect memory_in_use(10) == 33 * 1024 }

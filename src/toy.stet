@@ -114,9 +114,9 @@ fn crashes_now(options: Options) -> Bool {
 
 // The last line has a checksum of the stars, which is the same however often the run restarted.
 pub fn run(options: Options) {
-  var galaxies = if options.restart { Galaxies.load() } else { Galaxies.new() }
-  Console.print("starting at step {galaxies.step}")
   sockets.receive_signals([:usr1], signals => {
+    var galaxies = if options.restart { Galaxies.load() } else { Galaxies.new() }
+    Console.print("starting at step {galaxies.step}")
     while galaxies.step < options.steps {
       if crashes_now(options) { fail error.other("crashed at step {galaxies.step}") }
       galaxies.advance()
@@ -127,7 +127,7 @@ pub fn run(options: Options) {
         "saved {if damage is none { "well" } else { "garbage" }} at step {galaxies.step}"
       )
     }
-  })
 
-  Console.print("merged: {codec.hex(sha256.sha256(bytes.encode(galaxies))[..8])}")
+    Console.print("merged: {codec.hex(sha256.sha256(bytes.encode(galaxies))[..8])}")
+  })
 }

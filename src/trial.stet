@@ -3,6 +3,7 @@ import error
 import exec { ChildId, Exec }
 import io
 import json
+import system
 import tasks
 import unix { Machine }
 import ./config { Simulation }
@@ -50,10 +51,12 @@ fn make_fence(simulation: Simulation, protected: [Path], memory_limit: Int) -> F
   }
 }
 
+fn fence_file(scratch_path: Str) -> Text { "{scratch_path}/fence.json" }
+
 fn start(simulation: Simulation, folder: Path, limits: Fence) -> exec.Child {
   top = simulation.store.scratch()
   io.make_folders("{top}/tmp", durable: false)
-  io.save("{top}/fence.json", json.encode(limits), durable: false)
+  io.save(system.any_path(fence_file(limits.scratch)), json.encode(limits), durable: false)
   options = exec.Start {
     folder,
     output: :file(simulation.store.trial_log(), :truncate),
@@ -66,7 +69,7 @@ fn start(simulation: Simulation, folder: Path, limits: Fence) -> exec.Child {
     ],
   }
 
-  command = exec.any_program("/proc/self/exe", ["confine", "{limits.scratch}/fence.json"])
+  command = exec.any_program("/proc/self/exe", ["confine", fence_file(limits.scratch)])
   processes.start(command, options)
 }
 
@@ -103,6 +106,10 @@ fn exercise(child: ChildId, simulation: Simulation, folder: Path) -> Verdict {
     ending = exec.wait_for_end(child)
     return if ending is :exited(0) { :passed } else { :failed("it {processes.describe(ending)}") }
   }
+
+  // Until it has become the simulation, the child is this program, which blocks most signals.
+  fence_path = fence_file(io.real_path(simulation.store.scratch()))
+  while processes.has_argument(Exec.pid(child), fence_path) and tasks.sleep(20ms) is :woke {}
 
   var pause = trial.run_time
   loop {

@@ -55,6 +55,13 @@ test "a restart passes when it answers the signal with a checkpoint" {
   expect limits.hidden == ["/work/run/restart", "/work/store/merger"]
 }
 
+test "no signal is sent while the fence is still being set up" {
+  pretend(runs_on)
+  words = "main\0confine\0/work/store/merger/scratch/fence.json\0"
+  Fs.files["/proc/{first_child_pid}/cmdline"] = words.bytes
+  expect outcome() == "it took longer than 120s" and Process.sent_signals.is_empty()
+}
+
 test "a restart that hangs fails" {
   pretend(runs_on)
   expect outcome() == "it took longer than 120s"

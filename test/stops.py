@@ -6,7 +6,8 @@ import signal
 from lab import *
 
 # No save falls due, so each one here is the last before a stop.
-configure(toy("a", "--steps", "100000", "--garbage", "0", shortest_interval="1h"))
+configure(toy("a", "--steps", "100000", "--garbage", "0", shortest_interval="1h",
+              trial={"run_time": "1s"}))
 
 
 def wait_until_listening(start):
