@@ -1,7 +1,7 @@
 import exec { Exec, FakeExec, FakeStreams, Script, Scripts }
 import net
 import system { FakeDisk }
-import unix { FakeMachine, Machine }
+import unix { FakeMachine, FakeProcess, Machine, Process, ProcessControl }
 import ./fakes { FakeHoles }
 import ./holes { Holes }
 
@@ -15,6 +15,7 @@ with Fs, Disk, FileInfo, FileControl = disk(),
   Holes = FakeHoles {},
   Exec, Scripts = FakeExec.new(),
   Net = FakeStreams.new(),
+  Process, ProcessControl = FakeProcess.new(),
   Machine = FakeMachine.new()
 
 fn merger() -> Simulation {

@@ -5,7 +5,7 @@ import io
 import json
 import system
 import tasks
-import unix { Machine }
+import unix { Machine, Process }
 import ./config { Simulation }
 import ./copying
 import ./fence { Fence }
@@ -51,6 +51,13 @@ fn make_fence(simulation: Simulation, protected: [Path], memory_limit: Int) -> F
   }
 }
 
+// The same step as the nice command's. At 19, a trial would get 1% of a processor on a machine that
+// the live run keeps busy, and would never finish in time.
+fn low_priority() -> i8 {
+  :ok(own) = Process.priority() else fail error.other("can't tell this program's priority")
+  i8(min(own + 10, 19))
+}
+
 fn fence_file(scratch_path: Str) -> Text { "{scratch_path}/fence.json" }
 
 fn start(simulation: Simulation, folder: Path, limits: Fence) -> exec.Child {
@@ -62,7 +69,7 @@ fn start(simulation: Simulation, folder: Path, limits: Fence) -> exec.Child {
     output: :file(simulation.store.trial_log(), :truncate),
     error: :same_as_output,
     group: :tree(0s),
-    priority: 19,
+    priority: low_priority(),
     env: [
       exec.Variable { name: "TMPDIR", value: "{limits.scratch}/tmp" },
       exec.Variable { name: "CHECKPOINT_TRIAL", value: "1" },

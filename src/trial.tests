@@ -50,9 +50,14 @@ test "a restart passes when it answers the signal with a checkpoint" {
     },
   )
 
-  expect said == "passed" and Exec.start_settings[0].priority == 19
+  expect said == "passed" and Exec.start_settings[0].priority == 10
   limits = json.decode<Fence>(io.read("/work/store/merger/scratch/fence.json"))
   expect limits.hidden == ["/work/run/restart", "/work/store/merger"]
+}
+
+test "a trial's priority is never above the coordinator's" {
+  Process.niceness = 15
+  expect low_priority() == 19
 }
 
 test "no signal is sent while the fence is still being set up" {

@@ -1,5 +1,6 @@
 #!/usr/bin/env python3
 """Gives the coordinator simulations that are awkward to try, written as shell scripts."""
+import os
 from lab import *
 
 here = Path.cwd()
@@ -16,10 +17,11 @@ def script(name, text, **trial):
     return simulation
 
 
+niceness = min(os.nice(0) + 10, 19)
 saves = "trap 'date +%N > out/a.chk' USR1"
 in_trial = 'test -z "$CHECKPOINT_TRIAL" ||'
 configure(
-    script("plain", f'grep -q cooling ../tables; echo $$ >> energy.log; {saves}\n{in_trial} test $(nice) = 19'),
+    script("plain", f'grep -q cooling ../tables; echo $$ >> energy.log; {saves}\n{in_trial} test $(nice) = {niceness}'),
     script("writes", f"echo $$ >> {here}/writes/energy.log; {saves}"),
     script("reads", f"{in_trial} cat {here}/reads/out/a.chk; {saves}"),
     script("hangs", f"{in_trial} exec sleep 100; {saves}", time_limit="1s"),
