@@ -31,15 +31,16 @@ pub fn request(
   timeout: Duration,
 ) -> Saved {
   before = simulation.checkpoint.list(folder)
+  began = Clock.monotonic()
   if not processes.signal_if_handled(Exec.pid(child), simulation.signal) {
     fail NotSaved.not_listening
   }
 
-  patience = Patience { quiet_time: simulation.quiet_time, timeout }
+  patience = Patience { began, quiet_time: simulation.quiet_time, timeout }
   wait_for_writing(folder, simulation.checkpoint, before, patience, () => Exec.has_ended(child))
 }
 
-data Patience { quiet_time: Duration, timeout: Duration }
+data Patience { began: MonotonicTime, quiet_time: Duration, timeout: Duration }
 
 // The writing has finished once something has been written, and then for `quiet_time` nothing has
 // changed or been open for writing. This polls, because inotify misses what other nodes write to a
@@ -51,7 +52,6 @@ fn wait_for_writing(
   patience: Patience,
   has_ended: fn() -> Bool,
 ) -> Saved {
-  began = Clock.monotonic()
   var seen = copy before, cost = 0s
   loop {
     files = checkpoint.list(folder)
@@ -59,7 +59,7 @@ fn wait_for_writing(
 
     // Files that stop changing because their writer died aren't finished.
     if has_ended() { fail NotSaved.ended }
-    elapsed = Clock.monotonic() - began
+    elapsed = Clock.monotonic() - patience.began
     if activity is not none { cost = elapsed }
     if activity is none and elapsed - cost >= patience.quiet_time { return Saved { files, cost } }
     if elapsed >= patience.timeout { fail activity else NotSaved.still_changing }

@@ -9,7 +9,7 @@ fn watch(life: Duration, write: concurrent fn() fails io.Error) -> Saved {
   io.save("old.chk", "from an earlier save")
   (folder, checkpoint) = (io.Folder.open_to_read("."), Selection { patterns: ["*.chk"] })
   (before, death) = (checkpoint.list(folder), Clock.monotonic() + life)
-  patience = Patience { quiet_time: 5s, timeout: 10m }
+  patience = Patience { began: Clock.monotonic(), quiet_time: 5s, timeout: 10m }
   tasks.all(
     () => wait_for_writing(folder, checkpoint, before, patience, () => Clock.monotonic() > death),
     write,

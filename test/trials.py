@@ -25,8 +25,8 @@ configure(
     script("writes", f"echo $$ >> {here}/writes/energy.log; {saves}"),
     script("reads", f"{in_trial} cat {here}/reads/out/a.chk; {saves}"),
     script("hangs", f"{in_trial} exec sleep 100; {saves}", time_limit="1s"),
-    # No single process is over the limit.
-    script("swells", f"""{in_trial} {{ for i in 1 2 3 4; do dd if=/dev/zero bs=40M | sleep 100 & done; wait; }}
+    # No single process is over the limit. Without fullblock, the save signal cuts dd's read short.
+    script("swells", f"""{in_trial} {{ for i in 1 2 3 4; do dd if=/dev/zero bs=40M iflag=fullblock | sleep 100 & done; wait; }}
            {saves}""", memory_limit="100M"),
     script("deaf", ""),
 )
