@@ -11,7 +11,7 @@ data Status {
   parent: Int,
   caught: u64,  // a bit for each signal
   blocked: u64,
-  memory: Int,  // the bytes that it has in RAM, apart from cached files
+  memory: i128,  // the bytes that it has in RAM, apart from cached files
 }
 
 fn parse_mask(hex: Str) -> u64? { (try codec.from_hex(hex)).be64(0) }
@@ -26,7 +26,7 @@ fn parse_status(pid: Int, text: Str) -> Status? {
   blocked = try parse_mask(try fields.get("SigBlk"))
 
   // A process that's exiting has no lines for memory.
-  kilobytes = ["RssAnon", "RssShmem"].sum(name => (fields.get(name) else "").to_int() else 0)
+  kilobytes = ["RssAnon", "RssShmem"].sum(name => i128((fields.get(name) else "").to_int() else 0))
   parent = try (try fields.get("PPid")).to_int()
   Status { pid, parent, caught, blocked, memory: kilobytes * 1024 }
 }
@@ -88,7 +88,7 @@ pub fn signal_if_handled(root: Int, signal: SignalKind) -> Bool {
   pids.count(pid => pid > 1 and ProcessControl.signal(pid, signal) is :done) > 0
 }
 
-pub fn memory_in_use(root: Int) -> Int {
+pub fn memory_in_use(root: Int) -> i128 {
   descend(all_processes(), root, _ => false).sum(process => process.memory)
 }
 

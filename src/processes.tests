@@ -40,3 +40,9 @@ test "blocking every signal only counts if a thread is waiting for one" {
 }
 
 test "memory is added up over the descendants" { expect memory_in_use(10) == 33 * 1024 }
+
+test "an absurd figure for memory doesn't overflow" {
+  status = "PPid: 1\nRssAnon: {Int.max_value()}\nSigBlk: {0.hex(16)}\nSigCgt: {0.hex(16)}\n"
+  Fs.files["/proc/20/status"] = status.into_bytes()
+  expect memory_in_use(20) > Int.max_value()
+}
