@@ -8,6 +8,9 @@
 - **Which stops are deliberate?** Those made through the coordinator, and a simulation's death by
   SIGTERM, SIGINT or SIGHUP, as after a plain `kill`. A batch system or an out-of-memory daemon that
   sends SIGTERM looks the same, so the simulation then waits for her. SIGKILL is a crash.
+- **What does a save that ran out of time cost?** All of `save_timeout`, even if it wrote nothing,
+  since a slow save may write only at its end. So a save that a full disk swallowed spreads out the
+  next five, as a costly one does. A quick retry would break rule 5.
 - **Do simulations outlive the coordinator?** No. They die with it, so that two copies never write
   to one folder. That loses work as a power cut does, so it counts as a crash.
 
@@ -24,7 +27,8 @@
 - The signal goes to the outermost process that catches or blocks it, so a wrapper script is passed
   over. One that blocks every signal needs a thread in sigwait. If there's none, nothing is sent and the save counts as failed.
 - After a failed save or trial, the next comes after the shortest interval. That doubles with each
-  failure in a row, up to the usual interval.
+  failure in a row, up to the usual interval. But a save that ran out of time is followed by the usual
+  interval.
 - The interval runs from the end of a save, but a save waits for the last one's trial. So does a
   restart after a crash, since that trial may prove a newer checkpoint.
 - A restart waits 1s. That doubles, up to 5m, while runs end with no new proven checkpoint. The

@@ -65,20 +65,6 @@ pub fn History.interval(self, policy: Policy) -> Int {
   max(square_root(2 * i128(@save_cost()) * @mean_life(policy)), policy.shortest_interval)
 }
 
-// A failed checkpoint leaves work at risk, so the next try comes soon. The wait doubles with each
-// failure in a row, so that a broken setup doesn't spend all its time saving.
-pub fn History.wait_before_save(self, policy: Policy, failures: Size) -> Int {
-  claim policy.shortest_interval <= result <= @interval(policy)
-  claim if failures == 0 { result == @interval(policy) }
-
-  interval = @interval(policy)
-  if failures == 0 { return interval }
-  var wait: Int = policy.shortest_interval
-  for _ in 1..failures { wait = min(wait * 2, interval) }
-
-  wait
-}
-
 // Rounds down. Int.isqrt is too narrow for the product of two times.
 fn square_root(square: i128) -> Int {
   require 0 <= square < 1 << 114

@@ -43,8 +43,3 @@ test "the longest times don't overflow" {
   history = History { save_costs: [1 << 51], current_life: 1 << 51 }
   expect history.interval(Policy { assumed_life: 1 << 51, shortest_interval: 1 }) == 1 << 52
 }
-
-test "failed checkpoints are retried soon, and then less often" {
-  waits = [0, 1, 2, 3, 7, 500].map(failures => costing(75s).wait_before_save(policy, failures))
-  expect waits.map(wait => wait / 60_000) == [60, 1, 2, 4, 60, 60]
-}

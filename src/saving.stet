@@ -23,6 +23,12 @@ pub NotSaved is Shown {
   }
 }
 
+// A slow save may write nothing until its end, so it looks just like one that will never come.
+pub table is_timeout(reason: NotSaved) -> Bool {
+  :wrote_nothing or :still_open(_) or :still_changing => true
+  :not_listening or :ended                            => false
+}
+
 // `folder` is the simulation's own, or a trial's copy of it.
 pub fn request(
   child: ChildId,
@@ -30,6 +36,8 @@ pub fn request(
   simulation: Simulation,
   timeout: Duration,
 ) -> Saved {
+  claim if succeeds { result.cost <= max(timeout, 0s) }
+
   before = simulation.checkpoint.list(folder)
   began = Clock.monotonic()
   if not processes.signal_if_handled(Exec.pid(child), simulation.signal) {

@@ -11,7 +11,8 @@ import ./history { History }
 import ./processes
 import ./record { Event, Leftovers }
 import ./report { say, span }
-import ./saving
+import ./saving { NotSaved }
+import ./schedule { Attempt, Schedule }
 import ./shutdown { Shutdown, pause, tick }
 
 pub data Supervisor {
@@ -109,25 +110,18 @@ fn Supervisor.start(self, command: Words) -> exec.Child {
   processes.start(exec.any_program(command[0], command[1..]), options)
 }
 
-data Schedule { history: History, last_save: MonotonicTime, failures: Size = 0 }
-
 type Cue = save | stop | ended
 
 // Returns when the run has ended, with whether any of its checkpoints was proven.
 fn Supervisor.keep_checkpointing(self, child: ChildId, history: History) -> Bool {
-  var schedule = Schedule { history, last_save: Clock.monotonic() }, has_proven = false
+  var plan = Schedule { history }, last_save = Clock.monotonic(), has_proven = false
   loop {
-    cue = @wait_for_cue(child, edit schedule)
+    cue = @wait_for_cue(child, edit plan, last_save)
     if cue is :ended { break }
     if cue is :stop { @say("saving once more before it stops") }
-    saved = @save(child)
-    schedule.last_save = Clock.monotonic()
-    if saved is some(save) and checkpoints.vet(@simulation, save.files, @protected) {
-      (schedule.failures, has_proven) = (0, true)
-    } else {
-      schedule.failures += 1
-    }
-
+    (attempt, saved_at) = @checkpoint(child)
+    (plan, last_save) = (plan.after(attempt), saved_at)
+    if attempt.outcome is :proven { has_proven = true }
     if cue is :stop {
       _ = exec.stop(child, :term, stop_grace)
       break
@@ -137,19 +131,24 @@ fn Supervisor.keep_checkpointing(self, child: ChildId, history: History) -> Bool
   has_proven
 }
 
-fn Supervisor.wait_for_cue(self, child: ChildId, edit schedule: Schedule) -> Cue {
+fn Supervisor.wait_for_cue(
+  self,
+  child: ChildId,
+  edit plan: Schedule,
+  last_save: MonotonicTime,
+) -> Cue {
   var is_announced = false
   while not Exec.has_ended(child) {
     if Shutdown.is_requested() { return :stop }
 
-    // If the record can't be read, the evidence that was read last still stands.
+    // If the record can't be read, the evidence that was read last still stands. The plan's own
+    // costs are never older than the record's, which a full disk holds back.
     if (record.load(@simulation.store) catch _ { none }) is some(known) {
       if known.phase is :stopping { return :stop }
-      schedule.history = known.history
+      plan.history = History { ..known.history, save_costs: plan.history.save_costs }
     }
 
-    wait = schedule.history.wait_before_save(@simulation.policy, schedule.failures)
-    left = schedule.last_save + Duration.from_ms(wait) - Clock.monotonic()
+    left = last_save + Duration.from_ms(plan.wait(@simulation.policy)) - Clock.monotonic()
     if left <= 0s { return :save }
     if not replace(edit is_announced, true) { @say("next save in {span(left.ms())}") }
     _ = tasks.sleep(min(left, tick))
@@ -158,18 +157,29 @@ fn Supervisor.wait_for_cue(self, child: ChildId, edit schedule: Schedule) -> Cue
   :ended
 }
 
-fn Supervisor.save(self, child: ChildId) -> saving.Saved? {
+// Asks for a save and tries it. Returns how that went, and when the save was over.
+fn Supervisor.checkpoint(self, child: ChildId) -> (Attempt, MonotonicTime) {
   saved = {
     folder = io.Folder.open_to_read(@simulation.folder)
     saving.request(child, folder, @simulation, @simulation.save_timeout)
   } catch e {
     @say("no checkpoint: {e}")
-    return none
+    if not (e is NotSaved(reason) and saving.is_timeout(reason)) {
+      return (Attempt { outcome: :failed, cost: none }, Clock.monotonic())
+    }
+
+    // It cost at least this much. Without that, the costliest saves would seem to be free.
+    cost = @simulation.save_timeout.ms()
+    _ = @note(:saved(cost))
+    return (Attempt { outcome: :too_slow, cost }, Clock.monotonic())
   }
 
-  @say("saved in {span(saved.cost.ms())}")
-  _ = @note(:saved(saved.cost.ms()))
-  saved
+  cost = saved.cost.ms()
+  @say("saved in {span(cost)}")
+  _ = @note(:saved(cost))
+  saved_at = Clock.monotonic()
+  is_proven = checkpoints.vet(@simulation, saved.files, @protected)
+  (Attempt { outcome: if is_proven { :proven } else { :failed }, cost }, saved_at)
 }
 
 // Records the running time, and how the run ends. It's a task of its own, so that a long copy or

@@ -69,13 +69,19 @@ test "cheap saves come close together" {
 
 test "costly saves spread out" { expect minutes_of_saves(60s, 24h, 30m) == [1, 14, 28] }
 
+// The save timeout is 10 minutes, which is what the slower ones are taken to cost.
+test "a save that runs out of time is followed no sooner than one that's just in time" {
+  (save_time, second) = each((9m, 55), (11m, 59), (30m, 59))
+  expect minutes_of_saves(save_time, 24h, 61m) == [1, second]
+}
+
 test "crashes pull the saves closer" {
   expect minutes_of_saves(4s, 5m, 30m) == [1, 4, 7, 9, 12, 14, 16, 18, 21, 23, 26, 28, 29]
 }
 
 test "a full disk doesn't end the run, and saves go on once there's room" {
   (minutes, _) = tasks.all(
-    () => minutes_of_saves(4s, 24h, 17m),
+    () => minutes_of_saves(4s, 24h, 48m),
     () => {
       _ = tasks.sleep(2m)
       Fs.free_bytes = 0
@@ -87,6 +93,18 @@ test "a full disk doesn't end the run, and saves go on once there's room" {
   expect Log.lines.any(line => line.contains("couldn't update its record"))
   expect Exec.calls.count(call => call[0] == "sim") == 1
 
-  // The second save writes nothing, and is tried again a minute after its 10 minutes are up.
-  expect minutes == [1, 4, 15] and merger().store.newest() == 2
+  // The second save writes nothing in its 10 minutes, just as a slow one might.
+  expect minutes == [1, 4, 46] and merger().store.newest() == 2
+}
+
+test "a cost that can't be recorded still spreads the saves out" {
+  (minutes, _) = tasks.all(
+    () => minutes_of_saves(11m, 24h, 30m),
+    () => {
+      _ = tasks.sleep(30s)
+      Fs.free_bytes = 0
+    },
+  )
+
+  expect minutes == [1] and record.load(merger().store).history.save_costs.is_empty()
 }

@@ -1,0 +1,70 @@
+// How long to wait before the next save, given the evidence and how the latest saves turned out.
+import ./history { History, Millis, Policy }
+
+pub type Outcome =
+  | proven
+  | failed
+  | too_slow  // it ran out of time, as the next one probably would
+
+pub data Attempt { outcome: Outcome, cost: Millis? }
+
+pub data Schedule {
+  history: History = History {},
+  failures: Size = 0,  // in a row
+  is_retry: Bool = false,
+}
+
+pub fn Schedule.after(self, attempt: Attempt) -> Schedule {
+  Schedule {
+    history: if attempt.cost is some(cost) { @history.with_save(cost) } else { copy @history },
+    failures: if attempt.outcome is :proven { 0 } else { @failures + 1 },
+    is_retry: attempt.outcome is :failed,
+  }
+}
+
+// A failed checkpoint leaves work at risk, so the next try comes soon.
+pub fn Schedule.wait(self, policy: Policy) -> Int {
+  claim policy.shortest_interval <= result <= @history.interval(policy)
+  claim if not @is_retry { result == @history.interval(policy) }
+
+  interval = @history.interval(policy)
+  if @is_retry { min(retry_delay(policy, @failures), interval) } else { interval }
+}
+
+// It doubles with each failure in a row, so that a broken setup doesn't spend all its time saving.
+fn retry_delay(policy: Policy, failures: Size) -> Int {
+  claim result >= policy.shortest_interval
+
+  longer_than_any_interval = 1 << 57
+  var delay: Int = policy.shortest_interval
+  for _ in 1..failures { delay = min(delay * 2, longer_than_any_interval) }
+
+  delay
+}
+
+// That includes a save whose cost is what made it run out of time.
+pub proof fn a_costlier_save_never_brings_the_next_one_closer(
+  schedule: Schedule,
+  cheap: Attempt,
+  costly: Attempt,
+  policy: Policy,
+) {
+  require cheap.cost is some(low) and costly.cost is some(high) and low <= high
+  require costly.outcome == cheap.outcome or costly.outcome is :too_slow
+  require schedule.failures < 1 << 56
+  claim schedule.after(cheap).wait(policy) <= schedule.after(costly).wait(policy)
+
+  history.a_costlier_save_never_shortens_the_interval(
+    schedule.history,
+    cheap.cost else 0,
+    costly.cost else 0,
+    policy,
+  )
+}
+
+pub proof fn a_crash_never_puts_off_the_next_save(schedule: Schedule, policy: Policy) {
+  claim Schedule { ..schedule, history: schedule.history.with_crash() }.wait(policy)
+    <= schedule.wait(policy)
+
+  history.a_crash_never_lengthens_the_interval(schedule.history, policy)
+}
