@@ -27,8 +27,8 @@
 - The signal goes to the outermost process that catches or blocks it, so a wrapper script is passed
   over. One that blocks every signal needs a thread in sigwait. If there's none, nothing is sent and the save counts as failed.
 - After a failed save or trial, the next comes after the shortest interval. That doubles with each
-  failure in a row, up to the usual interval. But a save that ran out of time is followed by the usual
-  interval.
+  failure in a row, up to the usual interval. But a save or a trial that ran out of time is followed
+  by the usual interval.
 - The interval runs from the end of a save, but a save waits for the last one's trial. So does a
   restart after a crash, since that trial may prove a newer checkpoint.
 - A restart waits 1s. That doubles, up to 5m, while runs end with no new proven checkpoint. The

@@ -4,36 +4,49 @@ import ./config { Simulation, Words }
 import ./listing { Listing }
 import ./record { Leftovers }
 import ./report { say }
+import ./schedule { Outcome }
 import ./store { Store }
 import ./trial
 
-// Sets these live files aside, and keeps them as proven if a trial passes. Returns whether it did.
-pub fn vet(simulation: Simulation, files: Listing, protected: [Path]) -> Bool {
-  is_proven = try_files(simulation, files, protected) catch e {
+// Sets these live files aside, and keeps them as proven if a trial passes.
+pub fn vet(simulation: Simulation, files: Listing, protected: [Path]) -> Outcome {
+  outcome = try_files(simulation, files, protected) catch e {
     say(simulation.name, "couldn't try the checkpoint: {e}")
-    false
+    Outcome.failed
   }
 
   simulation.store.tidy() catch e { say(simulation.name, "couldn't clean up: {e}") }
-  is_proven
+  outcome
 }
 
-fn try_files(simulation: Simulation, files: Listing, protected: [Path]) -> Bool {
+fn try_files(simulation: Simulation, files: Listing, protected: [Path]) -> Outcome {
   claim before Store.promote(_, _) {
     Store.set_aside returned _ and last trial.run returned :passed
   }
 
   shelf = simulation.store
   shelf.set_aside(io.Folder.open_to_read(simulation.folder), simulation.checkpoint, files)
-  if trial.run(simulation, protected) is :failed(reason) {
-    say(simulation.name, "the checkpoint failed its trial: {reason} (see {shelf.rejected()})")
-    shelf.reject()
-    return false
+  match trial.run(simulation, protected) {
+    :passed => {
+      number = shelf.promote(simulation.keep)
+      say(simulation.name, "checkpoint {number} passed its trial")
+      :proven
+    }
+    :failed(reason) => {
+      reject(simulation, reason)
+      :failed
+    }
+    :too_slow => {
+      reject(simulation, "it took longer than {simulation.trial.time_limit}")
+      :too_slow
+    }
   }
+}
 
-  number = shelf.promote(simulation.keep)
-  say(simulation.name, "checkpoint {number} passed its trial")
-  true
+fn reject(simulation: Simulation, reason: LogLine) {
+  shelf = simulation.store
+  say(simulation.name, "the checkpoint failed its trial: {reason} (see {shelf.rejected()})")
+  shelf.reject() catch e { say(simulation.name, "couldn't keep it: {e}") }
 }
 
 // The user's own checkpoint is in the live folder, and can't be trusted. It's left as it is.
@@ -92,7 +105,7 @@ fn deal_with_leftovers(simulation: Simulation, live: io.Folder, protected: [Path
   match record.load(simulation.store).treatment(fingerprint) {
     :try_them => {
       say(simulation.name, "trying the checkpoint that's already in its folder")
-      if not vet(simulation, files, protected) { fail Unusable {} }
+      if vet(simulation, files, protected) is not :proven { fail Unusable {} }
     }
     :keep_them => move_out(simulation, live)
     :replace_them => {}

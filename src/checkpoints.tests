@@ -49,8 +49,8 @@ fn next_start() -> Text {
 
 test "it resumes from the newest checkpoint that passed" {
   expect next_start() == "sim: nothing"
-  expect vet(merger(), save("1"), []) and vet(merger(), save("22"), [])
-  expect not vet(merger(), save("garbage"), [])
+  expect vet(merger(), save("1"), []) == :proven and vet(merger(), save("22"), []) == :proven
+  expect vet(merger(), save("garbage"), []) == :failed
   crash_after_saving("torn")
   expect next_start() == "sim --restart: 22"
   expect io.list_names(merger().store.folder) == ["proven", "record.json", "rejected"]
@@ -75,7 +75,7 @@ test "a checkpoint of the user's own that fails is left alone" {
 }
 
 test "what's found after the coordinator crashed is kept, but not trusted" {
-  expect vet(merger(), save("1"), [])
+  expect vet(merger(), save("1"), []) == :proven
   note(:starting)
   _ = save("torn, or run by hand")
   expect next_start() == "sim --restart: 1"
@@ -83,7 +83,7 @@ test "what's found after the coordinator crashed is kept, but not trusted" {
 }
 
 test "a power cut during a restore never gets a partial copy trusted" {
-  expect vet(merger(), save("the proven one"), [])
+  expect vet(merger(), save("the proven one"), []) == :proven
   crash_after_saving("torn")
   changes = each(0..=50)
   Disk.power_loss_after = changes
@@ -94,7 +94,7 @@ test "a power cut during a restore never gets a partial copy trusted" {
 }
 
 test "a power cut just after a restore doesn't make the copy look like the user's" {
-  expect vet(merger(), save("the proven one"), [])
+  expect vet(merger(), save("the proven one"), []) == :proven
   crash_after_saving("torn")
   _ = next_start()
   io.sync("/work/run/restart")  // A file's name can reach the disk before its contents do.

@@ -178,8 +178,7 @@ fn Supervisor.checkpoint(self, child: ChildId) -> (Attempt, MonotonicTime) {
   @say("saved in {span(cost)}")
   _ = @note(:saved(cost))
   saved_at = Clock.monotonic()
-  is_proven = checkpoints.vet(@simulation, saved.files, @protected)
-  (Attempt { outcome: if is_proven { :proven } else { :failed }, cost }, saved_at)
+  (Attempt { outcome: checkpoints.vet(@simulation, saved.files, @protected), cost }, saved_at)
 }
 
 // Records the running time, and how the run ends. It's a task of its own, so that a long copy or

@@ -1,4 +1,4 @@
-// These tests follow a run in simulated time. Its trials always pass.
+// These tests follow a run in simulated time. Its trials pass, unless a test says otherwise.
 import exec { FakeExec, FakeStreams, Script, Scripts }
 import sim
 import system { FakeDisk, FakeLog }
@@ -52,10 +52,15 @@ fn play(save_time: Duration, length: Duration) -> List<Int> {
   minutes
 }
 
-fn minutes_of_saves(save_time: Duration, life: Duration, length: Duration) -> List<Int> {
+fn minutes_of_saves(
+  save_time: Duration,
+  life: Duration,
+  length: Duration,
+  trial: Script = Script {},
+) -> List<Int> {
   sim.set_max_delay(0ms)
   Exec.register("sim", Script { steps: [:sleep(life)], code: 1, ignores_signals: true })
-  Exec.register("/proc/self/exe", Script {})
+  Exec.register("/proc/self/exe", trial)
   :ok(lock, _) = Exec.pipe() else panic("the fake has pipes")
   supervisor = Supervisor { simulation: merger(), protected: [], lock: lock.id() }
   tasks.all(() => play(save_time, length), () => supervisor.run()).0
@@ -73,6 +78,13 @@ test "costly saves spread out" { expect minutes_of_saves(60s, 24h, 30m) == [1, 1
 test "a save that runs out of time is followed no sooner than one that's just in time" {
   (save_time, second) = each((9m, 55), (11m, 59), (30m, 59))
   expect minutes_of_saves(save_time, 24h, 61m) == [1, second]
+}
+
+// A trial has to save too, so a costly save can be what makes it run out of time.
+test "a trial that fails is retried soon, but not one that runs out of time" {
+  (trial_time, minutes) = each((1s, "[1, 3, 6, 11]"), (1h, "[1, 14]"))
+  trial = Script { steps: [:sleep(trial_time)], code: 1 }
+  expect "{minutes_of_saves(60s, 24h, 17m, trial)}" == minutes
 }
 
 test "crashes pull the saves closer" {

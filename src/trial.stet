@@ -14,7 +14,7 @@ import ./processes
 import ./saving { NotSaved }
 import ./scratch
 
-pub type Verdict = passed | failed(LogLine)
+pub type Verdict = passed | failed(LogLine) | too_slow
 
 // It fails if no trial could be held, which says nothing about the candidate. `protected` has the
 // store and every simulation's folder.
@@ -30,7 +30,7 @@ pub fn run(simulation: Simulation, protected: [Path]) -> Verdict {
   )
 
   _ = exec.stop(child, :kill, 10s)
-  if breach is some(reason) { :failed(reason) } else { verdict }
+  breach else verdict
 }
 
 fn half_of_memory() -> Int {
@@ -82,16 +82,20 @@ fn start(simulation: Simulation, folder: Path, limits: Fence) -> exec.Child {
 
 // The kernel limits each process's memory, and this limits their total. It returns none when it's
 // canceled.
-fn wait_for_breach(child: ChildId, time_limit: Duration, memory_limit: Int) -> LogLine? {
+fn wait_for_breach(child: ChildId, time_limit: Duration, memory_limit: Int) -> Verdict? {
+  claim result != :passed
+
   deadline = Clock.monotonic() + time_limit
   while tasks.sleep(500ms) is :woke {
-    if Clock.monotonic() >= deadline { return "it took longer than {time_limit}" }
+    if Clock.monotonic() >= deadline { return :too_slow }
     memory = processes.memory_in_use(Exec.pid(child)) catch e {
       if tasks.is_canceled() { break }
-      return "its memory couldn't be measured: {e}"
+      return :failed("its memory couldn't be measured: {e}")
     }
 
-    if memory > memory_limit { return "it used more than {copying.size_text(memory_limit)}" }
+    if memory > memory_limit {
+      return :failed("it used more than {copying.size_text(memory_limit)}")
+    }
   }
 
   none
@@ -132,8 +136,8 @@ fn exercise(child: ChildId, simulation: Simulation, folder: Path) -> Verdict {
       simulation,
       trial.time_limit,
     ) catch NotSaved(reason) {
-      if reason is :not_listening | :ended { continue }
-      return :failed("{reason}")
+      if saving.is_timeout(reason) { return :too_slow }
+      continue
     }
 
     return :passed

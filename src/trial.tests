@@ -37,6 +37,7 @@ fn outcome(command: config.Words? = none) -> Text {
   match run(simulation, ["/work/run", "/work/store"]) {
     :passed => "passed"
     :failed(reason) => "{reason}"
+    :too_slow => "too slow"
   }
 }
 
@@ -64,12 +65,12 @@ test "no signal is sent while the fence is still being set up" {
   pretend(runs_on)
   words = "main\0confine\0/work/store/merger/scratch/fence.json\0"
   Fs.files["/proc/{first_child_pid}/cmdline"] = words.bytes
-  expect outcome() == "it took longer than 120s" and Process.sent_signals.is_empty()
+  expect outcome() == "too slow" and Process.sent_signals.is_empty()
 }
 
 test "a restart that hangs fails" {
   pretend(runs_on)
-  expect outcome() == "it took longer than 120s"
+  expect outcome() == "too slow"
 }
 
 test "a restart that gives up fails, even with exit code 0" {
