@@ -28,7 +28,7 @@
   over. One that blocks every signal needs a thread in sigwait. If there's none, nothing is sent and the save counts as failed.
 - After a failed save or trial, the next comes after the shortest interval. That doubles with each
   failure in a row, up to the usual interval. But a save or a trial that ran out of time is followed
-  by the usual interval.
+  by the usual interval. A retry outlasts the simulation's crash, but not the coordinator's.
 - The interval runs from the end of a save, but a save waits for the last one's trial. So does a
   restart after a crash, since that trial may prove a newer checkpoint.
 - A restart waits 1s. That doubles, up to 5m, while runs end with no new proven checkpoint. The

@@ -4,7 +4,8 @@ import ./history { History, Millis, Policy }
 pub type Outcome =
   | proven
   | failed
-  | too_slow  // it ran out of time, as the next one probably would
+  | too_slow   // it ran out of time, as the next one probably would
+  | cut_short  // the run ended, which says nothing about its saves
 
 pub data Attempt { outcome: Outcome, cost: Millis? }
 
@@ -15,6 +16,7 @@ pub data Schedule {
 }
 
 pub fn Schedule.after(self, attempt: Attempt) -> Schedule {
+  if attempt.outcome is :cut_short { return copy self }
   Schedule {
     history: if attempt.cost is some(cost) { @history.with_save(cost) } else { copy @history },
     failures: if attempt.outcome is :proven { 0 } else { @failures + 1 },
@@ -51,6 +53,7 @@ pub proof fn a_costlier_save_never_brings_the_next_one_closer(
 ) {
   require cheap.cost is some(low) and costly.cost is some(high) and low <= high
   require costly.outcome == cheap.outcome or costly.outcome is :too_slow
+  require cheap.outcome is not :cut_short
   require schedule.failures < 1 << 56
   claim schedule.after(cheap).wait(policy) <= schedule.after(costly).wait(policy)
 

@@ -12,7 +12,7 @@ import ./processes
 import ./record { Event, Leftovers }
 import ./report { say, span }
 import ./saving { NotSaved }
-import ./schedule { Attempt, Schedule }
+import ./schedule { Attempt, Outcome, Schedule }
 import ./shutdown { Shutdown, pause, tick }
 
 pub data Supervisor {
@@ -34,7 +34,8 @@ pub fn Supervisor.run(self) {
     @say(if hold is :finished { "already finished" } else { "on hold until it's resumed" })
   }
 
-  var delay = 1s
+  // The plan outlasts a run, or a crash would put off a retry.
+  var plan = Schedule {}, delay = 1s
   while not Shutdown.is_requested() {
     made_progress = {
       if @is_held() {
@@ -42,7 +43,7 @@ pub fn Supervisor.run(self) {
         continue
       }
 
-      @run_once()
+      @run_once(edit plan)
     } catch e {
       @say("couldn't start it: {e}")
       false
@@ -80,7 +81,7 @@ fn Supervisor.is_held(self) -> Bool {
 }
 
 // Starts the simulation, and returns when it has ended, with whether a new checkpoint was proven.
-fn Supervisor.run_once(self) -> Bool {
+fn Supervisor.run_once(self, edit plan: Schedule) -> Bool {
   command = checkpoints.prepare_start(@simulation, @protected) catch checkpoints.Unusable {} {
     reason = "the checkpoint in its folder couldn't be proven, so mend the trial or move the files"
     _ = record.note(@simulation.store, :held(:blocked(reason)))
@@ -91,9 +92,9 @@ fn Supervisor.run_once(self) -> Bool {
   // That may have taken a long time.
   if Shutdown.is_requested() or @is_held() { return true }
   child = @start(command)
-  history = record.note(@simulation.store, :starting).history
+  plan.history = record.note(@simulation.store, :starting).history
   @say("running as process {Exec.pid(child)}")
-  tasks.all(() => @keep_checkpointing(child.id(), history), () => @keep_time(child.id())).0
+  tasks.all(() => @keep_checkpointing(child.id(), edit plan), () => @keep_time(child.id())).0
 }
 
 fn Supervisor.start(self, command: Words) -> exec.Child {
@@ -113,8 +114,8 @@ fn Supervisor.start(self, command: Words) -> exec.Child {
 type Cue = save | stop | ended
 
 // Returns when the run has ended, with whether any of its checkpoints was proven.
-fn Supervisor.keep_checkpointing(self, child: ChildId, history: History) -> Bool {
-  var plan = Schedule { history }, last_save = Clock.monotonic(), has_proven = false
+fn Supervisor.keep_checkpointing(self, child: ChildId, edit plan: Schedule) -> Bool {
+  var last_save = Clock.monotonic(), has_proven = false
   loop {
     cue = @wait_for_cue(child, edit plan, last_save)
     if cue is :ended { break }
@@ -165,7 +166,8 @@ fn Supervisor.checkpoint(self, child: ChildId) -> (Attempt, MonotonicTime) {
   } catch e {
     @say("no checkpoint: {e}")
     if not (e is NotSaved(reason) and saving.is_timeout(reason)) {
-      return (Attempt { outcome: :failed, cost: none }, Clock.monotonic())
+      outcome: Outcome = if Exec.has_ended(child) { :cut_short } else { :failed }
+      return (Attempt { outcome, cost: none }, Clock.monotonic())
     }
 
     // It cost at least this much. Without that, the costliest saves would seem to be free.

@@ -91,6 +91,16 @@ test "crashes pull the saves closer" {
   expect minutes_of_saves(4s, 5m, 30m) == [1, 4, 7, 9, 12, 14, 16, 18, 21, 23, 26, 28, 29]
 }
 
+// It crashes in minute 5, between the second try and the third.
+test "a crash doesn't put off a retry" {
+  expect minutes_of_saves(60s, 5m, 10m, Script { code: 1 }) == [1, 3, 7]
+}
+
+test "a save that a crash cuts short isn't a failure to retry" {
+  // The first run dies 30s into its second save, and the next has the usual interval.
+  expect minutes_of_saves(60s, 14m + 30s, 20m) == [1, 14]
+}
+
 test "a full disk doesn't end the run, and saves go on once there's room" {
   (minutes, _) = tasks.all(
     () => minutes_of_saves(4s, 24h, 48m),
