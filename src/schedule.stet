@@ -24,6 +24,13 @@ pub fn Schedule.after(self, attempt: Attempt) -> Schedule {
   }
 }
 
+// Whether the attempt is the latest that it knows of.
+pub spec fn Schedule.reflects(self, attempt: Attempt) -> Bool {
+  attempt.outcome is :cut_short
+    or (@is_retry == (attempt.outcome is :failed)
+      and (attempt.cost is none or @history.save_costs.last() == attempt.cost))
+}
+
 // A failed checkpoint leaves work at risk, so the next try comes soon.
 pub fn Schedule.wait(self, policy: Policy) -> Int {
   claim policy.shortest_interval <= result <= @history.interval(policy)

@@ -14,6 +14,7 @@ import ./report { say, span }
 import ./saving { NotSaved }
 import ./schedule { Attempt, Outcome, Schedule }
 import ./shutdown { Shutdown, pause, tick }
+import ./trial
 
 pub data Supervisor {
   simulation: Simulation,
@@ -30,6 +31,11 @@ const longest_restart_delay = 5m
 const stop_grace = 30s
 
 pub fn Supervisor.run(self) {
+  // The live run is only asked to save on cue.
+  claim never uses processes.signal_if_handled except [Supervisor.save, trial.run]
+  claim never uses Supervisor.save except [Supervisor.checkpoint]
+  claim never uses Supervisor.checkpoint except [Supervisor.keep_checkpointing]
+
   if (record.load(@simulation.store).hold catch _ { none }) is some(hold) {
     @say(if hold is :finished { "already finished" } else { "on hold until it's resumed" })
   }
@@ -115,6 +121,20 @@ type Cue = save | stop | ended
 
 // Returns when the run has ended, with whether any of its checkpoints was proven.
 fn Supervisor.keep_checkpointing(self, child: ChildId, edit plan: Schedule) -> Bool {
+  // Each save has a cue of its own.
+  claim before Supervisor.checkpoint(_, _) {
+    last Supervisor.wait_for_cue returned cue
+      and cue is not :ended
+      and Supervisor.wait_for_cue.calls.size == Supervisor.checkpoint.calls.size + 1
+  }
+
+  // The next wait starts from the end of that save, and allows for how it went.
+  claim before Supervisor.wait_for_cue(_, _, used, since) {
+    if last Supervisor.checkpoint returned (attempt, saved_at) {
+      since == saved_at and used.reflects(attempt)
+    }
+  }
+
   var last_save = Clock.monotonic(), has_proven = false
   loop {
     cue = @wait_for_cue(child, edit plan, last_save)
@@ -138,6 +158,15 @@ fn Supervisor.wait_for_cue(
   edit plan: Schedule,
   last_save: MonotonicTime,
 ) -> Cue {
+  claim if result is :save {
+    last Clock.monotonic returned now
+      and now >= last_save + Duration.from_ms(plan.wait(@simulation.policy))
+  }
+
+  // No cost or retry is forgotten meanwhile.
+  claim plan.history.save_costs == old plan.history.save_costs
+  claim plan.is_retry == old plan.is_retry and plan.failures == old plan.failures
+
   var is_announced = false
   while not Exec.has_ended(child) {
     if Shutdown.is_requested() { return :stop }
@@ -160,10 +189,20 @@ fn Supervisor.wait_for_cue(
 
 // Asks for a save and tries it. Returns how that went, and when the save was over.
 fn Supervisor.checkpoint(self, child: ChildId) -> (Attempt, MonotonicTime) {
-  saved = {
-    folder = io.Folder.open_to_read(@simulation.folder)
-    saving.request(child, folder, @simulation, @simulation.save_timeout)
-  } catch e {
+  // A save that runs out of time costs at least as much as any that doesn't.
+  claim every Supervisor.save(_, _) returned saved {
+    result.0.cost == saved.cost.ms() and saved.cost <= max(@simulation.save_timeout, 0s)
+  }
+
+  claim every Supervisor.save(_, _) failed e {
+    if e is NotSaved(:wrote_nothing | :still_open(_) | :still_changing) {
+      result.0.outcome is :too_slow and result.0.cost == @simulation.save_timeout.ms()
+    }
+  }
+
+  claim if trial.run returned :too_slow { result.0.outcome is :too_slow }
+
+  saved = @save(child) catch e {
     @say("no checkpoint: {e}")
     if not (e is NotSaved(reason) and saving.is_timeout(reason)) {
       outcome: Outcome = if Exec.has_ended(child) { :cut_short } else { :failed }
@@ -181,6 +220,11 @@ fn Supervisor.checkpoint(self, child: ChildId) -> (Attempt, MonotonicTime) {
   _ = @note(:saved(cost))
   saved_at = Clock.monotonic()
   (Attempt { outcome: checkpoints.vet(@simulation, saved.files, @protected), cost }, saved_at)
+}
+
+fn Supervisor.save(self, child: ChildId) -> saving.Saved {
+  folder = io.Folder.open_to_read(@simulation.folder)
+  saving.request(child, folder, @simulation, @simulation.save_timeout)
 }
 
 // Records the running time, and how the run ends. It's a task of its own, so that a long copy or

@@ -56,11 +56,11 @@ fn minutes_of_saves(
   save_time: Duration,
   life: Duration,
   length: Duration,
-  trial: Script = Script {},
+  trial_script: Script = Script {},
 ) -> List<Int> {
   sim.set_max_delay(0ms)
   Exec.register("sim", Script { steps: [:sleep(life)], code: 1, ignores_signals: true })
-  Exec.register("/proc/self/exe", trial)
+  Exec.register("/proc/self/exe", trial_script)
   :ok(lock, _) = Exec.pipe() else panic("the fake has pipes")
   supervisor = Supervisor { simulation: merger(), protected: [], lock: lock.id() }
   tasks.all(() => play(save_time, length), () => supervisor.run()).0
@@ -83,8 +83,8 @@ test "a save that runs out of time is followed no sooner than one that's just in
 // A trial has to save too, so a costly save can be what makes it run out of time.
 test "a trial that fails is retried soon, but not one that runs out of time" {
   (trial_time, minutes) = each((1s, "[1, 3, 6, 11]"), (1h, "[1, 14]"))
-  trial = Script { steps: [:sleep(trial_time)], code: 1 }
-  expect "{minutes_of_saves(60s, 24h, 17m, trial)}" == minutes
+  script = Script { steps: [:sleep(trial_time)], code: 1 }
+  expect "{minutes_of_saves(60s, 24h, 17m, script)}" == minutes
 }
 
 test "crashes pull the saves closer" {
