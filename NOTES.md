@@ -11,6 +11,9 @@
 - **What does a save that ran out of time cost?** All of `save_timeout`, even if it wrote nothing,
   since a slow save may write only at its end. So a save that a full disk swallowed spreads out the
   next five, as a costly one does. A quick retry would break rule 5.
+- **May a trial use /dev/shm?** Not unless she sets `trial.shared_memory`. The kernel can't tell a
+  trial's own files there from the live run's, so a code that needs it, as many MPI codes do, fails its
+  trials until she does. By setting it she vouches that no run keeps a file there under a fixed name.
 - **Do simulations outlive the coordinator?** No. They die with it, so that two copies never write
   to one folder. That loses work as a power cut does, so it counts as a crash.
 

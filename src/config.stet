@@ -33,6 +33,7 @@ pub data Trial {
   run_time: Duration,
   time_limit: Duration,
   memory_limit: Int?,
+  shared_memory: Bool,
 }
 
 pub type Words = List<Text>
@@ -90,6 +91,7 @@ data WrittenTrial {
   run_time: Span = "10s",
   time_limit: Span = "15m",
   memory_limit: Memory? = none,
+  shared_memory: Bool = false,
 }
 
 WrittenConfig is Json
@@ -134,6 +136,7 @@ fn WrittenSimulation.resolved(self, base: Str, store: Path) -> Simulation {
       run_time: duration(@trial.run_time),
       time_limit: duration(@trial.time_limit),
       memory_limit: settings.SizeBase.binary.parse_size(@trial.memory_limit else ""),
+      shared_memory: @trial.shared_memory,
     },
     store: Store { folder: resolve(store.display(), @name) },
   }

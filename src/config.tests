@@ -24,7 +24,7 @@ test "paths start from the file's folder, and the rest has defaults" {
   expect simulation.folder.display() == "/here/work/a"
   expect simulation.store.folder.display() == "/here/work/checkpoints/merger"
   expect simulation.signal == :usr1 and simulation.policy.assumed_life == 86_400_000
-  expect simulation.trial.memory_limit is none
+  expect simulation.trial.memory_limit is none and not simulation.trial.shared_memory
 }
 
 test "a trial's limits are read" {

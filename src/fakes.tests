@@ -33,6 +33,7 @@ pub fn merger() -> Simulation {
       run_time: 10s,
       time_limit: 2m,
       memory_limit: 1 << 30,
+      shared_memory: false,
     },
     store: Store { folder: "/work/store/merger" },
   }

@@ -12,9 +12,10 @@ import ./listing
 
 // The paths are absolute, and have no links in them.
 pub data Fence {
-  scratch: Text,          // the only place that it may write, apart from /dev
+  scratch: Text,          // the only place that it may write, apart from devices
   hidden: List<Text>,     // what it can't even read, so that it can't pass on the wrong checkpoint
   protected: List<Text>,  // what it can't write, even if it's in /dev/shm
+  shared_memory: Bool,    // whether the user lets it write the rest of /dev/shm
   memory_limit: Size,
   command: List<Text>,
 }
@@ -39,8 +40,7 @@ pub fn enter(file: Path) {
   Confinement.lower_memory_priority()
 
   readable = all_but("/", fence.hidden)
-  writable = all_but("/dev", fence.protected) + [fence.scratch]
-  Confinement.restrict(as_bytes(readable), as_bytes(writable))
+  Confinement.restrict(as_bytes(readable), as_bytes(fence.writable()))
 
   // A limit on address space would stop GPU and MPI libraries, which reserve far more than they
   // use.
@@ -48,6 +48,21 @@ pub fn enter(file: Path) {
   limit(:core, 0)
   reason = exec.replace(exec.any_program(program, fence.command[1..]))
   fail error.other("can't run {program}: {reason}")
+}
+
+// Landlock can't tell a trial's new files in /dev/shm from the live run's, so it's all or nothing.
+fn Fence.writable(self) -> List<Text> {
+  shared_memory = if @shared_memory { all_but("/dev/shm", @protected) } else { [] }
+  [@scratch, terminals] + devices() + shared_memory
+}
+
+// It only ever holds devices, and a launcher such as mpirun makes new ones there.
+const terminals: Text = "/dev/pts"
+
+// Such as /dev/null and the GPUs. The rest of /dev has disks, and folders for ordinary files.
+fn devices() -> List<Text> {
+  entries = io.walk("/dev", below => below is not "shm" | "pts", on_failure: (_, _) => {})
+  entries.filter(entry => entry.stat.kind is :char_device).map(entry => "/dev/{entry.name}")
 }
 
 fn limit(resource: Resource, most: Int) {

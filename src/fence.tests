@@ -24,6 +24,29 @@ test "exactly the files that aren't excluded are allowed" {
   }
 }
 
+test "in /dev a trial may write only devices, and shared memory if she says so" {
+  for name in ["zero", "dri/card0", "shm/rows", "shm/run/params"] { Fs.files["/dev/{name}"] = [] }
+  fence = Fence {
+    scratch: "/w/scratch",
+    hidden: [],
+    protected: ["/dev/shm/run"],
+    shared_memory: each(false, true),
+    memory_limit: 1,
+    command: [],
+  }
+
+  writable = fence.writable()
+  for file in ["/w/scratch/x", "/dev/zero", "/dev/dri/card0", "/dev/pts/7"] {
+    expect is_below(file, writable)
+  }
+
+  for file in ["/w/a/x", "/dev/new", "/dev/mqueue/new", "/dev/shm/run/params"] {
+    expect not is_below(file, writable)
+  }
+
+  expect is_below("/dev/shm/rows", writable) == fence.shared_memory
+}
+
 test "an old kernel is refused" {
   Confinement.landlock_version.answer_next(each(0, 2))
   expect check_kernel() fails error.Error { .. }

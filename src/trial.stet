@@ -46,6 +46,7 @@ fn make_fence(simulation: Simulation, protected: [Path], memory_limit: Int) -> F
     scratch: io.real_path(simulation.store.scratch()),
     hidden: roots.map(name => "{live}/{name}") + [io.real_path(simulation.store.folder)],
     protected: protected.filter(path => io.exists(path)).map(path => io.real_path(path)),
+    shared_memory: simulation.trial.shared_memory,
     memory_limit,
     command: simulation.trial.command else simulation.restart,
   }

@@ -22,6 +22,19 @@ def toy(name, *options, **fields):
     }
 
 
+def script(name, text, **trial):
+    """A simulation behind a wrapper, which SIGUSR1 would kill."""
+    start = ["sh", "-c", "sh ./sim.sh; exit $?"]
+    simulation = toy(name, start=start, restart=start, checkpoint=["out/*.chk"])
+    simulation["trial"].update(trial)
+    Path(name, "out").mkdir()
+    Path(name, "sim.sh").write_text(f"set -e\n{text}\nwhile :; do sleep 0.05; done\n")
+    return simulation
+
+
+saves = "trap 'date +%N > out/a.chk' USR1"
+
+
 def configure(*simulations):
     Path("sims.json").write_text(json.dumps({"simulations": simulations}))
 

@@ -6,19 +6,7 @@ from lab import *
 here = Path.cwd()
 Path("tables").write_text("cooling\n")
 
-
-def script(name, text, **trial):
-    """A simulation behind a wrapper, which SIGUSR1 would kill."""
-    start = ["sh", "-c", "sh ./sim.sh; exit $?"]
-    simulation = toy(name, start=start, restart=start, checkpoint=["out/*.chk"])
-    simulation["trial"].update(trial)
-    Path(name, "out").mkdir()
-    Path(name, "sim.sh").write_text(f"set -e\n{text}\nwhile :; do sleep 0.05; done\n")
-    return simulation
-
-
 niceness = min(os.nice(0) + 10, 19)
-saves = "trap 'date +%N > out/a.chk' USR1"
 in_trial = 'test -z "$CHECKPOINT_TRIAL" ||'
 configure(
     script("plain", f'grep -q cooling ../tables; echo $$ >> energy.log; {saves}\n{in_trial} test $(nice) = {niceness}'),
