@@ -33,6 +33,24 @@ pub fn check_kernel() {
 // this, and becomes the fence's command. It only ever fails.
 pub fn enter(file: Path) {
   claim before exec.replace(_, _) { Confinement.restrict returned _ }
+  claim never uses exec.Exec.spawn except [exec.replace, Confinement]
+
+  // The kernel is given just what the file's fence allows.
+  claim before Confinement.restrict(may_read, may_write) {
+    any settings.json_file<Fence>(from, _) returned given {
+      from == file
+        and (any Fence.writable(of) returned paths { of == given and may_write == as_bytes(paths) })
+        and (any all_but(_, left_out) returned paths {
+          left_out == given.hidden and may_read == as_bytes(paths)
+        })
+    }
+  }
+
+  claim before exec.replace(_, _) {
+    any settings.json_file<Fence>(_, _) returned given {
+      limit(:heap, given.memory_limit) returned _
+    }
+  }
 
   fence = settings.json_file<Fence>(file)
   [program, ..] = fence.command else fail error.other("the fence has no command")
@@ -52,8 +70,31 @@ pub fn enter(file: Path) {
 
 // Landlock can't tell a trial's new files in /dev/shm from the live run's, so it's all or nothing.
 fn Fence.writable(self) -> List<Text> {
+  claim if succeeds {
+    every path in result {
+      path == @scratch
+        or path == "/dev/pts"
+        or is_device(path)
+        or (@shared_memory and is_unprotected_memory(path, @protected))
+    }
+  }
+
   shared_memory = if @shared_memory { all_but("/dev/shm", @protected) } else { [] }
   [@scratch, terminals] + devices() + shared_memory
+}
+
+spec fn is_device(path: Str) -> Bool {
+  any io.walk(_, _, _) returned entries {
+    any entry in entries {
+      entry.stat.kind is :char_device and path == "/dev/{entry.name}"
+    }
+  }
+}
+
+spec fn is_unprotected_memory(path: Str, protected: [Text]) -> Bool {
+  any all_but(top, left_out) returned paths {
+    top == "/dev/shm" and left_out == protected and paths.has(path)
+  }
 }
 
 // It only ever holds devices, and a launcher such as mpirun makes new ones there.

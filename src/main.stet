@@ -1,5 +1,6 @@
 // Tells long simulations when to save, and trusts a checkpoint only after a trial restart.
 import cli
+import exec { Exec }
 import io
 import ./checkpoints
 import ./config { Config }
@@ -8,13 +9,18 @@ import ./fence
 import ./record
 import ./status
 import ./store
+import ./supervisor
 import ./toy
+import ./trial
 
 // Nothing gets round the claims on these functions.
 claim never uses store.Store.promote except [checkpoints.try_files]
 claim never uses store.Store.publish except [store.Store.promote]
 claim never uses store.Store.retire except [store.Store.promote]
 claim never uses store.Store.restore except [checkpoints.prepare_start]
+
+// A program is only ever started as the live run, or as a trial inside its fence.
+claim never uses Exec.spawn except [supervisor.Supervisor.start, trial.run, fence.enter]
 
 // Tells long simulations when to save, and trusts a checkpoint only after a trial restart.
 type Invocation =

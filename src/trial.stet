@@ -21,6 +21,16 @@ pub type Verdict = passed | failed(LogLine) | too_slow
 pub fn run(simulation: Simulation, protected: [Path]) -> Verdict {
   claim if succeeds and result is :passed { exercise returned :passed }
 
+  // All that it starts is this program's `confine`, on a fence that it has just written.
+  claim never uses Exec.spawn except [exec.start]
+  claim before exec.start(command, _) {
+    last make_fence(simulation, protected, _) returned limits
+      and command == exec.any_program("/proc/self/exe", ["confine", fence_file(limits.scratch)])
+      and last io.save(file, contents, _) returned _
+      and file == system.any_path(fence_file(limits.scratch))
+      and contents == json.encode(limits)
+  }
+
   memory_limit = simulation.trial.memory_limit else half_of_memory()
   folder = scratch.prepare(simulation)
   child = start(simulation, folder, make_fence(simulation, protected, memory_limit))
@@ -39,6 +49,17 @@ fn half_of_memory() -> Int {
 }
 
 fn make_fence(simulation: Simulation, protected: [Path], memory_limit: Int) -> Fence {
+  claim if succeeds {
+    any io.real_path(of) returned path {
+      of == simulation.store.scratch() and result.scratch == path
+    }
+  }
+
+  claim if succeeds { result.shared_memory == simulation.trial.shared_memory }
+  claim if succeeds {
+    result.command == (simulation.trial.command else simulation.restart)
+  }
+
   live = io.real_path(simulation.folder)
   names = simulation.checkpoint.list(io.Folder.open_to_read(simulation.store.candidate())).names()
   roots = names.keys().filter(name => not names.has(listing.parent_of(name)))
