@@ -45,7 +45,7 @@ fn try_files(simulation: Simulation, files: Listing, protected: [Path]) -> Outco
 
 fn reject(simulation: Simulation, reason: LogLine) {
   shelf = simulation.store
-  say(simulation.name, "the checkpoint failed its trial: {reason} (see {shelf.rejected()})")
+  say(simulation.name, "the checkpoint failed its trial: {reason} (see {shelf.path(:rejected)})")
   shelf.reject() catch e { say(simulation.name, "couldn't keep it: {e}") }
 }
 

@@ -113,17 +113,15 @@ pub fn Record.treatment(self, fingerprint: Str) -> Treatment {
   }
 }
 
-fn file_in(store: Store) -> Path { "{store.folder}/record.json" }
-
 fn decode(store: Store, saved: [u8]?) -> Record {
   contents = saved else return Record {}
   json.decode_saved<Record>(contents) catch e {
-    fail error.other("{file_in(store)} is damaged: {e}")
+    fail error.other("{store.path(:record)} is damaged: {e}")
   }
 }
 
 pub fn load(store: Store) -> Record {
-  saved = io.read(file_in(store)) catch io.Error { reason: :missing, .. } { return Record {} }
+  saved = io.read(store.path(:record)) catch io.Error { reason: :missing, .. } { return Record {} }
   decode(store, saved)
 }
 
@@ -132,7 +130,7 @@ pub fn load(store: Store) -> Record {
 pub fn note(store: Store, event: Event) -> Record {
   var latest = Record {}
   io.make_folders(store.folder)
-  io.update(file_in(store), saved => {
+  io.update(store.path(:record), saved => {
     latest = decode(store, saved).after(event)
     json.encode(latest).into_bytes()
   })

@@ -10,7 +10,7 @@ import ./listing { Selection }
 pub fn prepare(simulation: Simulation) -> Path {
   store = simulation.store
   live = io.Folder.open_to_read(simulation.folder)
-  candidate = io.Folder.open_to_read(store.candidate())
+  candidate = io.Folder.open_to_read(store.path(:candidate))
   checkpoint = listing.everything.list(candidate)
   left_out = Selection { patterns: simulation.checkpoint.patterns + simulation.trial.skip.patterns }
   rest = left_out.list_the_rest(live)
@@ -19,7 +19,7 @@ pub fn prepare(simulation: Simulation) -> Path {
   copying.check_room(store.folder, 3 * checkpoint.allocated() + rest.allocated())
 
   live_path = io.real_path(simulation.folder)
-  mirror = io.Folder.open_or_create("{store.scratch()}/root")
+  mirror = io.Folder.open_or_create(store.path(:mirror))
   link_surroundings(mirror, live_path)
   copy_of_live = mirror.subfolder(live_path[1..])
   copying.copy_all(candidate, copy_of_live, checkpoint)

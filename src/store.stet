@@ -16,25 +16,46 @@ pub StillWriting is Shown {
   fn text(self) -> LogLine { "the files changed while they were being copied" }
 }
 
-// The checkpoint that has been set aside, and is waiting for its trial.
-pub fn Store.candidate(self) -> Path { "{@folder}/candidate" }
+// What the store may replace or remove at any time. None of it is in proven/.
+pub type Spare =
+  | candidate  // the checkpoint that has been set aside, and is waiting for its trial
+  | scratch
+  | mirror
+  | fence
+  | trial_log
+  | rejected
+  | rejected_checkpoint
+  | rejected_log
+  | trash
+  | output_log
+  | record
 
-pub fn Store.scratch(self) -> Path { "{@folder}/scratch" }
-
-pub fn Store.trial_log(self) -> Path { "{@folder}/trial.log" }
-
-pub fn Store.rejected(self) -> Path { "{@folder}/rejected" }
+pub fn Store.path(self, spare: Spare) -> Path {
+  match spare {
+    :candidate => "{@folder}/candidate"
+    :scratch => "{@folder}/scratch"
+    :mirror => "{@folder}/scratch/root"
+    :fence => "{@folder}/scratch/fence.json"
+    :trial_log => "{@folder}/trial.log"
+    :rejected => "{@folder}/rejected"
+    :rejected_checkpoint => "{@folder}/rejected/checkpoint"
+    :rejected_log => "{@folder}/rejected/trial.log"
+    :trash => "{@folder}/trash"
+    :output_log => "{@folder}/output.log"
+    :record => "{@folder}/record.json"
+  }
+}
 
 pub fn Store.proven(self, number: Int) -> Path { "{@folder}/proven/{number.zero_pad(6)}" }
 
-fn Store.trash(self) -> Path { "{@folder}/trash" }
+fn Store.unproven(self, number: Int) -> Path { "{@folder}/unproven/{number}" }
 
 // Makes the folders, and removes whatever a crash left half done.
 pub fn Store.tidy(self) {
   io.make_folders("{@folder}/proven")
-  io.remove_tree(@candidate(), durable: false)
-  io.remove_tree(@scratch(), durable: false)
-  io.remove_tree(@trash(), durable: false)
+  io.remove_tree(@path(:candidate), durable: false)
+  io.remove_tree(@path(:scratch), durable: false)
+  io.remove_tree(@path(:trash), durable: false)
 }
 
 pub fn Store.proven_numbers(self) -> List<Size> {
@@ -67,7 +88,7 @@ pub fn Store.set_aside(self, live: io.Folder, checkpoint: Selection, files: List
 
   @tidy()
   copying.check_room(@folder, 2 * files.allocated())  // That leaves room for the next save.
-  copying.copy_all(live, io.Folder.open_or_create(@candidate()), files)
+  copying.copy_all(live, io.Folder.open_or_create(@path(:candidate)), files)
   if checkpoint.list(live) != files { fail StillWriting {} }
 }
 
@@ -93,31 +114,31 @@ fn Store.publish(self) -> Size {
   claim before io.rename_new(from, _, _) { io.sync_tree(from) returned _ }
   claim if succeeds {
     any io.rename_new(from, to, durable) returned _ {
-      durable and from == @candidate() and to == @proven(result)
+      durable and from == @path(:candidate) and to == @proven(result)
     }
   }
 
   claim never uses files except [files.read, io.sync_tree, io.rename_new]
 
   number = (@newest() else 0) + 1
-  candidate = @candidate()
+  candidate = @path(:candidate)
   io.sync_tree(candidate)
   io.rename_new(candidate, @proven(number))
   number
 }
 
 fn Store.retire(self, number: Size) {
-  io.rename_new(@proven(number), @trash())
-  io.remove_tree(@trash(), durable: false)
+  io.rename_new(@proven(number), @path(:trash))
+  io.remove_tree(@path(:trash), durable: false)
 }
 
 // Keeps the latest failure to be looked at, with what its trial printed.
 pub fn Store.reject(self) {
-  io.remove_tree(@rejected(), durable: false)
-  io.make_folders(@rejected(), durable: false)
-  io.rename(@candidate(), "{@rejected()}/checkpoint", durable: false)
-  if io.exists(@trial_log()) {
-    io.rename(@trial_log(), "{@rejected()}/trial.log", durable: false)
+  io.remove_tree(@path(:rejected), durable: false)
+  io.make_folders(@path(:rejected), durable: false)
+  io.rename(@path(:candidate), @path(:rejected_checkpoint), durable: false)
+  if io.exists(@path(:trial_log)) {
+    io.rename(@path(:trial_log), @path(:rejected_log), durable: false)
   }
 }
 
@@ -143,13 +164,13 @@ pub fn Store.move_out_unproven(self, live: io.Folder, checkpoint: Selection) -> 
   if not files.has_files() { return none }
 
   var number = 1
-  while io.exists("{@folder}/unproven/{number}") { number += 1 }
-  place: Path = "{@folder}/unproven/{number}"
+  while io.exists(@unproven(number)) { number += 1 }
+  place = @unproven(number)
   @tidy()
-  copying.copy_all(live, io.Folder.open_or_create(@candidate()), files)
-  io.sync_tree(@candidate())
+  copying.copy_all(live, io.Folder.open_or_create(@path(:candidate)), files)
+  io.sync_tree(@path(:candidate))
   io.make_folders("{@folder}/unproven")
-  io.rename_new(@candidate(), place)
+  io.rename_new(@path(:candidate), place)
   for entry in files.entries {
     if entry.kind is not :folder(_) { live.remove(entry.name) }
   }

@@ -37,6 +37,14 @@ fn proven_versions() -> Text {
   store.proven_numbers().map(number => version_in(store.proven(number))).join(" ")
 }
 
+test "nothing that's spare is in proven/, or has it inside" {
+  prove_version(1)
+  path = store.path(each(Spare.all))
+  expect not io.is_within(path, "store/proven") and not io.is_within(store.proven(1), path)
+  expect io.is_within(path, "store") and io.is_within(store.proven(1), "store/proven")
+  expect not io.is_within(store.unproven(1), "store/proven")
+}
+
 test "the newest are kept" {
   for version in 1..=4 { prove_version(version, keep: 2) }
   expect proven_versions() == "3 4" and store.newest() == 4

@@ -106,7 +106,7 @@ fn Supervisor.run_once(self, edit plan: Schedule) -> Bool {
 fn Supervisor.start(self, command: Words) -> exec.Child {
   options = exec.Start {
     folder: @simulation.folder,
-    output: :file("{@simulation.store.folder}/output.log", :append),
+    output: :file(@simulation.store.path(:output_log), :append),
     error: :same_as_output,
     // All its processes end with it, or with the coordinator. Until they have, the lock that they
     // were given keeps another coordinator from starting a second copy.

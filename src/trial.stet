@@ -3,7 +3,6 @@ import error
 import exec { ChildId, Exec }
 import io
 import json
-import system
 import tasks
 import unix { Machine, Process }
 import ./config { Simulation }
@@ -27,7 +26,7 @@ pub fn run(simulation: Simulation, protected: [Path]) -> Verdict {
     last make_fence(simulation, protected, _) returned limits
       and command == exec.any_program("/proc/self/exe", ["confine", fence_file(limits.scratch)])
       and last io.save(file, contents, _) returned _
-      and file == system.any_path(fence_file(limits.scratch))
+      and file == simulation.store.path(:fence)
       and contents == json.encode(limits)
   }
 
@@ -51,7 +50,7 @@ fn half_of_memory() -> Int {
 fn make_fence(simulation: Simulation, protected: [Path], memory_limit: Int) -> Fence {
   claim if succeeds {
     any io.real_path(of) returned path {
-      of == simulation.store.scratch() and result.scratch == path
+      of == simulation.store.path(:scratch) and result.scratch == path
     }
   }
 
@@ -61,10 +60,11 @@ fn make_fence(simulation: Simulation, protected: [Path], memory_limit: Int) -> F
   }
 
   live = io.real_path(simulation.folder)
-  names = simulation.checkpoint.list(io.Folder.open_to_read(simulation.store.candidate())).names()
+  names =
+    simulation.checkpoint.list(io.Folder.open_to_read(simulation.store.path(:candidate))).names()
   roots = names.keys().filter(name => not names.has(listing.parent_of(name)))
   Fence {
-    scratch: io.real_path(simulation.store.scratch()),
+    scratch: io.real_path(simulation.store.path(:scratch)),
     hidden: roots.map(name => "{live}/{name}") + [io.real_path(simulation.store.folder)],
     protected: protected.filter(path => io.exists(path)).map(path => io.real_path(path)),
     shared_memory: simulation.trial.shared_memory,
@@ -83,12 +83,12 @@ fn low_priority() -> i8 {
 fn fence_file(scratch_path: Str) -> Text { "{scratch_path}/fence.json" }
 
 fn start(simulation: Simulation, folder: Path, limits: Fence) -> exec.Child {
-  top = simulation.store.scratch()
+  top = simulation.store.path(:scratch)
   io.make_folders("{top}/tmp", durable: false)
-  io.save(system.any_path(fence_file(limits.scratch)), json.encode(limits), durable: false)
+  io.save(simulation.store.path(:fence), json.encode(limits), durable: false)
   options = exec.Start {
     folder,
-    output: :file(simulation.store.trial_log(), :truncate),
+    output: :file(simulation.store.path(:trial_log), :truncate),
     error: :same_as_output,
     group: :tree(0s),
     priority: low_priority(),
@@ -141,7 +141,7 @@ fn exercise(child: ChildId, simulation: Simulation, folder: Path) -> Verdict {
   }
 
   // Until it has become the simulation, the child is this program, which blocks most signals.
-  fence_path = fence_file(io.real_path(simulation.store.scratch()))
+  fence_path = fence_file(io.real_path(simulation.store.path(:scratch)))
   while processes.has_argument(Exec.pid(child), fence_path) and tasks.sleep(20ms) is :woke {}
 
   var pause = trial.run_time

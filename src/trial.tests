@@ -53,6 +53,9 @@ test "a restart passes when it answers the signal with a checkpoint" {
 
   expect said == "passed" and Exec.start_settings[0].priority == 10
   limits = json.decode<Fence>(io.read("/work/store/merger/scratch/fence.json"))
+  expect Exec.calls == [["/proc/self/exe", "confine", "/work/store/merger/scratch/fence.json"]]
+  expect limits.scratch == "/work/store/merger/scratch" and not limits.shared_memory
+  expect limits.protected == ["/work/run", "/work/store"] and limits.memory_limit == 1 << 30
   expect limits.hidden == ["/work/run/restart", "/work/store/merger"]
 }
 
