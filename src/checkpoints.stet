@@ -10,6 +10,9 @@ import ./trial
 
 // Sets these live files aside, and keeps them as proven if a trial passes.
 pub fn vet(simulation: Simulation, files: Listing, protected: [Path]) -> Outcome {
+  // The live folder is only read. Supervisor.run's claims rule out the other ways to change it.
+  claim before io.Folder.open_to_edit(path) { simulation.store.is_spare(path) }
+
   outcome = try_files(simulation, files, protected) catch e {
     say(simulation.name, "couldn't try the checkpoint: {e}")
     Outcome.failed

@@ -16,6 +16,20 @@ pub fn copy_all(from: io.Folder, to: io.Folder, files: Listing) {
 }
 
 pub fn copy_entry(from: io.Folder, to: io.Folder, entry: Entry) {
+  // It only adds to a Folder, and never opens a path to change it.
+  claim never uses files except [
+    files.read,
+    Holes,
+    io.Folder.make_folders,
+    io.Folder.create_new,
+    make_link,
+    io.File.resize,
+    io.File.write_at,
+    io.File.close,
+    Disk.copy_range,
+    file_details.set_metadata,
+  ]
+
   parent = listing.parent_of(entry.name)
   if parent != "" { to.make_folders(parent, durable: false) }
   match entry.kind {
@@ -27,6 +41,8 @@ pub fn copy_entry(from: io.Folder, to: io.Folder, entry: Entry) {
 }
 
 pub fn make_link(top: io.Folder, path: Str, target: Str) {
+  claim never uses files except [files.read, FileControl.any_link_in]
+
   top.with_parent(path, (folder, name) => {
     (target_bytes, name_bytes) = (system.raw_name_bytes(target), system.raw_name_bytes(name))
     if FileControl.any_link_in(target_bytes, folder.handle, name_bytes) is :failed(e) { fail e }

@@ -4,6 +4,7 @@ import exec { Exec }
 import io
 import ./checkpoints
 import ./config { Config }
+import ./confinement { Confinement }
 import ./coordinator
 import ./fence
 import ./record
@@ -18,6 +19,18 @@ claim never uses store.Store.promote except [checkpoints.try_files]
 claim never uses store.Store.publish except [store.Store.promote]
 claim never uses store.Store.retire except [store.Store.promote]
 claim never uses store.Store.restore except [checkpoints.prepare_start]
+
+claim never uses files except [
+  files.read,
+  supervisor.Supervisor.run,
+  record.note,
+  io.make_folders,
+  io.lock,
+  io.Folder.open_to_edit,
+  exec.replace,
+  toy.run,
+  Confinement,
+]
 
 // A program is only ever started as the live run, or as a trial inside its fence.
 claim never uses Exec.spawn except [supervisor.Supervisor.start, trial.run, fence.enter]

@@ -128,6 +128,9 @@ pub fn load(store: Store) -> Record {
 // Saves the event durably, and returns the new record. The coordinator's tasks and the user's
 // commands take turns.
 pub fn note(store: Store, event: Event) -> Record {
+  claim before io.update(path, _) { path == store.path(:record) }
+  claim never uses files except [files.read, io.make_folders, io.update]
+
   var latest = Record {}
   io.make_folders(store.folder)
   io.update(store.path(:record), saved => {

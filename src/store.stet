@@ -46,6 +46,17 @@ pub fn Store.path(self, spare: Spare) -> Path {
   }
 }
 
+pub spec fn Store.is_spare(self, path: Path) -> Bool {
+  any spare: Spare { path == @path(spare) }
+}
+
+// Whether it's a proven checkpoint that a newer one has safely replaced.
+pub spec fn Store.is_superseded(self, path: Path) -> Bool {
+  any Store.publish(of) returned newer {
+    of == self and any older: Size { older < newer and path == @proven(older) }
+  }
+}
+
 pub fn Store.proven(self, number: Int) -> Path { "{@folder}/proven/{number.zero_pad(6)}" }
 
 fn Store.unproven(self, number: Int) -> Path { "{@folder}/unproven/{number}" }

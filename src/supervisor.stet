@@ -7,6 +7,7 @@ import system
 import tasks
 import ./checkpoints
 import ./config { Simulation, Words }
+import ./copying
 import ./history { History }
 import ./processes
 import ./record { Event, Leftovers }
@@ -35,6 +36,50 @@ pub fn Supervisor.run(self) {
   claim never uses processes.signal_if_handled except [Supervisor.save, trial.run]
   claim never uses Supervisor.save except [Supervisor.checkpoint]
   claim never uses Supervisor.checkpoint except [Supervisor.keep_checkpointing]
+
+  // A proven checkpoint is only ever touched to retire it, once a newer one is safe.
+  claim before io.rename_new(from, _, _) {
+    @simulation.store.is_spare(from) or @simulation.store.is_superseded(from)
+  }
+
+  claim before io.rename(from, to, _) {
+    @simulation.store.is_spare(from) and @simulation.store.is_spare(to)
+  }
+
+  claim before io.remove_tree(path, _) { @simulation.store.is_spare(path) }
+  claim before io.save(path, _, _) { @simulation.store.is_spare(path) }
+  claim before io.update(path, _) { @simulation.store.is_spare(path) }
+  claim before exec.start(_, options) {
+    options.output is :file(path, _)
+      and @simulation.store.is_spare(path)
+      and options.error is :same_as_output
+  }
+
+  // A Folder can only change what's below it, and only if it was opened in one of these ways.
+  claim before io.Folder.open_or_create(path) { @simulation.store.is_spare(path) }
+  claim before io.Folder.open_to_edit(path) {
+    path == @simulation.folder or @simulation.store.is_spare(path)
+  }
+
+  claim never uses files except [
+    files.read,
+    io.make_folders,
+    io.sync_tree,
+    io.rename_new,
+    io.rename,
+    io.remove_tree,
+    io.save,
+    io.update,
+    exec.start,
+    io.Folder.open_or_create,
+    io.Folder.open_to_edit,
+    io.Folder.make_folders,
+    io.Folder.remove,
+    io.Folder.remove_tree,
+    io.Folder.sync_all,
+    copying.copy_entry,
+    copying.make_link,
+  ]
 
   if (record.load(@simulation.store).hold catch _ { none }) is some(hold) {
     @say(if hold is :finished { "already finished" } else { "on hold until it's resumed" })
