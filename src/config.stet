@@ -145,11 +145,21 @@ fn WrittenSimulation.resolved(self, base: Str, store: Path) -> Simulation {
 fn overlap(a: Path, b: Path) -> Bool { io.is_within(a, b) or io.is_within(b, a) }
 
 fn Simulation.check(self, store: Path, earlier: [Simulation]) {
-  if overlap(@folder, store) { fail error.other("{@name}: its folder overlaps the store") }
+  // Its own part of the store may be a link to somewhere else.
+  if overlap(@folder, store) or overlap(@folder, @store.folder) {
+    fail error.other("{@name}: its folder overlaps the store")
+  }
+
   for other in earlier {
     if other.name == @name { fail error.other("two simulations are named {@name}") }
     if overlap(@folder, other.folder) {
       fail error.other("{@name}: its folder overlaps that of {other.name}")
+    }
+
+    if overlap(@store.folder, other.store.folder)
+        or overlap(@store.folder, other.folder)
+        or overlap(@folder, other.store.folder) {
+      fail error.other("{@name} and {other.name}: one's store overlaps the other's files")
     }
   }
 

@@ -56,3 +56,16 @@ test "folders are kept apart, however they're spelled" {
   expect complaint([merger, disc.replace(`"a"`, `"b"`)]).contains("overlaps that of merger")
   expect complaint([merger, disc.replace(`"a"`, `"ab"`)]) == "none"
 }
+
+// A resume clears out a live folder, and each supervisor clears out its own store.
+test "a link can't put one's store in a live folder, or in another's store" {
+  disc = merger.replace("merger", "disc").replace(`"a"`, `"b"`)
+  for folder in ["a", "b"] { io.make_folders("work/{folder}/out") }
+  (name, other) = each(("merger", "disc"), ("disc", "merger"))
+  io.make_folders("work/checkpoints/{other}")
+  file_details.make_symlink(
+    system.any_path(each("../a/out", "../b/out", other)),
+    "work/checkpoints/{name}",
+  )
+  expect complaint([merger, disc]).contains("overlaps")
+}
