@@ -27,6 +27,11 @@ fn try_files(simulation: Simulation, files: Listing, protected: [Path]) -> Outco
     Store.set_aside returned _ and last trial.run returned :passed
   }
 
+  // What's promoted is the very copy that was tried.
+  claim before trial.run(_, _) { Store.set_aside returned _ }
+  claim before Store.set_aside(_, _, _, _) { trial.run never called }
+  claim if succeeds and result is :proven { Store.promote returned _ }
+
   shelf = simulation.store
   shelf.set_aside(io.Folder.open_to_read(simulation.folder), simulation.checkpoint, files)
   match trial.run(simulation, protected) {
@@ -65,6 +70,9 @@ pub fn prepare_start(simulation: Simulation, protected: [Path]) -> Words {
     (Store.restore returned _ and result == simulation.restart)
       or (last Store.newest returned none and result == simulation.start)
   }
+
+  // No newer one is proven after the choice is made.
+  claim before vet(_, _, _) { Store.restore never called }
 
   (shelf, checkpoint) = (simulation.store, simulation.checkpoint)
   live = io.Folder.open_to_edit(simulation.folder)

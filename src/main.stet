@@ -20,6 +20,14 @@ claim never uses store.Store.publish except [store.Store.promote]
 claim never uses store.Store.retire except [store.Store.promote]
 claim never uses store.Store.restore except [checkpoints.prepare_start]
 
+claim never uses io.rename_new except [
+  store.Store.publish,
+  store.Store.retire,
+  store.Store.move_out_unproven,
+]
+
+claim never uses supervisor.Supervisor.start except [supervisor.Supervisor.run_once]
+
 claim never uses files except [
   files.read,
   supervisor.Supervisor.run,

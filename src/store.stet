@@ -139,6 +139,8 @@ fn Store.publish(self) -> Size {
 }
 
 fn Store.retire(self, number: Size) {
+  claim before io.rename_new(_, to, _) { @is_spare(to) }
+
   io.rename_new(@proven(number), @path(:trash))
   io.remove_tree(@path(:trash), durable: false)
 }
@@ -155,6 +157,14 @@ pub fn Store.reject(self) {
 
 // Replaces the live checkpoint with a copy of a proven one. It's safe to repeat after a crash.
 pub fn Store.restore(self, number: Size, live: io.Folder, checkpoint: Selection) {
+  claim before copying.copy_all(from, _, _) {
+    any io.Folder.open_to_read(path) returned opened {
+      path == @proven(number) and identical(opened, from)
+    }
+  }
+
+  claim if succeeds { copying.copy_all returned _ }
+
   proven = io.Folder.open_to_read(@proven(number))
   files = listing.everything.list(proven)
   if not files.has_files() { fail error.other("{@proven(number)} has been emptied") }
@@ -171,6 +181,10 @@ pub fn Store.restore(self, number: Size, live: io.Folder, checkpoint: Selection)
 // Clears the way for a start from the beginning. With no proven checkpoint, the live files may be
 // all that's left of the work, so they're kept. Returns where, if there were any.
 pub fn Store.move_out_unproven(self, live: io.Folder, checkpoint: Selection) -> Path? {
+  claim before io.rename_new(_, to, _) {
+    any number: Int { to == @unproven(number) }
+  }
+
   files = checkpoint.list(live)
   if not files.has_files() { return none }
 

@@ -133,6 +133,10 @@ fn Supervisor.is_held(self) -> Bool {
 
 // Starts the simulation, and returns when it has ended, with whether a new checkpoint was proven.
 fn Supervisor.run_once(self, edit plan: Schedule) -> Bool {
+  claim before Supervisor.start(_, words) {
+    last checkpoints.prepare_start returned prepared and words == prepared
+  }
+
   command = checkpoints.prepare_start(@simulation, @protected) catch checkpoints.Unusable {} {
     reason = "the checkpoint in its folder couldn't be proven, so mend the trial or move the files"
     _ = record.note(@simulation.store, :held(:blocked(reason)))
