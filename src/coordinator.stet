@@ -63,10 +63,19 @@ fn watch_for_the_end(setup: Config, signals: sockets.SignalQueue) {
       some(_) => {
         Log.line("saving and stopping every simulation. Ctrl-C stops them without waiting")
         Shutdown.request()
+        mark_as_stopping(setup)
       }
       none => if setup.simulations.all(each => has_finished(each)) { Shutdown.request() }
     }
   }
+}
+
+// A second Ctrl-C may come before the supervisors notice the first, and mustn't look like a crash.
+// They do this too, and report a failure. The limit keeps a locked record from holding it up.
+fn mark_as_stopping(setup: Config) {
+  _ = tasks.map(setup.simulations, simulation => {
+    _ = tasks.limit_waits(3s, () => record.note(simulation.store, :shutting_down)) catch _ {}
+  })
 }
 
 // Its supervisor reports a record that can't be read.

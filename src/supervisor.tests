@@ -130,3 +130,21 @@ test "a cost that can't be recorded still spreads the saves out" {
 
   expect minutes == [1] and record.load(merger().store).history.save_costs.is_empty()
 }
+
+// The first save is from 60s to 125s, and its trial takes a minute. It ignores SIGTERM, so each run
+// ends by SIGKILL, as a crash might.
+test "a stop isn't a crash, whatever it interrupts" {
+  (moment, is_hold) = (each(0s, 30s, 60s, 90s, 122s, 150s, 200s), each(true, false))
+  _ = tasks.all(
+    () => minutes_of_saves(60s, 24h, if is_hold { 6m } else { moment }, Script {
+      steps: [:sleep(1m)],
+    }),
+    () => if is_hold and tasks.sleep(moment) is :woke {
+      _ = record.note(merger().store, :held(:stopped))
+    },
+  )
+
+  known = record.load(merger().store)
+  expect known.crashes == 0 and known.history.lives.is_empty() and known.phase == :idle
+  expect (known.hold is not none) == is_hold and Exec.calls.count(call => call[0] == "sim") <= 1
+}

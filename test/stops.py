@@ -57,3 +57,13 @@ coordinator = Coordinator()
 coordinator.wait_for("resuming from checkpoint 2")
 coordinator.pid("a")
 assert record("a")["crashes"] == 0 and record("a")["history"]["lives"] == []
+
+# Nor does it count if she's too quick for the supervisor, which looks five times a second.
+for _ in range(5):
+    coordinator.process.send_signal(signal.SIGINT)
+    coordinator.wait_for("saving and stopping")
+    coordinator.process.send_signal(signal.SIGINT)
+    coordinator.exit_code()
+    coordinator = Coordinator()
+    coordinator.pid("a")
+    assert record("a")["crashes"] == 0
