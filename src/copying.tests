@@ -41,6 +41,28 @@ test "only the data is written, with or without the kernel's help"
   expect io.read("b/sparse") == contents
 }
 
+type Layout = List<Bool> where it.size <= 8
+
+// Each block is data or a hole, and the last may be short.
+test "any layout of holes is copied exactly" (layout: Layout, shortfall: u8) {
+  var contents = List<u8>(), extents = List<Extent>(), data_size = 0
+  for index, is_data in layout {
+    size = if index == layout.size - 1 { 4096 - Int(shortfall) } else { 4096 }
+    if is_data {
+      extents.push(Extent { start: contents.size, end: contents.size + size })
+      data_size += size
+    }
+
+    contents.grow_by(size, if is_data { u8(index + 1) } else { 0 })
+  }
+
+  io.make_folders("a")
+  io.save("a/sparse", contents)
+  free_before = Fs.free_bytes
+  with Holes = FakeHoles { extents } { copy_a_to_b() }
+  expect io.read("b/sparse") == contents and free_before - Fs.free_bytes == data_size
+}
+
 test "a copy that runs out of room fails" {
   Fs.files["a/file"] = List.filled(10_000, u8(1))
   Fs.free_bytes = 5000

@@ -1,3 +1,5 @@
+import glue
+import sim
 import ./config { Simulation, Trial }
 import ./history { Policy }
 import ./holes { Extent, Holes }
@@ -8,7 +10,8 @@ import ./store { Store }
 pub data FakeHoles { extents: List<Extent> = [Extent { start: 0, end: 1 << 40 }] }
 
 pub FakeHoles is Holes {
-  fn next_data(self, _path: [u8], from: Size) -> Extent? {
+  fn next_data(self, _path: [u8], from: Size) -> Extent? fails glue.LibraryError {
+    if sim.should_fail("holes") { fail glue.LibraryError { message: "input/output error" } }
     extent = try @extents.first_where(extent => extent.end > from)
     Extent { start: max(extent.start, from), end: extent.end }
   }

@@ -60,6 +60,14 @@ fn wait_for_writing(
   patience: Patience,
   has_ended: fn() -> Bool,
 ) -> Saved {
+  claim if succeeds {
+    last activity_in(_, before, _, files) returned none and files == result.files
+  }
+
+  claim if succeeds {
+    last Clock.monotonic returned now and now - patience.began - result.cost >= patience.quiet_time
+  }
+
   var seen = copy before, cost = 0s
   loop {
     files = checkpoint.list(folder)
@@ -80,6 +88,12 @@ fn wait_for_writing(
 
 // Why the save can't have finished, if there's a reason.
 fn activity_in(folder: io.Folder, before: Listing, seen: Listing, files: Listing) -> NotSaved? {
+  claim if succeeds and result is none {
+    files == seen
+      and files.has_writes_since(before)
+      and io.Folder.is_open_for_writing never returned some(true)
+  }
+
   if not files.has_writes_since(before) { return :wrote_nothing }
   if files != seen { return :still_changing }
   for entry in files.entries {

@@ -92,6 +92,9 @@ pub fn Store.newest(self) -> Size? {
 // Copies `files` to be the candidate, provided that they're still the whole checkpoint afterward.
 pub fn Store.set_aside(self, live: io.Folder, checkpoint: Selection, files: Listing) {
   claim if succeeds { last Selection.list returned after and after == files }
+  claim before Selection.list(_, _) {
+    any copying.copy_all(_, _, copied) returned _ { copied == files }
+  }
 
   if files.outward_link() is some(link) {
     fail error.other("the link {link} leads out of the checkpoint")

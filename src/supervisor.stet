@@ -249,6 +249,10 @@ fn Supervisor.checkpoint(self, child: ChildId) -> (Attempt, MonotonicTime) {
     }
   }
 
+  claim before checkpoints.vet(_, files, _) {
+    last Supervisor.save returned saved and files == saved.files
+  }
+
   claim if trial.run returned :too_slow { result.0.outcome is :too_slow }
 
   saved = @save(child) catch e {
