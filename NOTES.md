@@ -4,7 +4,8 @@
 - **When has a trial restart succeeded?** A restart command normally runs for weeks, and one that
   hangs on a bad file looks just like one that works. So being alive isn't enough: the restarted
   copy has to answer the save signal with a new checkpoint. She can give a trial command of her own
-  instead, which has to exit with 0.
+  instead, which has to exit with 0. A restart that quietly starts over on a bad file still passes,
+  since nothing that's true of every code tells it from a real one. Should a trial command be required?
 - **Which stops are deliberate?** Those made through the coordinator, and a simulation's death by
   SIGTERM, SIGINT or SIGHUP, as after a plain `kill`. A batch system or an out-of-memory daemon that
   sends SIGTERM looks the same, so the simulation then waits for her. SIGKILL is a crash.
