@@ -37,6 +37,11 @@ pub fn request(
   timeout: Duration,
 ) -> Saved {
   claim if succeeds { result.cost <= max(timeout, 0s) }
+  claim if succeeds {
+    any wait_for_writing(_, _, _, used, _) returned saved {
+      saved == result and used.quiet_time == simulation.quiet_time
+    }
+  }
 
   before = simulation.checkpoint.list(folder)
   began = Clock.monotonic()
@@ -92,6 +97,10 @@ fn activity_in(folder: io.Folder, before: Listing, seen: Listing, files: Listing
     files == seen
       and files.has_writes_since(before)
       and io.Folder.is_open_for_writing never returned some(true)
+  }
+
+  claim if succeeds and result is none {
+    every entry in files.entries { io.Folder.is_open_for_writing(path: entry.name) returned _ }
   }
 
   if not files.has_writes_since(before) { return :wrote_nothing }

@@ -212,6 +212,11 @@ fn Supervisor.wait_for_cue(
       and now >= last_save + Duration.from_ms(plan.wait(@simulation.policy))
   }
 
+  claim if result is :stop {
+    Shutdown.is_requested returned true
+      or (last record.load returned known and known.phase is :stopping)
+  }
+
   // No cost or retry is forgotten meanwhile.
   claim plan.history.save_costs == old plan.history.save_costs
   claim plan.is_retry == old plan.is_retry and plan.failures == old plan.failures
@@ -276,6 +281,8 @@ fn Supervisor.checkpoint(self, child: ChildId) -> (Attempt, MonotonicTime) {
 }
 
 fn Supervisor.save(self, child: ChildId) -> saving.Saved {
+  claim if succeeds { last saving.request returned saved and saved == result }
+
   folder = io.Folder.open_to_read(@simulation.folder)
   saving.request(child, folder, @simulation, @simulation.save_timeout)
 }
