@@ -24,6 +24,11 @@ pub data Details {
   changed: FileTime,  // unlike `modified`, a program can't set this back
 }
 
+// Comparing these is how a write is noticed, so they hold nothing that the disk changes by itself.
+claim every a: Details, b: Details {
+  if (a.size, a.mode, a.modified, a.changed) == (b.size, b.mode, b.modified, b.changed) { a == b }
+}
+
 // Each folder comes before what's in it. Sockets, pipes and devices are left out.
 pub data Listing { entries: List<Entry> = [] }
 
