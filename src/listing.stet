@@ -18,7 +18,6 @@ pub type Mode = Int where 0 <= it <= 0o777
 
 pub data Details {
   size: Int,
-  allocated: Int,  // the bytes that it takes on the disk, which leaves out its holes
   mode: Mode,
   modified: FileTime,
   changed: FileTime,  // unlike `modified`, a program can't set this back
@@ -79,13 +78,8 @@ fn kind_of(top: io.Folder, name: Str) -> Kind? {
   found = try file_details.metadata_in(top, name)
   mode = found.mode & 0o777
   match found.kind {
-    :file => :file(Details {
-      size: found.size,
-      allocated: found.blocks * 512,
-      mode,
-      modified: found.modified,
-      changed: found.changed,
-    })
+    :file =>
+      :file(Details { size: found.size, mode, modified: found.modified, changed: found.changed })
     :folder => :folder(mode)
     :link => :link(system.decode_file_name(file_details.link_target_in(top, name)))
     else => none
@@ -96,8 +90,19 @@ pub fn Listing.has_files(self) -> Bool { @entries.any(entry => entry.kind is not
 
 pub fn Listing.names(self) -> Set<Text> { Set.of(@entries.map(entry => entry.name)) }
 
-pub fn Listing.allocated(self) -> Int {
-  @entries.sum(entry => if entry.kind is :file(details) { details.allocated } else { 0 })
+// The bytes that the files take on the disk now, which leaves out their holes.
+pub fn Listing.allocated(self, top: io.Folder) -> Int {
+  var total = 0
+  for entry in @entries {
+    if entry.kind is not :file(_) { continue }
+    found = file_details.metadata_in(top, entry.name) catch io.Error { reason: :missing, .. } {
+      continue
+    }
+
+    total += (found?.blocks else 0) * 512
+  }
+
+  total
 }
 
 // Whether a file is new or has changed. Removing old ones doesn't count, as that's not yet a save.

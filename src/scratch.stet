@@ -16,7 +16,7 @@ pub fn prepare(simulation: Simulation) -> Path {
   rest = left_out.list_the_rest(live)
 
   // The trial saves a checkpoint of its own, and the live run needs room for its next.
-  copying.check_room(store.folder, 3 * checkpoint.allocated() + rest.allocated())
+  copying.check_room(store.folder, 3 * checkpoint.allocated(candidate) + rest.allocated(live))
 
   live_path = io.real_path(simulation.folder)
   mirror = io.Folder.open_or_create(store.path(:mirror))

@@ -101,7 +101,7 @@ pub fn Store.set_aside(self, live: io.Folder, checkpoint: Selection, files: List
   }
 
   @tidy()
-  copying.check_room(@folder, 2 * files.allocated())  // That leaves room for the next save.
+  copying.check_room(@folder, 2 * files.allocated(live))  // That leaves room for the next save.
   copying.copy_all(live, io.Folder.open_or_create(@path(:candidate)), files)
   if checkpoint.list(live) != files { fail StillWriting {} }
 }
