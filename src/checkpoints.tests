@@ -1,4 +1,5 @@
 import exec { Exec, FakeExec, FakeStreams, Script, Scripts }
+import file_details
 import net
 import system { FakeDisk }
 import unix { FakeMachine, FakeProcess, Machine, Process, ProcessControl }
@@ -100,4 +101,13 @@ test "a power cut just after a restore doesn't make the copy look like the user'
   io.sync("/work/run/restart")  // A file's name can reach the disk before its contents do.
   Disk.restart(each(0..10))
   expect next_start() == "sim --restart: the proven one" and merger().store.newest() == 1
+}
+
+test "her checkpoint isn't started over on, though a link to another disk hides it" {
+  io.make_folders("/big/out/restart")
+  io.save("/big/out/restart/0", "three weeks")
+  file_details.make_symlink("/big/out", "/work/run/out")
+  var simulation = merger()
+  simulation.checkpoint.patterns = ["out/restart"]
+  expect prepare_start(simulation, []) fails Unusable { .. }
 }
