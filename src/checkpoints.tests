@@ -111,3 +111,22 @@ test "her checkpoint isn't started over on, though a link to another disk hides 
   simulation.checkpoint.patterns = ["out/restart"]
   expect prepare_start(simulation, []) fails Unusable { .. }
 }
+
+test "wherever a link leads, files that the simulation would find aren't overlooked" {
+  (link, below) = each(("out", "/deep/restart"), ("out/deep", "/restart"), ("out/deep/restart", ""))
+  up = "../".repeat(link.count("/"))
+  (target, real) = each(
+    (Text("/big"), Text("/big")),
+    ("{up}../big", "/work/big"),
+    ("{up}kept/on/this/disk", "/work/run/kept/on/this/disk"),
+  )
+
+  io.make_folders(system.any_path("/work/run/{listing.parent_of(link)}"))
+  io.make_folders(system.any_path("{real}{below}"))
+  io.save(system.any_path("{real}{below}/0"), "three weeks")
+  file_details.make_symlink(system.any_path(target), system.any_path("/work/run/{link}"))
+  var simulation = merger()
+  simulation.checkpoint.patterns = [each("out/deep/restart", "o*/*/re*", "*/deep/restart/0")]
+  expect prepare_start(simulation, []) fails Unusable { .. }
+  expect io.read_text("/work/run/out/deep/restart/0") == "three weeks"
+}
