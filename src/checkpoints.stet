@@ -57,8 +57,8 @@ fn reject(simulation: Simulation, reason: LogLine) {
   shelf.reject() catch e { say(simulation.name, "couldn't keep it: {e}") }
 }
 
-// The user's own checkpoint is in the live folder, and can't be trusted. It's left as it is.
-pub data Unusable {}
+// The live folder needs the user's attention before a start. It's left as it is.
+pub data Unusable { reason: Text }
 
 // Readies the live folder, and returns the command that goes on from there.
 pub fn prepare_start(simulation: Simulation, protected: [Path]) -> Words {
@@ -76,6 +76,10 @@ pub fn prepare_start(simulation: Simulation, protected: [Path]) -> Words {
 
   (shelf, checkpoint) = (simulation.store, simulation.checkpoint)
   live = io.Folder.open_to_edit(simulation.folder)
+  if checkpoint.link_in_the_way(live) is some(link) {
+    fail Unusable { reason: "{link} is a link, so a checkpoint behind it wouldn't be seen" }
+  }
+
   shelf.tidy()
   deal_with_leftovers(simulation, live, protected)
 
@@ -116,7 +120,10 @@ fn deal_with_leftovers(simulation: Simulation, live: io.Folder, protected: [Path
   match record.load(simulation.store).treatment(fingerprint) {
     :try_them => {
       say(simulation.name, "trying the checkpoint that's already in its folder")
-      if vet(simulation, files, protected) is not :proven { fail Unusable {} }
+      if vet(simulation, files, protected) is :proven { return }
+      fail Unusable {
+        reason: "the checkpoint in its folder couldn't be proven, so mend the trial or move the files",
+      }
     }
     :keep_them => move_out(simulation, live)
     :replace_them => {}

@@ -71,7 +71,7 @@ test "a checkpoint of the user's own is tried and adopted" {
 
 test "a checkpoint of the user's own that fails is left alone" {
   _ = save("garbage")
-  expect next_start() fails Unusable {}
+  expect next_start() fails Unusable { .. }
   expect io.read_text("/work/run/restart/0") == "garbage"
 }
 

@@ -46,10 +46,42 @@ pub fn Selection.covers(self, name: Str) -> Bool {
 }
 
 pub fn Selection.list(self, top: io.Folder) -> Listing {
-  var listing = Listing {}
-  listing.add_below(top, "", name => @patterns.any(pattern => agrees(pattern, name)))
+  var listing = @list_with_the_way(top)
   listing.entries.retain(entry => @covers(entry.name))
   listing
+}
+
+// Also lists what's on the way to the selected names, such as "output".
+fn Selection.list_with_the_way(self, top: io.Folder) -> Listing {
+  var listing = Listing {}
+  listing.add_below(top, "", name => @patterns.any(pattern => agrees(pattern, name)))
+  listing
+}
+
+// The first link that a selected name could be behind. Links aren't followed, so it would be
+// missed.
+pub fn Selection.link_in_the_way(self, top: io.Folder) -> Text? {
+  for entry in @list_with_the_way(top).entries {
+    :link(target) = entry.kind else continue
+    if @covers(entry.name) { continue }
+    if destination(entry.name, target) is some(other) and @treats_alike(entry.name, other) {
+      continue
+    }
+
+    if io.stat(system.any_path("{top.name}/{entry.name}"))?.kind is some(:folder) {
+      return entry.name
+    }
+  }
+
+  none
+}
+
+// Whether all that's selected below `link` would be below `other` too, as with latest and step5 in
+// "*/restart".
+fn Selection.treats_alike(self, link: Str, other: Str) -> Bool {
+  other != ""
+    and other.count("/") == link.count("/")
+    and @patterns.all(pattern => agrees(pattern, other) or not agrees(pattern, link))
 }
 
 pub fn Selection.list_the_rest(self, top: io.Folder) -> Listing {

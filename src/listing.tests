@@ -50,3 +50,14 @@ test "a link has to stay inside the checkpoint" {
 expect destination("a/link", "./b//c") == "a/b/c"
 expect destination("a/link", "../../b") is none
 expect destination("link", "/etc") is none
+
+test "a link that hides no selected file isn't in the way" {
+  for (target, link) in [("out", "latest"), ("params", "input"), ("gone", "dangling")] {
+    file_details.make_symlink(system.any_path(target), "run/{link}")
+  }
+
+  top = io.Folder.open_to_read("run")
+  expect Selection { patterns: ["*/restart"] }.link_in_the_way(top) is none
+  expect checkpoint.link_in_the_way(top) is none
+  expect Selection { patterns: ["latest/restart"] }.link_in_the_way(top) == "latest"
+}

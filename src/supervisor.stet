@@ -137,8 +137,9 @@ fn Supervisor.run_once(self, edit plan: Schedule) -> Bool {
     last checkpoints.prepare_start returned prepared and words == prepared
   }
 
-  command = checkpoints.prepare_start(@simulation, @protected) catch checkpoints.Unusable {} {
-    reason = "the checkpoint in its folder couldn't be proven, so mend the trial or move the files"
+  command = checkpoints.prepare_start(
+    @simulation, @protected,
+  ) catch checkpoints.Unusable { reason } {
     _ = record.note(@simulation.store, :held(:blocked(reason)))
     @say("on hold: {system.unquoted_line(reason)}")
     return true
