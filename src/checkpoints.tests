@@ -1,3 +1,4 @@
+import error
 import exec { Exec, FakeExec, FakeStreams, Script, Scripts }
 import file_details
 import net
@@ -101,6 +102,27 @@ test "a power cut just after a restore doesn't make the copy look like the user'
   io.sync("/work/run/restart")  // A file's name can reach the disk before its contents do.
   Disk.restart(each(0..10))
   expect next_start() == "sim --restart: the proven one" and merger().store.newest() == 1
+}
+
+test "a backup that she puts in after a restore has failed is tried and adopted" {
+  expect vet(merger(), save("1"), []) == :proven
+  crash_after_saving("torn")
+  io.remove_tree("{merger().store.proven(1)}/restart")
+  expect next_start() fails error.Error { .. }
+  io.remove(merger().store.proven(1))
+  _ = save("from her backup")
+  expect next_start() == "sim --restart: from her backup"
+}
+
+test "what she puts in after a power cut during a restore isn't lost" {
+  expect vet(merger(), save("the proven one"), []) == :proven
+  crash_after_saving("torn")
+  Disk.power_loss_after = each(0..=50)
+  _ = next_start() catch _ { "" }
+  Disk.restart(0)
+  _ = save("a week by hand")
+  _ = next_start()
+  expect Fs.files.any((_, contents) => contents == "a week by hand")
 }
 
 test "her checkpoint isn't started over on, though a link to another disk hides it" {
