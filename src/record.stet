@@ -105,6 +105,9 @@ pub type Treatment = try_them | keep_them | replace_them
 
 // Files that a dying run may have torn never get a trial, since one might pass by luck.
 pub fn Record.treatment(self, fingerprint: Str) -> Treatment {
+  // Nothing is thrown away but the very files that the coordinator saw a run or a restore leave.
+  claim if result is :replace_them { @leftovers is :ours(left) and left == fingerprint }
+
   match @leftovers {
     :finished_work => :try_them
     :ours(left) => if left == fingerprint { :replace_them } else { :try_them }
