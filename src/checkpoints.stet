@@ -91,7 +91,12 @@ pub fn prepare_start(simulation: Simulation, protected: [Path]) -> Words {
   }
 
   _ = record.note(shelf, :left(:being_replaced))
-  shelf.restore(number, live, checkpoint)
+  shelf.restore(number, live, checkpoint) catch e {
+    // Or each further try would keep the last one's partial copy.
+    _ = record.note(shelf, :left(own_leftovers(simulation))) catch _ {}
+    fail e
+  }
+
   _ = record.note(shelf, :left(own_leftovers(simulation)))
   say(simulation.name, "resuming from checkpoint {number}")
   simulation.restart

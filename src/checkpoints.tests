@@ -114,6 +114,15 @@ test "a backup that she puts in after a restore has failed is tried and adopted"
   expect next_start() == "sim --restart: from her backup"
 }
 
+test "a restore that fails halfway leaves nothing that has to be kept" {
+  expect vet(merger(), save("the proven one"), []) == :proven
+  crash_after_saving("torn")
+  Disk.copy_range.answer_next(:failed(:full))
+  expect next_start() fails io.Error { reason: :full, .. }
+  expect next_start() == "sim --restart: the proven one"
+  expect not io.exists("/work/store/merger/unproven")
+}
+
 test "what she puts in after a power cut during a restore isn't lost" {
   expect vet(merger(), save("the proven one"), []) == :proven
   crash_after_saving("torn")

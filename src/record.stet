@@ -25,8 +25,8 @@ pub type Hold = stopped | finished | blocked(reason: Text)
 pub type Leftovers =
   | finished_work            // they're the user's, or those of a run that went to its end
   | ours(fingerprint: Text)  // a stop, a crash or a restore left files like these
-  | being_replaced
-  | unknown  // nobody saw the run end
+  | being_replaced           // nobody saw a restore end
+  | unknown                  // nobody saw the run end
 
 pub type Ending = finished | deliberate | crashed
 
@@ -111,8 +111,7 @@ pub fn Record.treatment(self, fingerprint: Str) -> Treatment {
   match @leftovers {
     :finished_work => :try_them
     :ours(left) => if left == fingerprint { :replace_them } else { :try_them }
-    :being_replaced => :replace_them
-    :unknown => :keep_them
+    :being_replaced | :unknown => :keep_them
   }
 }
 

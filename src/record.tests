@@ -36,7 +36,7 @@ test "only files that no dying run left behind get a trial" {
   expect replay([:starting]).treatment("torn") == :keep_them
   expect replay([crash]).treatment("torn") == :replace_them
   expect load(merger).treatment("hers") == :try_them
-  expect replay([:left(:being_replaced), crash]).treatment("half restored") == :replace_them
+  expect replay([:left(:being_replaced), crash]).treatment("half restored") == :keep_them
 }
 
 test "events that arrive at once are all kept" {
