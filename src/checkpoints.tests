@@ -64,6 +64,17 @@ test "with nothing proven it starts over, and keeps what the crash left" {
   expect io.read_text("/work/store/merger/unproven/1/restart/0") == "torn"
 }
 
+test "keeping what a crash left doesn't fill the disk" {
+  for rank in 1..20 {
+    Fs.files["/work/run/restart/{rank}"] = List.filled(4096, u8(1))
+  }
+
+  crash_after_saving("torn")
+  Fs.free_bytes = 50_000
+  _ = next_start() catch _ { "" }
+  expect Fs.free_bytes > 40_000 and io.list_names("/work/run/restart").size == 20
+}
+
 test "a checkpoint of the user's own is tried and adopted" {
   if each(true, false) { crash_after_saving("torn") }
   _ = save("three weeks")
