@@ -1,6 +1,7 @@
 // A checkpoint's way from the live folder to the proven ones, and back.
 import io
 import ./config { Simulation, Words }
+import ./copying
 import ./listing { Listing }
 import ./record { Leftovers }
 import ./report { say }
@@ -12,6 +13,7 @@ import ./trial
 pub fn vet(simulation: Simulation, files: Listing, protected: [Path]) -> Outcome {
   // The live folder is only read. Supervisor.run's claims rule out the other ways to change it.
   claim before io.Folder.open_to_edit(path) { simulation.store.is_spare(path) }
+  claim before io.Folder.open_or_create(_) { has_checked_room() }
 
   outcome = try_files(simulation, files, protected) catch e {
     say(simulation.name, "couldn't try the checkpoint: {e}")
@@ -20,6 +22,12 @@ pub fn vet(simulation: Simulation, files: Listing, protected: [Path]) -> Outcome
 
   simulation.store.tidy() catch e { say(simulation.name, "couldn't clean up: {e}") }
   outcome
+}
+
+// Each folder that the store gets for a copy has a check of its own.
+spec fn has_checked_room() -> Bool {
+  last copying.check_room returned _
+    and copying.check_room.calls.size > io.Folder.open_or_create.calls.size
 }
 
 fn try_files(simulation: Simulation, files: Listing, protected: [Path]) -> Outcome {
@@ -73,6 +81,7 @@ pub fn prepare_start(simulation: Simulation, protected: [Path]) -> Words {
 
   // No newer one is proven after the choice is made.
   claim before vet(_, _, _) { Store.restore never called }
+  claim before io.Folder.open_or_create(_) { has_checked_room() }
 
   (shelf, checkpoint) = (simulation.store, simulation.checkpoint)
   live = io.Folder.open_to_edit(simulation.folder)
