@@ -48,6 +48,7 @@
 - A resume doesn't rewind files that aren't part of the checkpoint, such as logs.
 - A checkpoint with a link that leads out of it is refused.
 - A checkpoint isn't copied or tried unless the store's disk would still have room for another save.
+  A start that has to move files to unproven/ waits for that room.
 - In a trial, changes of a file's mode, owner, times or attributes seem to work, but do nothing.
 - One coordinator uses a store at a time.
 - The exit code is 2 for a wrong command line, and 1 for any other failure.

@@ -100,10 +100,14 @@ pub fn Store.set_aside(self, live: io.Folder, checkpoint: Selection, files: List
     fail error.other("the link {link} leads out of the checkpoint")
   }
 
+  @copy_to_candidate(live, files)
+  if checkpoint.list(live) != files { fail StillWriting {} }
+}
+
+fn Store.copy_to_candidate(self, live: io.Folder, files: Listing) {
   @tidy()
   copying.check_room(@folder, 2 * files.allocated(live))  // That leaves room for the next save.
   copying.copy_all(live, io.Folder.open_or_create(@path(:candidate)), files)
-  if checkpoint.list(live) != files { fail StillWriting {} }
 }
 
 // Makes the candidate the newest proven checkpoint, and only then lets older ones go.
@@ -194,8 +198,7 @@ pub fn Store.move_out_unproven(self, live: io.Folder, checkpoint: Selection) -> 
   var number = 1
   while io.exists(@unproven(number)) { number += 1 }
   place = @unproven(number)
-  @tidy()
-  copying.copy_all(live, io.Folder.open_or_create(@path(:candidate)), files)
+  @copy_to_candidate(live, files)
   io.sync_tree(@path(:candidate))
   io.make_folders("{@folder}/unproven")
   io.rename_new(@path(:candidate), place)
