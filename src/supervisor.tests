@@ -148,3 +148,30 @@ test "a stop isn't a crash, whatever it interrupts" {
   expect known.crashes == 0 and known.history.lives.is_empty() and known.phase == :idle
   expect (known.hold is not none) == is_hold and Exec.calls.count(call => call[0] == "sim") <= 1
 }
+
+fn prove_an_old_checkpoint() {
+  io.make_folders("{merger().store.proven(1)}/restart")
+  io.save("{merger().store.proven(1)}/restart/0", "weeks old")
+}
+
+// The checkpoint fits on the disk, but a trial's copy of the folder doesn't.
+fn leave_no_room_for_trials() {
+  io.save("/work/run/tables", List.filled(200_000, u8(1)))
+  Fs.free_bytes = 100_000
+}
+
+fn has_kept_the_last_save() -> Bool {
+  Fs.files.get("/work/store/merger/unproven/1/restart/0") is some(kept) and kept == "stars"
+}
+
+test "a stop's last save isn't thrown away because there was no room to try it" {
+  prove_an_old_checkpoint()
+  leave_no_room_for_trials()
+  _ = tasks.all(
+    () => minutes_of_saves(4s, 24h, 5m),
+    () => if tasks.sleep(30s) is :woke { _ = record.note(merger().store, :held(:stopped)) },
+  )
+
+  _ = checkpoints.prepare_start(merger(), [])
+  expect io.read_text("/work/run/restart/0") == "weeks old" and has_kept_the_last_save()
+}
