@@ -175,3 +175,20 @@ test "a stop's last save isn't thrown away because there was no room to try it" 
   _ = checkpoints.prepare_start(merger(), [])
   expect io.read_text("/work/run/restart/0") == "weeks old" and has_kept_the_last_save()
 }
+
+type Fate = no_room | slow_save | slow_trial | passes | fails_its_trial
+
+// Each run crashes in its 15th minute, and is resumed.
+test "a resume only throws away the last save if a trial has judged it" {
+  prove_an_old_checkpoint()
+  fate = each(Fate.all)
+  if fate is :no_room { leave_no_room_for_trials() }
+  script = Script {
+    steps: [:sleep(if fate is :slow_trial { 1h } else { 1s })],
+    code: if fate is :fails_its_trial { 1 } else { 0 },
+  }
+
+  _ = minutes_of_saves(if fate is :slow_save { 11m } else { 4s }, 14m + 40s, 15m, script)
+  expect Exec.calls.count(call => call[0] == "sim") == 2
+  expect has_kept_the_last_save() == (fate is not :passes | :fails_its_trial)
+}
