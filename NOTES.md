@@ -43,8 +43,10 @@
 - Checkpoint files that she put in the folder, or that a finished run left, get a trial before the next
   start. If they pass, they're the newest. If not, they're left alone and the simulation is held.
 - Files that a crash or a stop left are never tried. They're replaced by the newest proven checkpoint.
-  If there's none, or the coordinator didn't see the run or a restore end, they go to unproven/ in the store, which
-  only she empties. With nothing proven, the simulation starts from the beginning.
+  First they go to unproven/ in the store, which only she empties, if nothing is proven, if the last
+  save got no verdict (it or its trial ran out of time, or no trial could be held), or if the
+  coordinator didn't see the run or a restore end. With nothing proven, the simulation starts from the
+  beginning.
 - A resume doesn't rewind files that aren't part of the checkpoint, such as logs.
 - A checkpoint with a link that leads out of it is refused.
 - A checkpoint isn't copied or tried unless the store's disk would still have room for another save.

@@ -3,7 +3,7 @@ import io
 import ./config { Simulation, Words }
 import ./copying
 import ./listing { Listing }
-import ./record { Leftovers }
+import ./record
 import ./report { say }
 import ./schedule { Outcome }
 import ./store { Store }
@@ -17,7 +17,7 @@ pub fn vet(simulation: Simulation, files: Listing, protected: [Path]) -> Outcome
 
   outcome = try_files(simulation, files, protected) catch e {
     say(simulation.name, "couldn't try the checkpoint: {e}")
-    Outcome.failed
+    Outcome.untried
   }
 
   simulation.store.tidy() catch e { say(simulation.name, "couldn't clean up: {e}") }
@@ -102,18 +102,18 @@ pub fn prepare_start(simulation: Simulation, protected: [Path]) -> Words {
   _ = record.note(shelf, :left(:being_replaced))
   shelf.restore(number, live, checkpoint) catch e {
     // Or each further try would keep the last one's partial copy.
-    _ = record.note(shelf, :left(own_leftovers(simulation))) catch _ {}
+    _ = record.note(shelf, :left(:ours(fingerprint_leftovers(simulation)))) catch _ {}
     fail e
   }
 
-  _ = record.note(shelf, :left(own_leftovers(simulation)))
+  _ = record.note(shelf, :left(:ours(fingerprint_leftovers(simulation))))
   say(simulation.name, "resuming from checkpoint {number}")
   simulation.restart
 }
 
 // Identifies what a run or a restore has left in the live folder. It's synced first, or a power cut
 // could change it, and it would then be taken for the user's.
-pub fn own_leftovers(simulation: Simulation) -> Leftovers {
+pub fn fingerprint_leftovers(simulation: Simulation) -> Text {
   live = io.Folder.open_to_edit(simulation.folder)
   files = simulation.checkpoint.list(live)
   var names = Set<Text>()
@@ -123,7 +123,7 @@ pub fn own_leftovers(simulation: Simulation) -> Leftovers {
   }
 
   live.sync_all(names.keys())
-  :ours(files.fingerprint())
+  files.fingerprint()
 }
 
 // The user may have run the simulation by hand, so what's in the live folder can be precious.

@@ -23,10 +23,11 @@ pub type Hold = stopped | finished | blocked(reason: Text)
 
 // What's known about the checkpoint files in the live folder.
 pub type Leftovers =
-  | finished_work            // they're the user's, or those of a run that went to its end
-  | ours(fingerprint: Text)  // a stop, a crash or a restore left files like these
-  | being_replaced           // nobody saw a restore end
-  | unknown                  // nobody saw the run end
+  | finished_work                // they're the user's, or those of a run that went to its end
+  | ours(fingerprint: Text)      // a stop, a crash or a restore left files like these
+  | unjudged(fingerprint: Text)  // the same, but they may be a good save that got no verdict
+  | being_replaced               // nobody saw a restore end
+  | unknown                      // nobody saw the run end
 
 pub type Ending = finished | deliberate | crashed
 
@@ -36,6 +37,7 @@ pub type Event =
   | left(Leftovers)
   | starting
   | ended(Ending, Leftovers)
+  | judged  // the run that has ended made no save since a trial's last verdict
   | held(Hold)
   | shutting_down
   | released
@@ -81,6 +83,7 @@ pub fn Record.after(self, event: Event) -> Record {
       (next.phase, next.leftovers) = (:idle, leftovers)
       if @phase is :running { next.end_unasked(ending) }
     }
+    :judged => if @leftovers is :unjudged(left) { next.leftovers = :ours(left) }
     :held(hold) => {
       if @hold is not some(:finished) { next.hold = hold }
       if @phase is :running { next.phase = :stopping }
@@ -111,6 +114,7 @@ pub fn Record.treatment(self, fingerprint: Str) -> Treatment {
   match @leftovers {
     :finished_work => :try_them
     :ours(left) => if left == fingerprint { :replace_them } else { :try_them }
+    :unjudged(left) => if left == fingerprint { :keep_them } else { :try_them }
     :being_replaced | :unknown => :keep_them
   }
 }

@@ -39,6 +39,14 @@ test "only files that no dying run left behind get a trial" {
   expect replay([:left(:being_replaced), crash]).treatment("half restored") == :keep_them
 }
 
+test "a run's files are kept until it's known that a trial judged its last save" {
+  ended = replay([:starting, :ended(each(Ending.crashed, :deliberate), :unjudged("last"))])
+  expect ended.treatment("last") == :keep_them and ended.treatment("hers") == :try_them
+  expect replay([:judged]).treatment("last") == :replace_them
+  finished = replay([:released, :starting, :ended(:finished, :unjudged("last")), :judged])
+  expect finished.treatment("last") == :try_them
+}
+
 test "events that arrive at once are all kept" {
   _ = note(merger, :starting)
   events: List<Event> = [:ran_for(1), :saved(9), :held(:stopped), :ran_for(2)]

@@ -3,7 +3,8 @@ import ./history { History, Millis, Policy }
 
 pub type Outcome =
   | proven
-  | failed
+  | failed     // a trial refused it
+  | untried    // it couldn't be asked for, or no trial could be held
   | too_slow   // it ran out of time, as the next one probably would
   | cut_short  // the run ended, which says nothing about its saves
 
@@ -13,6 +14,7 @@ pub data Schedule {
   history: History = History {},
   failures: Size = 0,  // in a row
   is_retry: Bool = false,
+  is_unjudged: Bool = false,  // the latest save may be a good one, though it wasn't proven
 }
 
 pub fn Schedule.after(self, attempt: Attempt) -> Schedule {
@@ -20,14 +22,15 @@ pub fn Schedule.after(self, attempt: Attempt) -> Schedule {
   Schedule {
     history: if attempt.cost is some(cost) { @history.with_save(cost) } else { copy @history },
     failures: if attempt.outcome is :proven { 0 } else { @failures + 1 },
-    is_retry: attempt.outcome is :failed,
+    is_retry: attempt.outcome is :failed | :untried,
+    is_unjudged: attempt.outcome is not :proven | :failed,
   }
 }
 
 // Whether the attempt is the latest that it knows of.
 pub spec fn Schedule.reflects(self, attempt: Attempt) -> Bool {
   attempt.outcome is :cut_short
-    or (@is_retry == (attempt.outcome is :failed)
+    or (@is_retry == (attempt.outcome is :failed | :untried)
       and (attempt.cost is none or @history.save_costs.last() == attempt.cost))
 }
 

@@ -150,7 +150,12 @@ fn Supervisor.run_once(self, edit plan: Schedule) -> Bool {
   child = @start(command)
   plan.history = record.note(@simulation.store, :starting).history
   @say("running as process {Exec.pid(child)}")
-  tasks.all(() => @keep_checkpointing(child.id(), edit plan), () => @keep_time(child.id())).0
+  (has_proven, _) =
+    tasks.all(() => @keep_checkpointing(child.id(), edit plan), () => @keep_time(child.id()))
+
+  // Until this is recorded, a resume keeps a copy of the files that it replaces.
+  if not plan.is_unjudged { _ = @note(:judged) }
+  has_proven
 }
 
 fn Supervisor.start(self, command: Words) -> exec.Child {
@@ -264,7 +269,7 @@ fn Supervisor.checkpoint(self, child: ChildId) -> (Attempt, MonotonicTime) {
   saved = @save(child) catch e {
     @say("no checkpoint: {e}")
     if not (e is NotSaved(reason) and saving.is_timeout(reason)) {
-      outcome: Outcome = if Exec.has_ended(child) { :cut_short } else { :failed }
+      outcome: Outcome = if Exec.has_ended(child) { :cut_short } else { :untried }
       return (Attempt { outcome, cost: none }, Clock.monotonic())
     }
 
@@ -310,7 +315,9 @@ fn Supervisor.keep_time(self, child: ChildId) {
 }
 
 fn Supervisor.record_end(self, status: exec.StopResult) {
-  leftovers = checkpoints.own_leftovers(@simulation) catch _ { Leftovers.unknown }
+  leftovers = Leftovers.unjudged(checkpoints.fingerprint_leftovers(@simulation)) catch _ {
+    Leftovers.unknown
+  }
 
   // When the machine shuts down, the simulation may get its SIGTERM before the coordinator does.
   if not pause(500ms) { _ = @note(:shutting_down) }
