@@ -24,6 +24,27 @@ test "the signal goes to the outermost process that handles it" {
   expect Process.sent_signals.map(sent => sent.pid) == [11]
 }
 
+// The signals that each kind of process was seen to catch.
+table Kind              | caught: Int {
+  plain_script          | 0x1_0002
+  script_with_exit_trap | 0x4381_7efb
+  c_program             | 0x200
+  go_program            | 0x7fc1_fefd
+}
+
+test "the simulation alone gets the signal, whatever scripts it's wrapped in" {
+  scripts: List<Kind> = [:plain_script, :script_with_exit_trap]
+  chain = [scripts[each(0..2)], scripts[each(0..2)], each(Kind.c_program, :go_program)]
+  for index, kind in chain {
+    (pid, parent) = (10 + index, if index == 0 { 1 } else { 9 + index })
+    status = "PPid: {parent}\nSigBlk: {0.hex(16)}\nSigCgt: {kind.caught.hex(16)}\n"
+    Fs.files["/proc/{pid}/status"] = status.into_bytes()
+  }
+
+  expect signal_if_handled(10, :usr1)
+  expect Process.sent_signals.map(sent => sent.pid) == [12]
+}
+
 test "a signal that would kill isn't sent" {
   expect not signal_if_handled(10, :usr2) and Process.sent_signals.is_empty()
 }
