@@ -15,6 +15,10 @@
 - **May a trial use /dev/shm?** Not unless she sets `trial.shared_memory`. The kernel can't tell a
   trial's own files there from the live run's, so a code that needs it, as many MPI codes do, fails its
   trials until she does. By setting it she vouches that no run keeps a file there under a fixed name.
+- **Should a bash script with an EXIT trap ever get the save signal?** It looks the same whether it
+  has a trap for that signal or would die of it. So it's passed over if anything below it handles the
+  signal, even mpirun, and otherwise it's signalled. That kills a run whose simulation hasn't set up its
+  handler by the first save. Never signalling it would leave a script that does the saving unprotected.
 - **Do simulations outlive the coordinator?** No. They die with it, so that two copies never write
   to one folder. That loses work as a power cut does, so it counts as a crash.
 

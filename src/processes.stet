@@ -61,6 +61,11 @@ fn Status.handles(self, signal: SignalKind) -> Bool {
   has_signal(@blocked, signal) and (not blocks_everything or has_thread_in_sigwait(@pid))
 }
 
+// With an EXIT trap, bash catches each fatal signal but SIGPROF, to clean up before it dies of it.
+fn Status.has_exit_trap(self) -> Bool {
+  has_signal(@caught, :segv) and has_signal(@caught, :vtalrm) and not has_signal(@caught, :prof)
+}
+
 fn has_thread_in_sigwait(pid: Int) -> Bool {
   threads = io.list_names(system.any_path("/proc/{pid}/task")) catch _ { return false }
   threads.any(thread => read_detail(pid, "task/{thread}/wchan").contains("sigtimedwait"))
@@ -76,10 +81,20 @@ pub fn has_argument(pid: Int, argument: Str) -> Bool {
 }
 
 // The outermost processes that handle the signal. So it passes over a wrapper script, which it
-// would kill, and goes to mpirun, which forwards it.
+// would kill, and goes to mpirun, which forwards it. An EXIT trap hides whether a script has a trap
+// for the signal too, so such a script is the last resort.
 fn listeners(processes: [Status], root: Int, signal: SignalKind) -> List<Int> {
-  reached = descend(processes, root, process => process.handles(signal))
-  reached.filter(process => process.handles(signal)).map(process => process.pid)
+  sure =
+    outermost(processes, root, process => process.handles(signal) and not process.has_exit_trap())
+  if sure.is_empty() {
+    outermost(processes, root, process => process.handles(signal))
+  } else {
+    sure
+  }
+}
+
+fn outermost(processes: [Status], root: Int, is_wanted: fn(Status) -> Bool) -> List<Int> {
+  descend(processes, root, is_wanted).filter(is_wanted).map(process => process.pid)
 }
 
 // Returns false, and sends nothing, if no process is ready for the signal yet.

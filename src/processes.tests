@@ -45,6 +45,12 @@ test "the simulation alone gets the signal, whatever scripts it's wrapped in" {
   expect Process.sent_signals.map(sent => sent.pid) == [12]
 }
 
+test "a script with an EXIT trap gets the signal if nothing below it would take it" {
+  status = "PPid: 1\nSigBlk: {0.hex(16)}\nSigCgt: {Kind.script_with_exit_trap.caught.hex(16)}\n"
+  Fs.files["/proc/20/status"] = status.into_bytes()
+  expect signal_if_handled(20, :usr1)
+}
+
 test "a signal that would kill isn't sent" {
   expect not signal_if_handled(10, :usr2) and Process.sent_signals.is_empty()
 }
