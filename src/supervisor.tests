@@ -91,6 +91,13 @@ test "crashes pull the saves closer" {
   expect minutes_of_saves(4s, 5m, 30m) == [1, 4, 7, 9, 12, 14, 16, 18, 21, 23, 26, 28, 29]
 }
 
+// Young's formula gives 11 minutes for these saves and crashes.
+test "a run that's always killed before its interval is over still gets a checkpoint" {
+  _ = record.note(merger().store, :saved(6m.ms()))
+  _ = minutes_of_saves(6m, 10m, 3h)
+  expect merger().store.newest() is not none
+}
+
 // It crashes in minute 5, between the second try and the third.
 test "a crash doesn't put off a retry" {
   expect minutes_of_saves(60s, 5m, 10m, Script { code: 1 }) == [1, 3, 7]
