@@ -39,6 +39,25 @@ test "a simulation that dies at once is still left time to compute" {
   expect costing(75s).crashing(20, 0s).minutes() == 1
 }
 
+type Minutes = Int where 10 <= it <= 10_000
+type Percent = Int where 0 <= it <= 90
+
+// The estimate of the cost may be far too high, as it is after a save that ran out of time.
+test "if a save fits between two kills, one is asked for in time in the end" (
+  minutes: Minutes,
+  share: Percent,
+  estimate: Percent,
+) {
+  life = 1m * minutes
+  longest_wait = (life - life * share / 100).ms()
+  var history = costing(life * estimate / 10), lost_runs = 0
+  while history.with_running_time(longest_wait).interval(policy) > longest_wait {
+    history = history.with_running_time(life.ms()).with_crash()
+    lost_runs += 1
+    expect lost_runs < 50
+  }
+}
+
 test "the longest times don't overflow" {
   history = History { save_costs: [1 << 51], current_life: 1 << 51 }
   expect history.interval(Policy { assumed_life: 1 << 51, shortest_interval: 1 }) == 1 << 52
