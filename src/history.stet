@@ -12,6 +12,7 @@ pub data History {
   save_costs: List<Millis> = [],  // how long the latest saves took, oldest first
   lives: List<Millis> = [],       // the running time that led up to each of the latest crashes
   current_life: Millis = 0,       // the running time since the last crash, across any stops
+  crashes_since_save: Size = 0,
 } where save_costs.size <= remembered_saves, lives.size <= remembered_crashes
 
 pub History is Json
@@ -22,7 +23,8 @@ pub data Policy {
 }
 
 pub fn History.with_save(self, cost: Millis) -> History {
-  History { ..copy self, save_costs: append_recent(@save_costs, cost, remembered_saves) }
+  save_costs = append_recent(@save_costs, cost, remembered_saves)
+  History { ..copy self, save_costs, crashes_since_save: 0 }
 }
 
 pub fn History.with_running_time(self, time: Millis) -> History {
@@ -31,7 +33,7 @@ pub fn History.with_running_time(self, time: Millis) -> History {
 
 pub fn History.with_crash(self) -> History {
   lives = append_recent(@lives, @current_life, remembered_crashes)
-  History { ..copy self, lives, current_life: 0 }
+  History { ..copy self, lives, current_life: 0, crashes_since_save: @crashes_since_save + 1 }
 }
 
 fn append_recent(values: [Millis], value: Millis, limit: Size) -> List<Millis> {
@@ -55,14 +57,23 @@ pub fn History.mean_life(self, policy: Policy) -> Size {
   (policy.assumed_life + running_time) / (@lives.size + 1)
 }
 
-// How long to compute between saves. Young's formula, sqrt(2 * cost * life), balances the time
-// that's spent saving against the work that a crash is expected to lose.
+// How long to compute between saves. Young's formula assumes that crashes come at random, and a run
+// that's killed like clockwork might never last as long. So it's cut with each run that had no
+// save.
 pub fn History.interval(self, policy: Policy) -> Int {
-  spec square = 2 * @save_cost() * @mean_life(policy)
-  claim result >= policy.shortest_interval and square < (result + 1) * (result + 1)
-  claim result == policy.shortest_interval or result * result <= square
+  claim policy.shortest_interval <= result <= max(@young(policy), policy.shortest_interval)
+  claim if @crashes_since_save <= 1 { result == max(@young(policy), policy.shortest_interval) }
 
-  max(square_root(2 * i128(@save_cost()) * @mean_life(policy)), policy.shortest_interval)
+  max(@young(policy) / max(@crashes_since_save, 1), policy.shortest_interval)
+}
+
+// Young's formula, sqrt(2 * cost * life), balances the time that's spent saving against the work
+// that a crash is expected to lose.
+fn History.young(self, policy: Policy) -> Int {
+  spec square = 2 * @save_cost() * @mean_life(policy)
+  claim 0 <= result and result * result <= square < (result + 1) * (result + 1)
+
+  square_root(2 * i128(@save_cost()) * @mean_life(policy))
 }
 
 // Rounds down. Int.isqrt is too narrow for the product of two times.
@@ -84,6 +95,7 @@ fn square_root(square: i128) -> Int {
 
 pub proof fn interval_follows_cost_and_life(a: History, b: History, policy: Policy) {
   require a.save_cost() <= b.save_cost() and a.mean_life(policy) <= b.mean_life(policy)
+  require a.crashes_since_save >= b.crashes_since_save
   claim a.interval(policy) <= b.interval(policy)
 }
 
@@ -100,6 +112,7 @@ pub proof fn a_costlier_save_never_shortens_the_interval(
 }
 
 pub proof fn a_crash_never_lengthens_the_interval(history: History, policy: Policy) {
+  require history.crashes_since_save < 1 << 56
   claim history.with_crash().interval(policy) <= history.interval(policy)
 
   interval_follows_cost_and_life(history.with_crash(), history, policy)

@@ -2,9 +2,13 @@ const policy = Policy { assumed_life: 24h.ms(), shortest_interval: 1m.ms() }
 
 fn History.minutes(self) -> Int { @interval(policy) / 60_000 }
 
+// Each run has a save of the usual cost.
 fn History.crashing(self, times: Int, life: Duration) -> History {
   var history = copy self
-  for _ in 0..times { history = history.with_running_time(life.ms()).with_crash() }
+  for _ in 0..times {
+    history = history.with_save(@save_cost()).with_running_time(life.ms()).with_crash()
+  }
+
   history
 }
 

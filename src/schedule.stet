@@ -76,6 +76,7 @@ pub proof fn a_costlier_save_never_brings_the_next_one_closer(
 }
 
 pub proof fn a_crash_never_puts_off_the_next_save(schedule: Schedule, policy: Policy) {
+  require schedule.history.crashes_since_save < 1 << 56
   claim Schedule { ..schedule, history: schedule.history.with_crash() }.wait(policy)
     <= schedule.wait(policy)
 

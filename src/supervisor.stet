@@ -235,7 +235,11 @@ fn Supervisor.wait_for_cue(
     // costs are never older than the record's, which a full disk holds back.
     if (record.load(@simulation.store) catch _ { none }) is some(known) {
       if known.phase is :stopping { return :stop }
-      plan.history = History { ..known.history, save_costs: plan.history.save_costs }
+      plan.history = History {
+        ..plan.history,
+        lives: known.history.lives,
+        current_life: known.history.current_life,
+      }
     }
 
     left = last_save + Duration.from_ms(plan.wait(@simulation.policy)) - Clock.monotonic()
