@@ -17,10 +17,12 @@ configure(
     script("swells", f"""{in_trial} {{ for i in 1 2 3 4; do dd if=/dev/zero bs=40M iflag=fullblock | sleep 100 & done; wait; }}
            {saves}""", memory_limit="100M"),
     script("deaf", ""),
+    script("talks", f"echo loaded > /dev/stdout; echo warning >> /dev/stderr; {saves}"),
 )
 coordinator = Coordinator()
 
 coordinator.wait_for("plain: checkpoint 2 passed")
+assert "passed" in coordinator.wait_for("talks: .* its trial.*")
 coordinator.wait_for("hangs: the checkpoint failed its trial: it took longer than 1s")
 coordinator.wait_for("swells: the checkpoint failed its trial: it used more than 100.0 MiB")
 coordinator.wait_for("deaf: no checkpoint: it isn't handling its save signal")
@@ -29,7 +31,7 @@ for name in ["writes", "reads"]:
 
 coordinator.process.terminate()
 assert coordinator.exit_code() == 0
-assert not coordinator.said("crashed") and len(coordinator.said("running as")) == 6
+assert not coordinator.said("crashed") and len(coordinator.said("running as")) == 7
 for name in ["writes", "reads"]:
     assert "Permission denied" in Path(f"checkpoints/{name}/rejected/trial.log").read_text()
 for name in ["writes", "reads", "hangs", "swells", "deaf"]:
