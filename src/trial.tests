@@ -59,6 +59,18 @@ test "a restart passes when it answers the signal with a checkpoint" {
   expect limits.hidden == ["/work/run/restart", "/work/store/merger"]
 }
 
+test "each place that a trial is given to write in is inside its fence" {
+  pretend(Script {})
+  expect outcome(["check"]) == "passed"
+  options = Exec.start_settings[0]
+  :file(log, _) = options.output else panic("its output is kept")
+  temporary = options.env.first_where(variable => variable.name == "TMPDIR") else panic("it's set")
+  limits = json.decode<Fence>(io.read(merger().store.path(:fence)))
+  for place in [log, options.folder else ".", system.any_path(temporary.value)] {
+    expect io.is_within(place, system.any_path(limits.scratch))
+  }
+}
+
 test "a trial's priority is never above the coordinator's" {
   Process.niceness = 15
   expect low_priority() == 19
