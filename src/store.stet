@@ -36,7 +36,7 @@ pub fn Store.path(self, spare: Spare) -> Path {
     :scratch => "{@folder}/scratch"
     :mirror => "{@folder}/scratch/root"
     :fence => "{@folder}/scratch/fence.json"
-    :trial_log => "{@folder}/trial.log"
+    :trial_log => "{@folder}/scratch/trial.log"
     :rejected => "{@folder}/rejected"
     :rejected_checkpoint => "{@folder}/rejected/checkpoint"
     :rejected_log => "{@folder}/rejected/trial.log"

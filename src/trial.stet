@@ -88,7 +88,7 @@ fn start(simulation: Simulation, folder: Path, limits: Fence) -> exec.Child {
   io.save(simulation.store.path(:fence), json.encode(limits), durable: false)
   options = exec.Start {
     folder,
-    output: :file(simulation.store.path(:trial_log), :truncate),
+    output: :file(simulation.store.path(:trial_log), :append),
     error: :same_as_output,
     group: :tree(0s),
     priority: low_priority(),
