@@ -99,6 +99,23 @@ test "a restart that takes too much memory fails" {
   expect outcome() == "it used more than 1.0 GiB"
 }
 
+// Takes this share of a gigabyte's room in each second, until the trial is over.
+fn outcome_while_writing(percent: Int, command: config.Words? = none) -> Text {
+  pretend(runs_on)
+  Fs.free_bytes = 1 << 30
+  tasks.race(
+    () => outcome(command),
+    () => while tasks.sleep(100ms) is :woke {
+      Fs.free_bytes = max(Fs.free_bytes - (1 << 30) * percent / 1000, 0)
+    },
+  ).0
+}
+
+test "a restart that prints complaints without end doesn't fill the disk" {
+  _ = outcome_while_writing(2)
+  expect Fs.free_bytes > 0
+}
+
 test "the user's own trial command is judged by its exit code" {
   code = each(0, 3)
   pretend(Script { steps: [:sleep(30s)], code })
