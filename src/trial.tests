@@ -116,6 +116,12 @@ test "a restart that prints complaints without end doesn't fill the disk" {
   expect Fs.free_bytes > 0
 }
 
+test "however a trial writes, it's stopped while the live run still has room" {
+  command: config.Words? = if each(true, false) { ["check"] } else { none }
+  _ = outcome_while_writing(each(1, 5, 20), command)
+  expect Fs.free_bytes > (1 << 30) / 3
+}
+
 test "the user's own trial command is judged by its exit code" {
   code = each(0, 3)
   pretend(Script { steps: [:sleep(30s)], code })
