@@ -55,6 +55,8 @@
 - A checkpoint with a link that leads out of it is refused.
 - A checkpoint isn't copied or tried unless the store's disk would still have room for another save.
   A start that has to move files to unproven/ waits for that room.
+- A trial is called off, with no verdict, once half of the room that it started with has gone, whoever
+  took it. That's looked at twice a second.
 - In a trial, changes of a file's mode, owner, times or attributes seem to work, but do nothing.
 - One coordinator uses a store at a time.
 - The exit code is 2 for a wrong command line, and 1 for any other failure.

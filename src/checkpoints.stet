@@ -1,4 +1,5 @@
 // A checkpoint's way from the live folder to the proven ones, and back.
+import error
 import io
 import ./config { Simulation, Words }
 import ./copying
@@ -56,6 +57,7 @@ fn try_files(simulation: Simulation, files: Listing, protected: [Path]) -> Outco
       reject(simulation, "it took longer than {simulation.trial.time_limit}")
       :too_slow
     }
+    :out_of_room => fail error.other("half of the room on the store's disk went during its trial")
   }
 }
 

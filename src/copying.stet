@@ -90,17 +90,18 @@ fn copy_chunk(source: io.File, target: io.File, at: Size, size: Size) -> Size {
   size
 }
 
-// A copy that filled the disk could break the live run, which often shares it.
-pub fn check_room(folder: Path, needed: Int) {
-  space = match FileInfo.disk_space(folder) {
-    :ok(space) => space
+// The free bytes on the folder's disk, or none if it doesn't say.
+pub fn room_in(folder: Path) -> Int? {
+  match FileInfo.disk_space(folder) {
+    :ok(space) => if space.total > 0 { space.available } else { none }
     :failed(reason) => fail io.error(folder, reason)
   }
+}
 
-  is_reported = space.total > 0
-  if is_reported and space.available < needed {
-    (wanted, free) = (size_text(needed), size_text(space.available))
-    fail error.other("{folder} needs {wanted} of room, and has {free}")
+// A copy that filled the disk could break the live run, which often shares it.
+pub fn check_room(folder: Path, needed: Int) {
+  if room_in(folder) is some(room) and room < needed {
+    fail error.other("{folder} needs {size_text(needed)} of room, and has {size_text(room)}")
   }
 }
 

@@ -13,7 +13,7 @@ import ./processes
 import ./saving { NotSaved }
 import ./scratch
 
-pub type Verdict = passed | failed(LogLine) | too_slow
+pub type Verdict = passed | failed(LogLine) | too_slow | out_of_room
 
 // It fails if no trial could be held, which says nothing about the candidate. `protected` has the
 // store and every simulation's folder.
@@ -32,10 +32,11 @@ pub fn run(simulation: Simulation, protected: [Path]) -> Verdict {
 
   memory_limit = simulation.trial.memory_limit else half_of_memory()
   folder = scratch.prepare(simulation)
+  room = copying.room_in(folder) else 0
   child = start(simulation, folder, make_fence(simulation, protected, memory_limit))
   (verdict, breach) = tasks.race(
     () => exercise(child.id(), simulation, folder) catch e { Verdict.failed("{e}") },
-    () => wait_for_breach(child.id(), simulation.trial.time_limit, memory_limit),
+    () => wait_for_breach(child.id(), simulation, memory_limit, room / 2),
   )
 
   _ = exec.stop(child, :kill, 10s)
@@ -102,14 +103,24 @@ fn start(simulation: Simulation, folder: Path, limits: Fence) -> exec.Child {
   processes.start(command, options)
 }
 
-// The kernel limits each process's memory, and this limits their total. It returns none when it's
-// canceled.
-fn wait_for_breach(child: ChildId, time_limit: Duration, memory_limit: Int) -> Verdict? {
+// The kernel limits each process's memory, and this limits their total. It also keeps `least_room`
+// on the disk for the live run. It returns none when it's canceled.
+fn wait_for_breach(
+  child: ChildId,
+  simulation: Simulation,
+  memory_limit: Int,
+  least_room: Int,
+) -> Verdict? {
   claim result != :passed
 
-  deadline = Clock.monotonic() + time_limit
+  deadline = Clock.monotonic() + simulation.trial.time_limit
   while tasks.sleep(500ms) is :woke {
     if Clock.monotonic() >= deadline { return :too_slow }
+    copying.check_room(simulation.store.folder, least_room) catch _ {
+      if tasks.is_canceled() { break }
+      return :out_of_room
+    }
+
     memory = processes.memory_in_use(Exec.pid(child)) catch e {
       if tasks.is_canceled() { break }
       return :failed("its memory couldn't be measured: {e}")

@@ -38,6 +38,7 @@ fn outcome(command: config.Words? = none) -> Text {
     :passed => "passed"
     :failed(reason) => "{reason}"
     :too_slow => "too slow"
+    :out_of_room => "out of room"
   }
 }
 
@@ -112,8 +113,7 @@ fn outcome_while_writing(percent: Int, command: config.Words? = none) -> Text {
 }
 
 test "a restart that prints complaints without end doesn't fill the disk" {
-  _ = outcome_while_writing(2)
-  expect Fs.free_bytes > 0
+  expect outcome_while_writing(2) == "out of room" and Fs.free_bytes > 0
 }
 
 test "however a trial writes, it's stopped while the live run still has room" {
