@@ -68,6 +68,18 @@ test "blocking every signal only counts if a thread is waiting for one" {
 
 test "memory is added up over the descendants" { expect memory_in_use(10) == 33 * 1024 }
 
+// Process 30 tracks the child, 31, and adopts its orphans. It's itself a child of the coordinator.
+test "each of a child's processes is counted once, whichever parents have exited" {
+  parents = [2, 30, each(30..32), each(30..33), each(30..34)]
+  for index, parent in parents {
+    masks = "SigBlk: {0.hex(16)}\nSigCgt: {0.hex(16)}"
+    status = "PPid: {parent}\nRssAnon: {1 << index} kB\n{masks}\n"
+    Fs.files["/proc/{30 + index}/status"] = status.into_bytes()
+  }
+
+  expect memory_in_use(31) == (2 + 4 + 8 + 16) * 1024
+}
+
 test "an absurd figure for memory doesn't overflow" {
   status = "PPid: 1\nRssAnon: {Int.max_value()}\nSigBlk: {0.hex(16)}\nSigCgt: {0.hex(16)}\n"
   Fs.files["/proc/20/status"] = status.into_bytes()
