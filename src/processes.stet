@@ -103,8 +103,12 @@ pub fn signal_if_handled(root: Int, signal: SignalKind) -> Bool {
   pids.count(pid => pid > 1 and ProcessControl.signal(pid, signal) is :done) > 0
 }
 
-pub fn memory_in_use(root: Int) -> i128 {
-  descend(all_processes(), root, _ => false).sum(process => process.memory)
+// A child that's started as a tree has a parent of its own, which adopts its orphans.
+pub fn memory_in_use(child: Int) -> i128 {
+  processes = all_processes()
+  tracker = processes.first_where(process => process.pid == child)?.parent else return 0
+  roots = processes.filter(process => process.parent == tracker)
+  roots.sum(root => descend(processes, root.pid, _ => false).sum(process => process.memory))
 }
 
 pub fn start(command: Command, options: exec.Start) -> exec.Child {

@@ -7,7 +7,7 @@ fn machine() -> FakeDisk {
   blocked = "8000000000000000"
 
   // A script runs mpirun, which catches SIGUSR1. So do its ranks, and a stranger.
-  for (pid, parent, caught) in [(10, 1, 0), (11, 10, 0x200), (12, 11, 0x200), (20, 1, 0x200)] {
+  for (pid, parent, caught) in [(10, 9, 0), (11, 10, 0x200), (12, 11, 0x200), (20, 1, 0x200)] {
     status =
       "PPid:\t{parent}\nRssAnon:\t   {pid} kB\nSigBlk:\t{blocked}\nSigCgt:\t{caught.hex(16)}\n"
     disk.files["/proc/{pid}/status"] = status.into_bytes()
