@@ -100,6 +100,13 @@ test "a restart that takes too much memory fails" {
   expect outcome() == "it used more than 1.0 GiB"
 }
 
+test "a memory limit that's meant as no limit is none" {
+  pretend(Script {})
+  var simulation = merger()
+  (simulation.trial.command, simulation.trial.memory_limit) = (["check"], 999_999 << 40)
+  expect run(simulation, []) is :passed
+}
+
 // Takes this share of a gigabyte's room in each second, until the trial is over.
 fn outcome_while_writing(percent: Int, command: config.Words? = none) -> Text {
   pretend(runs_on)
