@@ -1,4 +1,6 @@
 // A short restart from the candidate checkpoint, to see whether it can be trusted.
+must only panic explicitly
+
 import error
 import exec { ChildId, Exec }
 import io
