@@ -16,7 +16,7 @@ pub data Fence {
   hidden: List<Text>,     // what it can't even read, so that it can't pass on the wrong checkpoint
   protected: List<Text>,  // what it can't write, even if it's in /dev/shm
   shared_memory: Bool,    // whether the user lets it write the rest of /dev/shm
-  memory_limit: Size,
+  memory_limit: Int,
   command: List<Text>,
 }
 

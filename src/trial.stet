@@ -80,6 +80,7 @@ fn make_fence(simulation: Simulation, protected: [Path], memory_limit: Int) -> F
 // the live run keeps busy, and would never finish in time.
 fn low_priority() -> i8 {
   :ok(own) = Process.priority() else fail error.other("can't tell this program's priority")
+  if not (-20 <= own <= 19) { panic("the kernel's niceness is from -20 to 19") }
   i8(min(own + 10, 19))
 }
 
