@@ -156,6 +156,22 @@ test "a stop isn't a crash, whatever it interrupts" {
   expect (known.hold is not none) == is_hold and Exec.calls.count(call => call[0] == "sim") <= 1
 }
 
+// Starts another coordinator, and returns how many crashes it knows of.
+fn crashes_at_next_start() -> Int {
+  with Shutdown = shutdown.Flag {} { _ = minutes_of_saves(4s, 24h, 10s) }
+  record.load(merger().store).crashes
+}
+
+test "stopping the coordinator because the disk is full isn't a crash" {
+  _ = tasks.all(
+    () => minutes_of_saves(4s, 24h, 3m),
+    () => if tasks.sleep(2m) is :woke { Fs.free_bytes = 0 },
+  )
+
+  Fs.free_bytes = 1 << 30
+  expect crashes_at_next_start() == 0
+}
+
 fn prove_an_old_checkpoint() {
   io.make_folders("{merger().store.proven(1)}/restart")
   io.save("{merger().store.proven(1)}/restart/0", "weeks old")
