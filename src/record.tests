@@ -17,6 +17,20 @@ test "running time adds up across a stop, and ends at a crash" {
   expect record.crashes == 1 and record.history.lives == [7] and record.hold is none
 }
 
+test "on a full disk, a run that's found dead has crashed exactly if nobody asked it to stop" {
+  _ = replay([:starting])
+  if each(false, true) { _ = replay([:shutting_down, crash, :starting]) }  // An earlier stop
+  Fs.free_bytes = 0
+  events: List<Event> = [:ran_for(5), :saved(9), :shutting_down, crash]
+  happened = [events[each(0..3)], events[each(0..4)]]
+  for event in happened {
+    _ = note(merger, event) catch _ { Record {} }
+  }
+
+  Fs.free_bytes = 1 << 20
+  expect replay([crash]).crashes == if happened.has(:shutting_down) { 0 } else { 1 }
+}
+
 test "a stop that arrives just before the start isn't lost" {
   expect replay([:held(:stopped), :starting]).phase == :stopping
 }
