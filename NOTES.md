@@ -42,7 +42,8 @@
 - A restart waits 1s. That doubles, up to 5m, while runs end with no new proven checkpoint. The
   coordinator never gives up.
 - A stop has one try at a last checkpoint. Then comes SIGTERM, and SIGKILL 30s later.
-- A stop that can't be recorded, as on a full disk, looks like a crash to the next coordinator.
+- On a full disk `stop` fails and stops nothing, but Ctrl-C works. If the store can't be changed at all,
+  as when it has become read-only, that looks like a crash to the next coordinator.
 - Holds and finishes outlast the coordinator. `resume` lifts either, and starts no coordinator.
 - Checkpoint files that she put in the folder, or that a finished run left, get a trial before the next
   start. If they pass, they're the newest. If not, they're left alone and the simulation is held.

@@ -55,7 +55,7 @@ test "it resumes from the newest checkpoint that passed" {
   expect vet(merger(), save("garbage"), []) == :failed
   crash_after_saving("torn")
   expect next_start() == "sim --restart: 22"
-  expect io.list_names(merger().store.folder) == ["proven", "record.json", "rejected"]
+  expect io.list_names(merger().store.folder) == ["no-stop", "proven", "record.json", "rejected"]
 }
 
 test "with nothing proven it starts over, and keeps what the crash left" {

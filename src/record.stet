@@ -121,9 +121,11 @@ pub fn Record.treatment(self, fingerprint: Str) -> Treatment {
 
 fn decode(store: Store, saved: [u8]?) -> Record {
   contents = saved else return Record {}
-  json.decode_saved<Record>(contents) catch e {
+  known = json.decode_saved<Record>(contents) catch e {
     fail error.other("{store.path(:record)} is damaged: {e}")
   }
+
+  if io.exists(store.path(:no_stop)) { known } else { known.after(:shutting_down) }
 }
 
 pub fn load(store: Store) -> Record {
@@ -135,10 +137,16 @@ pub fn load(store: Store) -> Record {
 // commands take turns.
 pub fn note(store: Store, event: Event) -> Record {
   claim before io.update(path, _) { path == store.path(:record) }
-  claim never uses files except [files.read, io.make_folders, io.update]
+  claim before io.save(path, _, _) { path == store.path(:no_stop) }
+  claim before io.remove_tree(path, _) { path == store.path(:no_stop) }
+  claim never uses files except [files.read, io.make_folders, io.update, io.save, io.remove_tree]
 
   var latest = Record {}
   io.make_folders(store.folder)
+
+  // Removing a file takes no room, so a stop is remembered even if the record can't be saved.
+  if event is :starting { io.save(store.path(:no_stop), "") }
+  if event is :shutting_down { io.remove_tree(store.path(:no_stop)) }
   io.update(store.path(:record), saved => {
     latest = decode(store, saved).after(event)
     json.encode(latest).into_bytes()

@@ -29,6 +29,8 @@ pub type Spare =
   | trash
   | output_log
   | record
+  // an empty file, which is there from a run's start until the coordinator is told to stop
+  | no_stop
 
 pub fn Store.path(self, spare: Spare) -> Path {
   match spare {
@@ -43,6 +45,7 @@ pub fn Store.path(self, spare: Spare) -> Path {
     :trash => "{@folder}/trash"
     :output_log => "{@folder}/output.log"
     :record => "{@folder}/record.json"
+    :no_stop => "{@folder}/no-stop"
   }
 }
 

@@ -311,11 +311,15 @@ fn Supervisor.keep_time(self, child: ChildId) {
 
     // The coordinator may be killed during the last save, and that mustn't count as a crash.
     if Shutdown.is_requested() and not is_shutdown_recorded {
-      is_shutdown_recorded = @note(:shutting_down)
+      is_shutdown_recorded = @note(:shutting_down) or @is_stopping()
     }
 
     if status is not :timed_out { return @record_end(status) }
   }
+}
+
+fn Supervisor.is_stopping(self) -> Bool {
+  (record.load(@simulation.store).phase is :stopping) catch _ { false }
 }
 
 fn Supervisor.record_end(self, status: exec.StopResult) {
@@ -327,7 +331,7 @@ fn Supervisor.record_end(self, status: exec.StopResult) {
   if not pause(500ms) { _ = @note(:shutting_down) }
 
   ending = record.ending_of(status)
-  was_asked = (record.load(@simulation.store).phase is :stopping) catch _ { false }
+  was_asked = @is_stopping()
   while not @note(:ended(ending, leftovers)) and pause(5s) {}
   @say(match ending {
     _ if was_asked => "stopped"
