@@ -89,6 +89,10 @@ pub fn Store.newest(self) -> Size? {
       and numbers.all(number => number <= newest)
   }
 
+  claim if succeeds and result is none {
+    last Store.proven_numbers returned numbers and numbers.is_empty()
+  }
+
   @proven_numbers().max()
 }
 

@@ -21,6 +21,7 @@ pub type Verdict = passed | failed(LogLine) | too_slow | out_of_room
 // store and every simulation's folder.
 pub fn run(simulation: Simulation, protected: [Path]) -> Verdict {
   claim if succeeds and result is :passed { exercise returned :passed }
+  claim before exercise(_, _, folder) { last scratch.prepare returned copied and folder == copied }
 
   // All that it starts is this program's `confine`, on a fence that it has just written.
   claim never uses Exec.spawn except [exec.start]
@@ -145,6 +146,13 @@ fn exercise(child: ChildId, simulation: Simulation, folder: Path) -> Verdict {
       saving.request returned _
     } else {
       exec.wait_for_end returned :exited(0)
+    }
+  }
+
+  // It's the trial's own save that counts, and not one that the live run makes meanwhile.
+  claim before saving.request(asked, watched, _, _) {
+    asked == child and any io.Folder.open_to_read(path) returned opened {
+      path == folder and identical(opened, watched)
     }
   }
 
