@@ -1,6 +1,9 @@
 # Notes
 
 ## Open questions
+- **Should a save wait for files that `checkpoint` doesn't match?** It doesn't, since a log that's held
+  open would then stop every save. But if a code writes temporary names that she left out, and renames
+  them more than `quiet_time` apart, half a save is set aside, and can pass. That breaks rule 4.
 - **When has a trial restart succeeded?** A restart command normally runs for weeks, and one that
   hangs on a bad file looks just like one that works. So being alive isn't enough: the restarted
   copy has to answer the save signal with a new checkpoint. She can give a trial command of her own
@@ -8,7 +11,9 @@
   since nothing that's true of every code tells it from a real one. Should a trial command be required?
 - **Which stops are deliberate?** Those made through the coordinator, and a simulation's death by
   SIGTERM, SIGINT or SIGHUP, as after a plain `kill`. A batch system or an out-of-memory daemon that
-  sends SIGTERM looks the same, so the simulation then waits for her. SIGKILL is a crash.
+  sends SIGTERM looks the same, so the simulation then waits for her. SIGKILL is a crash. A code that
+  catches a plain `kill` is judged by its exit code, so 0 looks finished and 1 like a crash. That breaks
+  rule 6, but the coordinator can't see the signal. `stop` is always understood.
 - **What does a save that ran out of time cost?** All of `save_timeout`, even if it wrote nothing,
   since a slow save may write only at its end. So a save that a full disk swallowed spreads out the
   next five, as a costly one does. A quick retry would break rule 5.
@@ -19,6 +24,10 @@
   has a trap for that signal or would die of it. So it's passed over if anything below it handles the
   signal, even mpirun, and otherwise it's signalled. That kills a run whose simulation hasn't set up its
   handler by the first save. Never signalling it would leave a script that does the saving unprotected.
+- **Is a simulation with an old name and a new folder the same one?** It's taken to be, so that a folder
+  can be moved. If it's really a new one, it's resumed from the old one's checkpoint.
+- **Should a resume wait for room to keep unproven files?** It does, since they may be weeks newer than
+  the proven checkpoint. So after a crash with the store nearly full, nothing runs until she makes room.
 - **Do simulations outlive the coordinator?** No. They die with it, so that two copies never write
   to one folder. That loses work as a power cut does, so it counts as a crash.
 
@@ -55,7 +64,6 @@
 - A resume doesn't rewind files that aren't part of the checkpoint, such as logs.
 - A checkpoint with a link that leads out of it is refused.
 - A checkpoint isn't copied or tried unless the store's disk would still have room for another save.
-  A start that has to move files to unproven/ waits for that room.
 - A trial is called off, with no verdict, once half of the room that it started with has gone, whoever
   took it. That's looked at twice a second.
 - In a trial, changes of a file's mode, owner, times or attributes seem to work, but do nothing.
