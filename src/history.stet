@@ -58,8 +58,7 @@ pub fn History.mean_life(self, policy: Policy) -> Size {
 }
 
 // How long to compute between saves. Young's formula assumes that crashes come at random, and a run
-// that's killed like clockwork might never last as long. So it's cut with each run that had no
-// save.
+// that's killed like clockwork might never last as long. So each run with no save cuts it.
 pub fn History.interval(self, policy: Policy) -> Int {
   claim policy.shortest_interval <= result <= max(@young(policy), policy.shortest_interval)
   claim if @crashes_since_save <= 1 { result == max(@young(policy), policy.shortest_interval) }

@@ -58,8 +58,7 @@ fn Selection.list_with_the_way(self, top: io.Folder) -> Listing {
   listing
 }
 
-// The first link that a selected name could be behind. Links aren't followed, so it would be
-// missed.
+// The first link that could hide a selected name, since a listing follows none.
 pub fn Selection.link_in_the_way(self, top: io.Folder) -> Text? {
   for entry in @list_with_the_way(top).entries {
     :link(target) = entry.kind else continue

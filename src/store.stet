@@ -29,8 +29,7 @@ pub type Spare =
   | trash
   | output_log
   | record
-  // an empty file, which is there from a run's start until the coordinator is told to stop
-  | no_stop
+  | no_stop  // an empty file, from a run's start until the coordinator is told to stop
 
 pub fn Store.path(self, spare: Spare) -> Path {
   match spare {

@@ -5,11 +5,10 @@ from lab import *
 # On ext4, a file with this many runs of data takes one more block once it reaches the disk.
 saves_garbage = """save() {
   for run in $(seq 20); do echo garbage | dd of=out/a.chk bs=1M seek=$run 2> /dev/null; done
-}
-trap save USR1"""
+}"""
 
 # The kernel would do this by itself, after half a minute.
-hangs = """test -z "$CHECKPOINT_TRIAL" || trap 'sync out/a.chk' USR1"""
+hangs = """if test -z "$CHECKPOINT_TRIAL"; then trap save USR1; else trap 'sync out/a.chk' USR1; fi"""
 
 configure(script("a", f"{saves_garbage}\n{hangs}", time_limit="3s"))
 coordinator = Coordinator()
