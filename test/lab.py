@@ -32,6 +32,11 @@ def script(name, text, **trial):
     return simulation
 
 
+def checked(name, text, command, **trial):
+    """A script that saves *.chk in its own folder, and is tried by a command."""
+    return {**script(name, text, command=command, **trial), "checkpoint": ["*.chk"], "quiet_time": "200ms"}
+
+
 saves = "trap 'date +%N > out/a.chk' USR1"
 
 
