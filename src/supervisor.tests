@@ -5,6 +5,7 @@ import system { FakeDisk, FakeLog }
 import unix { FakeMachine, FakeProcess, Machine, Process, ProcessControl }
 import ./fakes { FakeHoles }
 import ./holes { Holes }
+import ./listing
 
 fn disk() -> FakeDisk {
   var fake = FakeDisk.new()
@@ -30,7 +31,7 @@ fn merger() -> Simulation {
 }
 
 // Plays the simulation's part, and returns the minutes at which it was asked to save.
-fn play(save_time: Duration, length: Duration) -> List<Int> {
+fn play(length: Duration, save: fn() fails io.Error) -> List<Int> {
   began = Clock.monotonic()
   var minutes = List<Int>()
   while Clock.monotonic() - began < length and tasks.sleep(1s) is :woke {
@@ -43,13 +44,29 @@ fn play(save_time: Duration, length: Duration) -> List<Int> {
 
     if Process.sent_signals.size == minutes.size { continue }
     minutes.push((Clock.monotonic() - began) / 1m)
-    _ = tasks.sleep(save_time)
-    io.make_folders("/work/run/restart")
-    io.save("/work/run/restart/0", "stars") catch io.Error { reason: :full, .. } {}
+    save()
   }
 
   Shutdown.request()
   minutes
+}
+
+fn save_stars(save_time: Duration = 0s) {
+  _ = tasks.sleep(save_time)
+  io.make_folders("/work/run/restart")
+  io.save("/work/run/restart/0", "stars") catch io.Error { reason: :full, .. } {}
+}
+
+fn supervise(length: Duration, save: fn() fails io.Error) -> List<Int> {
+  sim.set_max_delay(0ms)
+  :ok(lock, _) = Exec.pipe() else panic("the fake has pipes")
+  supervisor = Supervisor { simulation: merger(), protected: [], lock: lock.id() }
+  tasks.all(() => play(length, save), () => supervisor.run()).0
+}
+
+fn pretend(life: Duration = 24h, trial_script: Script = Script {}) {
+  Exec.register("sim", Script { steps: [:sleep(life)], code: 1, ignores_signals: true })
+  Exec.register("/proc/self/exe", trial_script)
 }
 
 fn minutes_of_saves(
@@ -58,12 +75,8 @@ fn minutes_of_saves(
   length: Duration,
   trial_script: Script = Script {},
 ) -> List<Int> {
-  sim.set_max_delay(0ms)
-  Exec.register("sim", Script { steps: [:sleep(life)], code: 1, ignores_signals: true })
-  Exec.register("/proc/self/exe", trial_script)
-  :ok(lock, _) = Exec.pipe() else panic("the fake has pipes")
-  supervisor = Supervisor { simulation: merger(), protected: [], lock: lock.id() }
-  tasks.all(() => play(save_time, length), () => supervisor.run()).0
+  pretend(life, trial_script)
+  supervise(length, () => save_stars(save_time))
 }
 
 // With a crash expected hourly, Young's formula gives about 3 minutes for these saves, and 12 for
@@ -214,4 +227,74 @@ test "a resume only throws away the last save if a trial has judged it" {
   _ = minutes_of_saves(if fate is :slow_save { 11m } else { 4s }, 14m + 40s, 15m, script)
   expect Exec.calls.count(call => call[0] == "sim") == 2
   expect has_kept_the_last_save() == (fate is not :passes | :fails_its_trial)
+}
+
+fn live(name: Str) -> Path { system.any_path("/work/run/{name}") }
+
+fn open_live(name: Str) -> io.File {
+  io.make_folders(live(listing.parent_of(name)))
+  io.open_to_write(live(name))
+}
+
+fn has_logged(words: Str) -> Bool { Log.lines.any(line => line.contains(words)) }
+
+// The quiet time is 5s. The temporary file may take the name of a log that's still open.
+test "what's proven is the whole save, wherever and however slowly its parts are written" {
+  pretend()
+  temporary = each("part", ".part", "tmp/deep/part", "energy.log")
+  (delay, writing_time, gap) = (each(0s, 4s), each(1s, 6s, 50s), each(0s, 200ms))
+  _log = open_live("energy.log")
+  _ = supervise(2m + 10s, () => {
+    io.rename(live("energy.log"), live("energy.log.1"))
+    save_stars()
+    _ = tasks.sleep(delay)
+    file = open_live(temporary)
+    _ = tasks.sleep(writing_time)
+    file.close()
+    _ = tasks.sleep(gap)
+    io.rename(live(temporary), live("restart/1"))
+  })
+
+  expect io.list_names("{merger().store.proven(1)}/restart") == ["0", "1"]
+}
+
+type Logging = kept_open | kept_open_and_renamed | skipped | opened_for_each_line
+
+test "no way of keeping a log holds up a save" {
+  pretend()
+  way = each(Logging.all)
+  var log: io.File? = if way is :kept_open | :kept_open_and_renamed {
+    open_live("log")
+  } else {
+    none
+  }
+
+  _ = supervise(70s, () => {
+    save_stars()
+    if way is :kept_open_and_renamed { io.rename(live("log"), live("log.1")) }
+    if way is :skipped { log = open_live("snapshots/log") }
+    for _ in 0..4 {
+      file = open_live(if way is :opened_for_each_line { "log" } else { "snapshots/other" })
+      file.add("a line")
+      _ = tasks.sleep(1s)
+      file.close()
+      _ = tasks.sleep(1s)
+    }
+
+    expect merger().store.newest() == 1
+  })
+
+  expect merger().store.newest() == 1
+}
+
+test "a file that holds a save until its time runs out is named" {
+  pretend()
+  has_written = each(true, false)
+  _ = supervise(12m, () => {
+    if has_written { save_stars() }
+    _file = open_live("part")
+    _ = tasks.sleep(11m)
+  })
+
+  expect has_logged("no checkpoint: it still had part open for writing")
 }
