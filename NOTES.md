@@ -1,9 +1,6 @@
 # Notes
 
 ## Open questions
-- **Should a save wait for files that `checkpoint` doesn't match?** It doesn't, since a log that's held
-  open would then stop every save. But if a code writes temporary names that she left out, and renames
-  them more than `quiet_time` apart, half a save is set aside, and can pass. That breaks rule 4.
 - **When has a trial restart succeeded?** A restart command normally runs for weeks, and one that
   hangs on a bad file looks just like one that works. So being alive isn't enough: the restarted
   copy has to answer the save signal with a new checkpoint. She can give a trial command of her own
@@ -39,8 +36,14 @@
 4. What's set aside is the whole checkpoint, after the writing has finished, with its holes intact.
 5. Costlier saves never bring my saves closer together, and a crash never spreads them out.
 6. Stopping a simulation on purpose never counts as a crash.
+7. A log that I keep open all along never stops my saves.
 
 ## Other rules
+- A file that was open at the save signal is the same one after a rename, and a new one that takes its
+  name isn't. Folders that can't be read and files that `trial.skip` matches aren't looked at, so a log
+  that's renamed out of `trial.skip` during a save holds that one.
+- The time that another file holds a save past its quiet time is part of the save's cost.
+- A trial's own save only waits for the files that `checkpoint` matches.
 - The signal goes to the outermost process that catches or blocks it, so a wrapper script is passed
   over. One that blocks every signal needs a thread in sigwait. If there's none, nothing is sent and the save counts as failed.
 - After a failed save or trial, the next comes after the shortest interval. That doubles with each

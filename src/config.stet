@@ -174,6 +174,10 @@ fn Simulation.check(self, store: Path, earlier: [Simulation]) {
   }
 }
 
+pub fn Simulation.checkpoint_and_skipped(self) -> Selection {
+  Selection { patterns: @checkpoint.patterns + @trial.skip.patterns }
+}
+
 pub fn Config.simulation(self, name: Str) -> Simulation {
   @simulations.first_where(each => each.name == name)
     else fail error.other("no simulation is named {name}")

@@ -89,15 +89,36 @@ pub fn Selection.list_the_rest(self, top: io.Folder) -> Listing {
   listing
 }
 
+// Leaves out what's in a folder that this user can't look in, such as lost+found.
+pub fn Selection.list_the_readable_rest(self, top: io.Folder) -> Listing {
+  var listing = Listing {}
+  listing.add_below(top, "", name => not @covers(name), skips_denied: true)
+  listing
+}
+
 // A running simulation may remove anything meanwhile, which is then left out.
-fn Listing.add_below(edit self, top: io.Folder, start: Str, is_wanted: fn(Str) -> Bool) {
+fn Listing.add_below(
+  edit self,
+  top: io.Folder,
+  start: Str,
+  is_wanted: fn(Str) -> Bool,
+  skips_denied: Bool = false,
+) {
   var folders: List<Text> = [start]
   while folders.pop() is some(folder) {
-    children = top.list_names(folder) catch io.Error { reason: :missing, .. } { continue }
+    children = top.list_names(folder) catch e {
+      if e.reason is :missing or (skips_denied and e.reason is :denied) { continue }
+      fail e
+    }
+
     for child in children {
       name = if folder == "" { copy child } else { "{folder}/{child}" }
       if not is_wanted(name) { continue }
-      found = kind_of(top, name) catch io.Error { reason: :missing, .. } { continue }
+      found = kind_of(top, name) catch e {
+        if e.reason is :missing or (skips_denied and e.reason is :denied) { continue }
+        fail e
+      }
+
       kind = found else continue
       if kind is :folder(_) { folders.push(name) }
       @entries.push(Entry { name, kind })

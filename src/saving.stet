@@ -4,6 +4,7 @@ import io
 import tasks
 import ./config { Simulation }
 import ./listing { Listing, Selection }
+import ./other_files { OtherFiles }
 import ./processes
 
 // `cost` runs from the signal to the last sign of writing.
@@ -34,12 +35,13 @@ pub fn request(
   child: ChildId,
   folder: io.Folder,
   simulation: Simulation,
+  others: OtherFiles,
   timeout: Duration,
 ) -> Saved {
   claim if succeeds { result.cost <= max(timeout, 0s) }
   claim if succeeds {
-    any wait_for_writing(_, _, _, used, _) returned saved {
-      saved == result and used.quiet_time == simulation.quiet_time
+    any wait_for_writing(_, _, _, watched, used, _) returned saved {
+      saved == result and identical(watched, others) and used.quiet_time == simulation.quiet_time
     }
   }
 
@@ -50,18 +52,27 @@ pub fn request(
   }
 
   patience = Patience { began, quiet_time: simulation.quiet_time, timeout }
-  wait_for_writing(folder, simulation.checkpoint, before, patience, () => Exec.has_ended(child))
+  wait_for_writing(
+    folder,
+    simulation.checkpoint,
+    before,
+    others,
+    patience,
+    () => Exec.has_ended(child),
+  )
 }
 
 data Patience { began: MonotonicTime, quiet_time: Duration, timeout: Duration }
 
-// The writing has finished once something has been written, and then for `quiet_time` nothing has
-// changed or been open for writing. This polls, because inotify misses what other nodes write to a
-// cluster's disk, and what's written through a mapping.
+// The writing has finished once something has been written, then for `quiet_time` none of the
+// checkpoint has changed or been open for writing, and no other file is newly open. This polls,
+// because inotify misses what other nodes write to a cluster's disk, and what's written through a
+// mapping.
 fn wait_for_writing(
   folder: io.Folder,
   checkpoint: Selection,
   before: Listing,
+  others: OtherFiles,
   patience: Patience,
   has_ended: fn() -> Bool,
 ) -> Saved {
@@ -73,7 +84,9 @@ fn wait_for_writing(
     last Clock.monotonic returned now and now - patience.began - result.cost >= patience.quiet_time
   }
 
-  var seen = copy before, cost = 0s
+  claim if succeeds { last OtherFiles.newly_open returned none }
+
+  var seen = copy before, cost = 0s, seemed_over = false, was_held = false
   loop {
     files = checkpoint.list(folder)
     activity = activity_in(folder, before, seen, files)
@@ -82,13 +95,36 @@ fn wait_for_writing(
     if has_ended() { fail NotSaved.ended }
     elapsed = Clock.monotonic() - patience.began
     if activity is not none { cost = elapsed }
-    if activity is none and elapsed - cost >= patience.quiet_time { return Saved { files, cost } }
-    if elapsed >= patience.timeout { fail activity else NotSaved.still_changing }
-    seen = files
+    quiet_for = elapsed - cost
+    is_quiet = activity is none and quiet_for >= patience.quiet_time
+    if is_quiet and seemed_over { return Saved { files, cost } }
 
     // Looking this often measures the cost to within about 5%.
-    if tasks.sleep((elapsed / 20).clamp(10ms, 1s)) is not :woke { fail NotSaved.ended }
+    period = (elapsed / 20).clamp(10ms, 1s)
+
+    // The other files may be many, so they're only searched when the wait is about to end.
+    is_late = elapsed >= patience.timeout
+    is_ending = is_late or (activity is none and quiet_for + period >= patience.quiet_time)
+    holder = if is_ending { others.newly_open(folder) } else { none }
+    seemed_over = is_quiet and holder is none
+    if is_late and not seemed_over { fail reason_for_timeout(activity, holder) }
+    if holder is not none {
+      // That adds to the cost, but starts no new quiet time.
+      cost = max(cost, elapsed - max(patience.quiet_time, 0s))
+      was_held = true
+    }
+
+    // The checkpoint always gets the last look. After a hold that's a moment later, since a file
+    // that has just been closed may be about to be renamed into it.
+    seen = files
+    if seemed_over and not was_held { continue }
+    if tasks.sleep(period) is not :woke { fail NotSaved.ended }
   }
+}
+
+fn reason_for_timeout(activity: NotSaved?, holder: Text?) -> NotSaved {
+  if holder is some(name) and activity is not some(:still_open(_)) { return :still_open(name) }
+  activity else :still_changing
 }
 
 // Why the save can't have finished, if there's a reason.

@@ -1,3 +1,4 @@
+import file_details
 import sim
 import system { FakeDisk }
 
@@ -9,9 +10,17 @@ fn watch(life: Duration, write: concurrent fn() fails io.Error) -> Saved {
   io.save("old.chk", "from an earlier save")
   (folder, checkpoint) = (io.Folder.open_to_read("."), Selection { patterns: ["*.chk"] })
   (before, death) = (checkpoint.list(folder), Clock.monotonic() + life)
+  others = OtherFiles(folder, checkpoint)
   patience = Patience { began: Clock.monotonic(), quiet_time: 5s, timeout: 10m }
   tasks.all(
-    () => wait_for_writing(folder, checkpoint, before, patience, () => Clock.monotonic() > death),
+    () => wait_for_writing(
+      folder,
+      checkpoint,
+      before,
+      others,
+      patience,
+      () => Clock.monotonic() > death,
+    ),
     write,
   ).0
 }
@@ -49,6 +58,31 @@ test "an old checkpoint isn't taken for a new one" {
 
 test "a save isn't finished by its writer's death" {
   expect watch(3s, () => io.save("0.chk", "the first of many")) fails NotSaved.ended
+}
+
+test "another file holds a save only while it's open, and that's part of the cost" {
+  began = Clock.monotonic()
+  saved = watch(1h, () => {
+    io.save("new.chk", "stars")
+    _file = io.open_to_write("ranks")
+    pause(100s)
+  })
+
+  expect 100s <= Clock.monotonic() - began <= 102s and 94s <= saved.cost <= 95s
+}
+
+test "a save isn't finished because its writer's death has closed a file" {
+  expect watch(100s, () => {
+    io.save("new.chk", "stars")
+    _file = io.open_to_write("ranks.tmp")
+    pause(99s + 500ms)
+  }) fails NotSaved.ended
+}
+
+test "a folder that can't be read doesn't stop a save" {
+  Fs.files["lost+found/1"] = []
+  file_details.chmod("lost+found", each(0, 0o400))
+  expect watch(1h, () => io.save("new.chk", "stars")).files.entries.size == 2
 }
 
 test "a file that's never closed is named" {

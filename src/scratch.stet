@@ -3,7 +3,7 @@ import io
 import system
 import ./config { Simulation }
 import ./copying
-import ./listing { Selection }
+import ./listing
 
 // Fills the store's scratch folder, and returns where the trial should run. That has the candidate
 // in place of the live checkpoint, and copies of the rest of the live folder.
@@ -12,8 +12,7 @@ pub fn prepare(simulation: Simulation) -> Path {
   live = io.Folder.open_to_read(simulation.folder)
   candidate = io.Folder.open_to_read(store.path(:candidate))
   checkpoint = listing.everything.list(candidate)
-  left_out = Selection { patterns: simulation.checkpoint.patterns + simulation.trial.skip.patterns }
-  rest = left_out.list_the_rest(live)
+  rest = simulation.checkpoint_and_skipped().list_the_rest(live)
 
   // The trial saves a checkpoint of its own, and the live run needs room for its next.
   copying.check_room(store.folder, 3 * checkpoint.allocated(candidate) + rest.allocated(live))

@@ -9,6 +9,7 @@ import ./checkpoints
 import ./config { Simulation, Words }
 import ./copying
 import ./history { History }
+import ./other_files { OtherFiles }
 import ./processes
 import ./record { Event, Leftovers }
 import ./report { say, span }
@@ -294,7 +295,8 @@ fn Supervisor.save(self, child: ChildId) -> saving.Saved {
   claim if succeeds { last saving.request returned saved and saved == result }
 
   folder = io.Folder.open_to_read(@simulation.folder)
-  saving.request(child, folder, @simulation, @simulation.save_timeout)
+  others = OtherFiles(folder, @simulation.checkpoint_and_skipped())
+  saving.request(child, folder, @simulation, others, @simulation.save_timeout)
 }
 
 // Records the running time, and how the run ends. It's a task of its own, so that a long copy or

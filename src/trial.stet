@@ -11,6 +11,7 @@ import ./config { Simulation }
 import ./copying
 import ./fence { Fence }
 import ./listing
+import ./other_files { OtherFiles }
 import ./processes
 import ./saving { NotSaved }
 import ./scratch
@@ -150,7 +151,7 @@ fn exercise(child: ChildId, simulation: Simulation, folder: Path) -> Verdict {
   }
 
   // It's the trial's own save that counts, and not one that the live run makes meanwhile.
-  claim before saving.request(asked, watched, _, _) {
+  claim before saving.request(asked, watched, _, _, _) {
     asked == child and any io.Folder.open_to_read(path) returned opened {
       path == folder and identical(opened, watched)
     }
@@ -174,11 +175,13 @@ fn exercise(child: ChildId, simulation: Simulation, folder: Path) -> Verdict {
     }
 
     pause = 200ms
+    watched = io.Folder.open_to_read(folder)
+
+    // This save is thrown away, and a restart that's still loading may open its log after the
+    // signal.
+    no_others = OtherFiles(watched, ignored: listing.everything)
     _ = saving.request(
-      child,
-      io.Folder.open_to_read(folder),
-      simulation,
-      trial.time_limit,
+      child, watched, simulation, no_others, trial.time_limit,
     ) catch NotSaved(reason) {
       if saving.is_timeout(reason) { return :too_slow }
       continue

@@ -60,6 +60,21 @@ test "a restart passes when it answers the signal with a checkpoint" {
   expect limits.hidden == ["/work/run/restart", "/work/store/merger"]
 }
 
+test "a log that a restart opens after the signal doesn't hold up its trial" {
+  pretend(runs_on)
+  (said, _) = tasks.all(
+    () => outcome(),
+    () => {
+      _ = tasks.sleep(20s)
+      _log = io.open_to_write("/work/store/merger/scratch/root/work/run/energy.log")
+      io.save("/work/store/merger/scratch/root/work/run/restart/0", "again")
+      _ = tasks.sleep(5m)
+    },
+  )
+
+  expect said == "passed"
+}
+
 test "each place that a trial is given to write in is inside its fence" {
   pretend(Script {})
   expect outcome(["check"]) == "passed"

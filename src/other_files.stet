@@ -1,0 +1,29 @@
+// The files beside a checkpoint, which a save may write too, such as one that it then renames.
+import file_details
+import io
+import ./listing { Listing, Selection }
+
+// What they were like at a save signal.
+pub type OtherFiles { ignored: Selection, already_open: Set<Identity> }
+
+// A log is the same file after a rename, and one that takes its name isn't.
+data Identity { device: Int, inode: Int }
+
+pub fn OtherFiles.new(folder: io.Folder, ignored: Selection) -> OtherFiles {
+  files = ignored.list_the_readable_rest(folder)
+  OtherFiles { ignored, already_open: Set.of(open_files(folder, files).map(file => file.1)) }
+}
+
+// The name of one that's open for writing, and wasn't at the signal.
+pub fn OtherFiles.newly_open(self, folder: io.Folder) -> Text? {
+  files = open_files(folder, @ignored.list_the_readable_rest(folder))
+  files.first_where(file => not @already_open.has(file.1))?.0
+}
+
+fn open_files(folder: io.Folder, files: Listing) -> List<(Text, Identity)> {
+  files.entries.filter_map(entry => {
+    if entry.kind is not :file(_) or folder.is_open_for_writing(entry.name) != true { return none }
+    found = try file_details.metadata_in(folder, entry.name)
+    (entry.name, Identity { device: found.device, inode: found.inode })
+  })
+}
