@@ -1,5 +1,6 @@
 // These tests follow a run in simulated time. Its trials pass, unless a test says otherwise.
 import exec { FakeExec, FakeStreams, Script, Scripts }
+import file_details
 import sim
 import system { FakeDisk, FakeLog }
 import unix { FakeMachine, FakeProcess, Machine, Process, ProcessControl }
@@ -297,4 +298,52 @@ test "a file that holds a save until its time runs out is named" {
   })
 
   expect has_logged("no checkpoint: it still had part open for writing")
+}
+
+fn warnings() -> List<Text> {
+  Log.lines.filter_map(line => {
+    (files, _) = (try line.cut_text("a resume won't put back ").1).cut_text(", which")
+    Text(files)
+  })
+}
+
+type Use = created | changed | linked | untouched | removed | temporary
+
+test "a warning names exactly the files that a save wrote and a resume wouldn't put back" {
+  pretend()
+  (name, is_left_out) =
+    each(("rng", true), (".deep/down/rng", true), ("restart/rng", false), ("snapshots/rng", false))
+  use = each(Use.all)
+  io.make_folders(live(listing.parent_of(name)))
+  if use is :changed | :untouched | :removed { io.save(live(name), "old") }
+  _ = supervise(90s, () => {
+    if use is :created | :changed | :temporary { io.save(live(name), "newer") }
+    if use is :linked { file_details.make_symlink(".", live(name)) }
+    save_stars(1s)
+    if use is :removed | :temporary { io.remove(live(name)) }
+  })
+
+  is_written = use is :created | :changed | :linked
+  expect warnings().join("; ") == if is_left_out and is_written { name } else { "" }
+}
+
+// Each save writes one more file than the last, and the run crashes between them.
+test "a warning names five files in order and counts the rest, and none is warned of again" {
+  pretend(life: 90s)
+  (count, first) = each((1, "a"), (5, "a, b, c, d, e"), (8, "a, b, c, d, e and 3 more"))
+  var written = count
+  _ = supervise(3m, () => {
+    for index in reverse 0..written { io.save(live("abcdefghi"[index..index + 1]), "{written}") }
+    save_stars()
+    written += 1
+  })
+
+  expect Exec.calls.count(call => call[0] == "sim") == 2
+  expect warnings() == [Text(first), Text("abcdefghi"[count..count + 1])]
+}
+
+test "a save that runs out of time is warned of too, as `checkpoint` may match none of it" {
+  pretend()
+  _ = supervise(12m, () => io.save(live("state"), "stars"))
+  expect warnings() == ["state"]
 }
