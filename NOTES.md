@@ -43,6 +43,8 @@
   name isn't. Folders that can't be read and files that `trial.skip` matches aren't looked at, so a log
   that's renamed out of `trial.skip` during a save holds that one.
 - The time that another file holds a save past its quiet time is part of the save's cost.
+- The warning of files that a resume won't put back comes when a save finishes or runs out of time. It
+  names five at most, in order of name. Those that it only counts have been warned of too.
 - A trial's own save only waits for the files that `checkpoint` matches.
 - The signal goes to the outermost process that catches or blocks it, so a wrapper script is passed
   over. One that blocks every signal needs a thread in sigwait. If there's none, nothing is sent and the save counts as failed.

@@ -163,6 +163,14 @@ pub fn Listing.has_writes_since(self, earlier: Listing) -> Bool {
   @entries.any(entry => entry.kind is :file(_) and was.get(entry.name) != entry.kind)
 }
 
+// The files and links that are new or have changed.
+pub fn Listing.written_since(self, earlier: Listing) -> List<Text> {
+  was = Map.of(earlier.entries, entry => (entry.name, entry.kind))
+  written =
+    @entries.filter(entry => entry.kind is not :folder(_) and was.get(entry.name) != entry.kind)
+  written.map(entry => entry.name)
+}
+
 // Stands for the files' names, sizes and times, which outlast a reboot and a faithful copy.
 pub fn Listing.fingerprint(self) -> Text {
   var hash = sha256.Sha256.new()

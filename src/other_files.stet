@@ -4,20 +4,26 @@ import io
 import ./listing { Listing, Selection }
 
 // What they were like at a save signal.
-pub type OtherFiles { ignored: Selection, already_open: Set<Identity> }
+pub type OtherFiles { ignored: Selection, files: Listing, already_open: Set<Identity> }
 
 // A log is the same file after a rename, and one that takes its name isn't.
 data Identity { device: Int, inode: Int }
 
 pub fn OtherFiles.new(folder: io.Folder, ignored: Selection) -> OtherFiles {
   files = ignored.list_the_readable_rest(folder)
-  OtherFiles { ignored, already_open: Set.of(open_files(folder, files).map(file => file.1)) }
+  already_open = Set.of(open_files(folder, files).map(file => file.1))
+  OtherFiles { ignored, files, already_open }
 }
 
 // The name of one that's open for writing, and wasn't at the signal.
 pub fn OtherFiles.newly_open(self, folder: io.Folder) -> Text? {
   files = open_files(folder, @ignored.list_the_readable_rest(folder))
   files.first_where(file => not @already_open.has(file.1))?.0
+}
+
+// Those that were created or changed since the signal and are still there, in order of name.
+pub fn OtherFiles.written(self, folder: io.Folder) -> List<Text> {
+  @ignored.list_the_readable_rest(folder).written_since(@files).sorted()
 }
 
 fn open_files(folder: io.Folder, files: Listing) -> List<(Text, Identity)> {

@@ -12,7 +12,7 @@ import ./history { History }
 import ./other_files { OtherFiles }
 import ./processes
 import ./record { Event, Leftovers }
-import ./report { say, span }
+import ./report { first_few, say, span }
 import ./saving { NotSaved }
 import ./schedule { Attempt, Outcome, Schedule }
 import ./shutdown { Shutdown, pause, tick }
@@ -86,8 +86,9 @@ pub fn Supervisor.run(self) {
     @say(if hold is :finished { "already finished" } else { "on hold until it's resumed" })
   }
 
-  // The plan outlasts a run, or a crash would put off a retry.
-  var plan = Schedule {}, delay = 1s
+  // The plan outlasts a run, or a crash would put off a retry. So do the names of the files that
+  // the user has been warned of.
+  var plan = Schedule {}, warned = Set<Text>(), delay = 1s
   while not Shutdown.is_requested() {
     made_progress = {
       if @is_held() {
@@ -95,7 +96,7 @@ pub fn Supervisor.run(self) {
         continue
       }
 
-      @run_once(edit plan)
+      @run_once(edit plan, edit warned)
     } catch e {
       @say("couldn't start it: {e}")
       false
@@ -133,7 +134,7 @@ fn Supervisor.is_held(self) -> Bool {
 }
 
 // Starts the simulation, and returns when it has ended, with whether a new checkpoint was proven.
-fn Supervisor.run_once(self, edit plan: Schedule) -> Bool {
+fn Supervisor.run_once(self, edit plan: Schedule, edit warned: Set<Text>) -> Bool {
   claim before Supervisor.start(_, words) {
     last checkpoints.prepare_start returned prepared and words == prepared
   }
@@ -151,8 +152,10 @@ fn Supervisor.run_once(self, edit plan: Schedule) -> Bool {
   child = @start(command)
   plan.history = record.note(@simulation.store, :starting).history
   @say("running as process {Exec.pid(child)}")
-  (has_proven, _) =
-    tasks.all(() => @keep_checkpointing(child.id(), edit plan), () => @keep_time(child.id()))
+  (has_proven, _) = tasks.all(
+    () => @keep_checkpointing(child.id(), edit plan, edit warned),
+    () => @keep_time(child.id()),
+  )
 
   // Until this is recorded, a resume keeps a copy of the files that it replaces.
   if not plan.is_unjudged { _ = @note(:judged) }
@@ -176,9 +179,14 @@ fn Supervisor.start(self, command: Words) -> exec.Child {
 type Cue = save | stop | ended
 
 // Returns when the run has ended, with whether any of its checkpoints was proven.
-fn Supervisor.keep_checkpointing(self, child: ChildId, edit plan: Schedule) -> Bool {
+fn Supervisor.keep_checkpointing(
+  self,
+  child: ChildId,
+  edit plan: Schedule,
+  edit warned: Set<Text>,
+) -> Bool {
   // Each save has a cue of its own.
-  claim before Supervisor.checkpoint(_, _) {
+  claim before Supervisor.checkpoint(_, _, _) {
     last Supervisor.wait_for_cue returned cue
       and cue is not :ended
       and Supervisor.wait_for_cue.calls.size == Supervisor.checkpoint.calls.size + 1
@@ -196,7 +204,7 @@ fn Supervisor.keep_checkpointing(self, child: ChildId, edit plan: Schedule) -> B
     cue = @wait_for_cue(child, edit plan, last_save)
     if cue is :ended { break }
     if cue is :stop { @say("saving once more before it stops") }
-    (attempt, saved_at) = @checkpoint(child)
+    (attempt, saved_at) = @checkpoint(child, edit warned)
     (plan, last_save) = (plan.after(attempt), saved_at)
     if attempt.outcome is :proven { has_proven = true }
     if cue is :stop {
@@ -253,13 +261,13 @@ fn Supervisor.wait_for_cue(
 }
 
 // Asks for a save and tries it. Returns how that went, and when the save was over.
-fn Supervisor.checkpoint(self, child: ChildId) -> (Attempt, MonotonicTime) {
+fn Supervisor.checkpoint(self, child: ChildId, edit warned: Set<Text>) -> (Attempt, MonotonicTime) {
   // A save that runs out of time costs at least as much as any that doesn't.
-  claim every Supervisor.save(_, _) returned saved {
+  claim every Supervisor.save(_, _, _) returned saved {
     result.0.cost == saved.cost.ms() and saved.cost <= max(@simulation.save_timeout, 0s)
   }
 
-  claim every Supervisor.save(_, _) failed e {
+  claim every Supervisor.save(_, _, _) failed e {
     if e is NotSaved(:wrote_nothing | :still_open(_) | :still_changing) {
       result.0.outcome is :too_slow and result.0.cost == @simulation.save_timeout.ms()
     }
@@ -271,7 +279,7 @@ fn Supervisor.checkpoint(self, child: ChildId) -> (Attempt, MonotonicTime) {
 
   claim if trial.run returned :too_slow { result.0.outcome is :too_slow }
 
-  saved = @save(child) catch e {
+  saved = @save(child, edit warned) catch e {
     @say("no checkpoint: {e}")
     if not (e is NotSaved(reason) and saving.is_timeout(reason)) {
       outcome: Outcome = if Exec.has_ended(child) { :cut_short } else { :untried }
@@ -291,12 +299,30 @@ fn Supervisor.checkpoint(self, child: ChildId) -> (Attempt, MonotonicTime) {
   (Attempt { outcome: checkpoints.vet(@simulation, saved.files, @protected), cost }, saved_at)
 }
 
-fn Supervisor.save(self, child: ChildId) -> saving.Saved {
+fn Supervisor.save(self, child: ChildId, edit warned: Set<Text>) -> saving.Saved {
   claim if succeeds { last saving.request returned saved and saved == result }
 
   folder = io.Folder.open_to_read(@simulation.folder)
   others = OtherFiles(folder, @simulation.checkpoint_and_skipped())
-  saving.request(child, folder, @simulation, others, @simulation.save_timeout)
+  saved = saving.request(child, folder, @simulation, others, @simulation.save_timeout) catch e {
+    // That's how a save looks if `checkpoint` matches none of it.
+    if e is NotSaved(reason) and saving.is_timeout(reason) { @warn(others, folder, edit warned) }
+    fail e
+  }
+
+  @warn(others, folder, edit warned)
+  saved
+}
+
+// A file that's been left out of the checkpoint can't be told from a log, so this only warns.
+fn Supervisor.warn(self, others: OtherFiles, folder: io.Folder, edit warned: Set<Text>) {
+  written = others.written(folder) catch e { return @say("couldn't look for other files: {e}") }
+  names = written.filter(name => not warned.has(name))
+  if names.is_empty() { return }
+  warned.extend(names)
+  advice: LogLine =
+    "Add what a restart needs to `checkpoint`, and what it can do without to `trial.skip`"
+  @say("a resume won't put back {first_few(names)}, which changed during the save. {advice}")
 }
 
 // Records the running time, and how the run ends. It's a task of its own, so that a long copy or
