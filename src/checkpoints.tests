@@ -172,3 +172,79 @@ test "wherever a link leads, files that the simulation would find aren't overloo
   expect prepare_start(simulation, []) fails Unusable { .. }
   expect io.read_text("/work/run/out/deep/restart/0") == "three weeks"
 }
+
+fn with_folders(folder: Str, store: Str = "/work/store") -> Simulation {
+  Simulation {
+    ..merger(),
+    folder: system.any_path(folder),
+    store: Store { folder: system.any_path("{store}/merger") },
+  }
+}
+
+type Stranger = beside | same_name_elsewhere | inside | link_redirected | store_shared_by_a_link
+
+test "another folder's run never uses or removes my checkpoints" {
+  file_details.make_symlink("run", "/work/current")
+  expect vet(with_folders("/work/current"), save("mine"), []) == :proven
+  for folder in ["/work/run2", "/other/run", "/work/run/2"] {
+    io.make_folders(system.any_path(folder))
+  }
+
+  stranger = match each(Stranger.all) {
+    :beside => with_folders("/work/run2")
+    :same_name_elsewhere => with_folders("/other/run")
+    :inside => with_folders("/work/run/2")
+    :link_redirected => {
+      io.remove("/work/current")
+      file_details.make_symlink("run2", "/work/current")
+      with_folders("/work/current")
+    }
+    :store_shared_by_a_link => {
+      file_details.make_symlink("/work/store", "/other/store")
+      with_folders("/other/run", "/other/store")
+    }
+  }
+
+  if each(true, false) {
+    expect prepare_start(stranger, []) fails error.Error { .. }
+    expect not io.exists("{stranger.folder}/restart")
+  } else {
+    io.save("{stranger.folder}/restart", "theirs")
+    files = stranger.checkpoint.list(io.Folder.open_to_read(stranger.folder))
+    expect vet(stranger, files, []) == :untried
+  }
+
+  expect merger().store.proven_numbers() == [1] and next_start() == "sim --restart: mine"
+}
+
+type Move = project | store | folder_behind_a_link
+
+test "a folder is the same one after any moves that keep its real path or its place by the store" {
+  expect vet(merger(), save("mine"), []) == :proven
+  var top = "/work", folder = "run", store = "store"
+  for step in 0..3 {
+    match each(Move.all) {
+      :project => {
+        io.rename(system.any_path(top), system.any_path("/work{step}"))
+        top = "/work{step}"
+      }
+      :store => {
+        io.make_folders(system.any_path("{top}/{step}"))
+        io.rename(system.any_path("{top}/{store}"), system.any_path("{top}/{step}/store"))
+        store = "{step}/store"
+      }
+      :folder_behind_a_link => {
+        file_details.make_symlink(system.any_path(folder), system.any_path("{top}/link{step}"))
+        folder = "link{step}"
+      }
+    }
+
+    expect prepare_start(with_folders("{top}/{folder}", "{top}/{store}"), []) == merger().restart
+  }
+}
+
+test "with nothing proven, a name can be given to any folder" {
+  expect next_start() == "sim: nothing"
+  io.make_folders("/work/run2")
+  expect prepare_start(with_folders("/work/run2"), []) == merger().start
+}
