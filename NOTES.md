@@ -21,8 +21,6 @@
   has a trap for that signal or would die of it. So it's passed over if anything below it handles the
   signal, even mpirun, and otherwise it's signalled. That kills a run whose simulation hasn't set up its
   handler by the first save. Never signalling it would leave a script that does the saving unprotected.
-- **Is a simulation with an old name and a new folder the same one?** It's taken to be, so that a folder
-  can be moved. If it's really a new one, it's resumed from the old one's checkpoint.
 - **Should a resume wait for room to keep unproven files?** It does, since they may be weeks newer than
   the proven checkpoint. So after a crash with the store nearly full, nothing runs until she makes room.
 - **Do simulations outlive the coordinator?** No. They die with it, so that two copies never write
@@ -37,6 +35,7 @@
 5. Costlier saves never bring my saves closer together, and a crash never spreads them out.
 6. Stopping a simulation on purpose never counts as a crash.
 7. A log that I keep open all along never stops my saves.
+8. Until I say that it moved, another folder's run never uses or removes my checkpoints.
 
 ## Other rules
 - A file that was open at the save signal is the same one after a rename, and a new one that takes its
@@ -72,5 +71,8 @@
 - A trial is called off, with no verdict, once half of the room that it started with has gone, whoever
   took it. That's looked at twice a second.
 - In a trial, changes of a file's mode, owner, times or attributes seem to work, but do nothing.
+- If a folder stops being a simulation's own under a running coordinator, as when a link is redirected
+  or after `resume --moved` with another config, its saves get no verdict and it isn't started again.
+- `stop` and `status` don't ask whose folder it is.
 - One coordinator uses a store at a time.
 - The exit code is 2 for a wrong command line, and 1 for any other failure.

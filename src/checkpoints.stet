@@ -3,6 +3,7 @@ import error
 import io
 import ./config { Simulation, Words }
 import ./copying
+import ./home
 import ./listing { Listing }
 import ./record
 import ./report { say }
@@ -41,6 +42,10 @@ fn try_files(simulation: Simulation, files: Listing, protected: [Path]) -> Outco
   claim before Store.set_aside(_, _, _, _) { trial.run never called }
   claim if succeeds and result is :proven { Store.promote returned _ }
 
+  // Another folder's saves never push these checkpoints out.
+  claim before Store.promote(_, _) { home.check(simulation) returned _ }
+
+  home.settle(simulation)
   shelf = simulation.store
   shelf.set_aside(io.Folder.open_to_read(simulation.folder), simulation.checkpoint, files)
   match trial.run(simulation, protected) {
@@ -85,6 +90,10 @@ pub fn prepare_start(simulation: Simulation, protected: [Path]) -> Words {
   claim before vet(_, _, _) { Store.restore never called }
   claim before io.Folder.open_or_create(_) { has_checked_room() }
 
+  // Nor is one ever given to another folder.
+  claim before Store.restore(_, _, _, _) { home.check(simulation) returned _ }
+
+  home.settle(simulation)
   (shelf, checkpoint) = (simulation.store, simulation.checkpoint)
   live = io.Folder.open_to_edit(simulation.folder)
   if checkpoint.link_in_the_way(live) is some(link) {

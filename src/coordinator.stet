@@ -6,7 +6,9 @@ import sockets
 import tasks
 import ./config { Config, Simulation }
 import ./fence
+import ./home
 import ./record
+import ./report { say }
 import ./shutdown { Shutdown }
 import ./supervisor { Supervisor }
 
@@ -25,14 +27,19 @@ pub fn is_running(setup: Config) -> Bool {
 pub fn run(setup: Config) {
   fence.check_kernel()
   for simulation in setup.simulations {
+    _ = home.check(simulation)
     _ = io.Folder.open_to_edit(simulation.folder)
-    _ = record.load(simulation.store)
   }
 
   // The wait is for the simulations of a coordinator that has just been killed to be gone.
   io.make_folders(setup.store)
   lock = io.lock(lock_file(setup), 3s) catch io.Error { reason: :busy, .. } {
     fail error.other("another coordinator is using {setup.store}")
+  }
+
+  // That includes one that's on hold. A full disk mustn't keep the others from starting.
+  for simulation in setup.simulations {
+    home.settle(simulation) catch e { say(simulation.name, "couldn't record its folder: {e}") }
   }
 
   :ok(shared_lock) = Exec.from_file(lock.file, 0) else fail error.other("can't share the lock")

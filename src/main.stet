@@ -3,10 +3,11 @@ import cli
 import exec { Exec }
 import io
 import ./checkpoints
-import ./config { Config }
+import ./config { Config, Simulation }
 import ./confinement { Confinement }
 import ./coordinator
 import ./fence
+import ./home
 import ./record
 import ./status
 import ./store
@@ -19,6 +20,8 @@ claim never uses store.Store.promote except [checkpoints.try_files]
 claim never uses store.Store.publish except [store.Store.promote]
 claim never uses store.Store.retire except [store.Store.promote]
 claim never uses store.Store.restore except [checkpoints.prepare_start]
+
+claim never uses home.accept_move except [resume]
 
 claim never uses io.rename_new except [
   store.Store.publish,
@@ -45,23 +48,35 @@ claim never uses Exec.spawn except [supervisor.Supervisor.start, trial.run, fenc
 
 // Tells long simulations when to save, and trusts a checkpoint only after a trial restart.
 type Invocation =
-  | run(config: cli.File)                 // run the simulations until they finish
-  | status(config: cli.File)              // show each one's state, checkpoint and interval
-  | stop(config: cli.File, name: Text)    // save one, stop it and put it on hold
-  | resume(config: cli.File, name: Text)  // take one off hold
-  | toy(toy.Options)                      // run a toy simulation, which saves at SIGUSR1
-  | confine(fence: cli.File)              // used by the coordinator, to start a trial
+  | run(config: cli.File)                         // run the simulations until they finish
+  | status(config: cli.File)                      // show each one's state, checkpoint and interval
+  | stop(config: cli.File, name: Text)            // save one, stop it and put it on hold
+  | resume(config: cli.File, name: Text, Resume)  // take one off hold
+  | toy(toy.Options)                              // run a toy simulation, which saves at SIGUSR1
+  | confine(fence: cli.File)                      // used by the coordinator, to start a trial
+
+data Resume {
+  moved: Bool,  // its folder has moved, and its checkpoints go with it
+}
 
 Invocation is cli.Cli
+Resume is cli.Cli
 
 fn load(file: cli.File) -> Config { config.load(file.path(), "{file.setting().parent_folder()}") }
+
+fn resume(simulation: Simulation, options: Resume) {
+  claim if not options.moved { home.accept_move never called }
+
+  if options.moved { home.accept_move(simulation) } else { _ = home.check(simulation) }
+  _ = record.note(simulation.store, :released)
+}
 
 fn perform(invocation: Invocation) {
   match invocation {
     :run(file) => coordinator.run(load(file))
     :status(file) => Console.print(status.describe_all(load(file)))
     :stop(file, name) => _ = record.note(load(file).simulation(name).store, :held(:stopped))
-    :resume(file, name) => _ = record.note(load(file).simulation(name).store, :released)
+    :resume(file, name, options) => resume(load(file).simulation(name), options)
     :toy(options) => toy.run(options)
     :confine(file) => fence.enter(file.path())
   }

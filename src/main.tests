@@ -50,6 +50,19 @@ test "a stop is recorded whole or not at all" with scenarios {
   with_config(() => check_all_or_nothing("stop sims.json a", reads: ["status sims.json"]))
 }
 
+test "a folder that isn't there yet is another one, until she says that it moved" with scenarios {
+  with_config(() => {
+    write_file("checkpoints/a/proven/000001/restart", "stars")
+    write_file("other.json", config_file.replace(`"folder": "a"`, `"folder": "new/b/"`))
+    expect run_command("resume sims.json a --moved").exit_code == 0
+    expect run_command("resume other.json a").exit_code == 1
+    expect run_command("resume other.json a --moved").exit_code == 0
+    write_file("new/b/params", "")
+    expect run_command("resume other.json a").exit_code == 0
+    expect run_command("resume sims.json a").exit_code == 1
+  })
+}
+
 test "mistakes are reported" with scenarios {
   with_config(() => {
     expect run_command("stop sims.json b")

@@ -12,9 +12,13 @@ pub data Record {
   phase: Phase = :idle,
   hold: Hold? = none,
   leftovers: Leftovers = :finished_work,
+  home: Home? = none,
 }
 
 pub Record is Json { is_saved = true }
+
+// The folder that its checkpoints came from: its real path, and the way there from the store.
+pub data Home { path: Text, from_store: Text }
 
 pub type Phase = idle | running | stopping
 
@@ -41,6 +45,7 @@ pub type Event =
   | held(Hold)
   | shutting_down
   | released
+  | lives_in(Home)
 
 // A shell reports its child's signal as 128 plus its number.
 pub fn ending_of(status: exec.StopResult) -> Ending {
@@ -69,6 +74,9 @@ pub fn Record.after(self, event: Event) -> Record {
     event is :starting and @hold is none
   }
 
+  // No other event changes whose its checkpoints are.
+  claim result.home == if event is :lives_in(home) { home } else { @home }
+
   var next = copy self
   match event {
     :saved(cost) => next.history = @history.with_save(cost)
@@ -90,6 +98,7 @@ pub fn Record.after(self, event: Event) -> Record {
     }
     :shutting_down => if @phase is :running { next.phase = :stopping }
     :released => next.hold = none
+    :lives_in(home) => next.home = home
   }
 
   next
