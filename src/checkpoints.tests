@@ -3,6 +3,7 @@ import exec { Exec, FakeExec, FakeStreams, Script, Scripts }
 import file_details
 import net
 import system { FakeDisk }
+import tasks
 import unix { FakeMachine, FakeProcess, Machine, Process, ProcessControl }
 import ./fakes { FakeHoles }
 import ./holes { Holes }
@@ -17,6 +18,7 @@ with Fs, Disk, FileInfo, FileControl = disk(),
   Holes = FakeHoles {},
   Exec, Scripts = FakeExec.new(),
   Net = FakeStreams.new(),
+  unix.Children = exec.FakeChildren.new(),
   Process, ProcessControl = FakeProcess.new(),
   Machine = FakeMachine.new()
 
@@ -247,4 +249,46 @@ test "with nothing proven, a name can be given to any folder" {
   expect next_start() == "sim: nothing"
   io.make_folders("/work/run2")
   expect prepare_start(with_folders("/work/run2"), []) == merger().start
+}
+
+fn trying_by(command: Words?) -> Simulation {
+  var simulation = merger()
+  simulation.trial.command = command
+  simulation
+}
+
+test "a trial that never gets as far as her command gives no verdict, however it ends" {
+  files = save("good")
+  command: Words? = if each(true, false) { ["check"] } else { none }
+  steps: List<exec.ScriptStep> = [:sleep(each(0s, 30s, 24h))]
+  Exec.register("/proc/self/exe", Script { steps, code: each(1, 2, 101, 127) })
+  expect vet(trying_by(command), files, []) == :untried
+  expect not io.exists(merger().store.path(:rejected))
+}
+
+// The restart answers the signal as it should.
+test "whichever of the coordinator's own calls fails, a good checkpoint isn't condemned" {
+  files = save("good")
+  Exec.register("/proc/self/exe", Script { steps: [:sleep(24h)], ignores_signals: true })
+  status = "PPid: 1\nSigBlk: {0.hex(16)}\nSigCgt: {0x200.hex(16)}\n"
+  Fs.files["/proc/{unix.first_child_pid}/status"] = status.into_bytes()
+  var simulation = trying_by(none)
+  (simulation.trial.run_time, simulation.quiet_time) = (1s, 20ms)
+  calls = each(0..=400)
+  Disk.failing_calls = [calls]
+  (outcome, _) = tasks.race(
+    () => vet(simulation, files, []),
+    () => while tasks.sleep(50ms) is :woke {
+      if Process.sent_signals.is_empty() { continue }
+      Fs.files["/work/store/merger/scratch/root/work/run/restart/1"] = "again".bytes
+      _ = tasks.sleep(24h)
+    },
+  )
+
+  expect outcome is :proven | :untried
+
+  // So none was left out.
+  if calls == 400 {
+    expect outcome == :proven and not Disk.failing_calls.is_empty()
+  }
 }
