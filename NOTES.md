@@ -36,6 +36,7 @@
 6. Stopping a simulation on purpose never counts as a crash.
 7. A log that I keep open all along never stops my saves.
 8. Until I say that it moved, another folder's run never uses or removes my checkpoints.
+9. The coordinator's own failure never condemns a checkpoint.
 
 ## Other rules
 - A file that was open at the save signal is the same one after a rename, and a new one that takes its
@@ -70,6 +71,8 @@
 - A checkpoint isn't copied or tried unless the store's disk would still have room for another save.
 - A trial is called off, with no verdict, once half of the room that it started with has gone, whoever
   took it. That's looked at twice a second.
+- A trial gives no verdict if it ends, or goes over a limit, before her command is tried, or if the
+  coordinator can't watch it. A command that's missing or can't be run has been tried, and fails.
 - In a trial, changes of a file's mode, owner, times or attributes seem to work, but do nothing.
 - If a folder stops being a simulation's own under a running coordinator, as when a link is redirected
   or after `resume --moved` with another config, its saves get no verdict and it isn't started again.

@@ -42,6 +42,8 @@ fn try_files(simulation: Simulation, files: Listing, protected: [Path]) -> Outco
   claim before Store.set_aside(_, _, _, _) { trial.run never called }
   claim if succeeds and result is :proven { Store.promote returned _ }
 
+  claim if succeeds and result is :failed { last trial.run returned :failed(_) }
+
   // Another folder's saves never push these checkpoints out.
   claim before Store.promote(_, _) { home.check(simulation) returned _ }
 
@@ -63,6 +65,7 @@ fn try_files(simulation: Simulation, files: Listing, protected: [Path]) -> Outco
       :too_slow
     }
     :out_of_room => fail error.other("half of the room on the store's disk went during its trial")
+    :broke_down(reason) => fail error.other(reason)
   }
 }
 

@@ -11,6 +11,7 @@ import ./holes { Holes }
 fn disk() -> FakeDisk {
   var fake = FakeDisk.new()
   fake.files["/work/run/params"] = []
+  fake.files["/proc/version"] = []
   fake
 }
 
@@ -33,7 +34,8 @@ fn merger() -> Simulation {
 fn save(contents: Str) -> Listing {
   io.make_folders("/work/run/restart")
   io.save("/work/run/restart/0", contents)
-  Exec.register("/proc/self/exe", Script { code: if contents == "garbage" { 1 } else { 0 } })
+  code = if contents == "garbage" { 1 } else { 0 }
+  Exec.register("/proc/self/exe", Script { steps: [:sleep(1s)], code })
   merger().checkpoint.list(io.Folder.open_to_read("/work/run"))
 }
 
@@ -54,7 +56,8 @@ fn next_start() -> Text {
 test "it resumes from the newest checkpoint that passed" {
   expect next_start() == "sim: nothing"
   expect vet(merger(), save("1"), []) == :proven and vet(merger(), save("22"), []) == :proven
-  expect vet(merger(), save("garbage"), []) == :failed
+  garbage = save("garbage")
+  expect tasks.cancel_when(() => vet(merger(), garbage, []), fakes.confine) == :failed
   crash_after_saving("torn")
   expect next_start() == "sim --restart: 22"
   expect io.list_names(merger().store.folder) == ["no-stop", "proven", "record.json", "rejected"]
@@ -85,7 +88,7 @@ test "a checkpoint of the user's own is tried and adopted" {
 
 test "a checkpoint of the user's own that fails is left alone" {
   _ = save("garbage")
-  expect next_start() fails Unusable { .. }
+  expect tasks.cancel_when(next_start, fakes.confine) fails Unusable { .. }
   expect io.read_text("/work/run/restart/0") == "garbage"
 }
 

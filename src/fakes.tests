@@ -1,6 +1,8 @@
 import glue
 import sim
+import tasks
 import ./config { Simulation, Trial }
+import ./fence
 import ./history { Policy }
 import ./holes { Extent, Holes }
 import ./listing { Selection }
@@ -14,6 +16,14 @@ pub FakeHoles is Holes {
     if sim.should_fail("holes") { fail glue.LibraryError { message: "input/output error" } }
     extent = try @extents.first_where(extent => extent.end > from)
     Extent { start: max(extent.start, from), end: extent.end }
+  }
+}
+
+// Plays the part of `confine` until it's canceled, so that each of merger's trials gets as far as
+// its command within half a second.
+pub fn confine() {
+  while tasks.sleep(500ms) is :woke {
+    fence.mark_as_tried("/work/store/merger/scratch") catch _ {}  // It fails if there's no trial.
   }
 }
 

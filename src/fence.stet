@@ -35,6 +35,12 @@ pub fn enter(file: Path) {
   claim before exec.replace(_, _) { Confinement.restrict returned _ }
   claim never uses exec.Exec.spawn except [exec.replace, Confinement]
 
+  // Nothing that could fail is left to do once it has said that the command is being tried.
+  claim before exec.replace(_, _) { mark_as_tried returned _ }
+  claim before mark_as_tried(_) {
+    Confinement.restrict returned _ and limit(:heap, _) returned _ and limit(:core, _) returned _
+  }
+
   // The kernel is given just what the file's fence allows.
   claim before Confinement.restrict(may_read, may_write) {
     any settings.json_file<Fence>(from, _) returned given {
@@ -64,9 +70,17 @@ pub fn enter(file: Path) {
   // use.
   limit(:heap, fence.memory_limit)
   limit(:core, 0)
+  mark_as_tried(fence.scratch)
   reason = exec.replace(exec.any_program(program, fence.command[1..]))
   fail error.other("can't run {program}: {reason}")
 }
+
+// An exit code can't tell this program's failure from the command's, so this empty file does.
+fn tried_file(scratch: Str) -> Path { system.any_path("{scratch}/tried") }
+
+pub fn mark_as_tried(scratch: Str) { io.save(tried_file(scratch), "", durable: false) }
+
+pub fn Fence.was_tried(self) -> Bool { io.exists(tried_file(@scratch)) }
 
 // Landlock can't tell a trial's new files in /dev/shm from the live run's, so it's all or nothing.
 fn Fence.writable(self) -> List<Text> {

@@ -22,6 +22,7 @@ claim never uses store.Store.retire except [store.Store.promote]
 claim never uses store.Store.restore except [checkpoints.prepare_start]
 
 claim never uses home.accept_move except [resume]
+claim never uses fence.mark_as_tried except [fence.enter]
 
 claim never uses io.rename_new except [
   store.Store.publish,
@@ -39,6 +40,7 @@ claim never uses files except [
   io.lock,
   io.Folder.open_to_edit,
   exec.replace,
+  fence.mark_as_tried,
   toy.run,
   Confinement,
 ]

@@ -62,7 +62,10 @@ fn supervise(length: Duration, save: fn() fails io.Error) -> List<Int> {
   sim.set_max_delay(0ms)
   :ok(lock, _) = Exec.pipe() else panic("the fake has pipes")
   supervisor = Supervisor { simulation: merger(), protected: [], lock: lock.id() }
-  tasks.all(() => play(length, save), () => supervisor.run()).0
+  tasks.all(
+    () => play(length, save),
+    () => tasks.cancel_when(() => supervisor.run(), fakes.confine),
+  ).0
 }
 
 fn pretend(life: Duration = 24h, trial_script: Script = Script {}) {
@@ -114,7 +117,7 @@ test "a run that's always killed before its interval is over still gets a checkp
 
 // It crashes in minute 5, between the second try and the third.
 test "a crash doesn't put off a retry" {
-  expect minutes_of_saves(60s, 5m, 10m, Script { code: 1 }) == [1, 3, 7]
+  expect minutes_of_saves(60s, 5m, 10m, Script { steps: [:sleep(1s)], code: 1 }) == [1, 3, 7]
 }
 
 test "a save that a crash cuts short isn't a failure to retry" {
@@ -213,7 +216,7 @@ test "a stop's last save isn't thrown away because there was no room to try it" 
   expect io.read_text("/work/run/restart/0") == "weeks old" and has_kept_the_last_save()
 }
 
-type Fate = no_room | slow_save | slow_trial | passes | fails_its_trial
+type Fate = no_room | broken_trial | slow_save | slow_trial | passes | fails_its_trial
 
 // Each run crashes in its 15th minute, and is resumed.
 test "a resume only throws away the last save if a trial has judged it" {
@@ -221,8 +224,12 @@ test "a resume only throws away the last save if a trial has judged it" {
   fate = each(Fate.all)
   if fate is :no_room { leave_no_room_for_trials() }
   script = Script {
-    steps: [:sleep(if fate is :slow_trial { 1h } else { 1s })],
-    code: if fate is :fails_its_trial { 1 } else { 0 },
+    steps: if fate is :broken_trial {
+      []
+    } else {
+      [:sleep(if fate is :slow_trial { 1h } else { 1s })]
+    },
+    code: if fate is :fails_its_trial | :broken_trial { 1 } else { 0 },
   }
 
   _ = minutes_of_saves(if fate is :slow_save { 11m } else { 4s }, 14m + 40s, 15m, script)

@@ -5,6 +5,7 @@ import error
 import exec { ChildId, Exec }
 import io
 import json
+import system
 import tasks
 import unix { Machine, Process }
 import ./config { Simulation }
@@ -16,13 +17,16 @@ import ./processes
 import ./saving { NotSaved }
 import ./scratch
 
-pub type Verdict = passed | failed(LogLine) | too_slow | out_of_room
+pub type Verdict = passed | failed(LogLine) | too_slow | out_of_room | broke_down(LogLine)
 
 // It fails if no trial could be held, which says nothing about the candidate. `protected` has the
 // store and every simulation's folder.
 pub fn run(simulation: Simulation, protected: [Path]) -> Verdict {
   claim if succeeds and result is :passed { exercise returned :passed }
   claim before exercise(_, _, folder) { last scratch.prepare returned copied and folder == copied }
+
+  // Only the user's own command can count against a checkpoint.
+  claim if succeeds and result is :failed(_) | :too_slow { last Fence.was_tried returned true }
 
   // All that it starts is this program's `confine`, on a fence that it has just written.
   claim never uses Exec.spawn except [exec.start]
@@ -37,14 +41,29 @@ pub fn run(simulation: Simulation, protected: [Path]) -> Verdict {
   memory_limit = simulation.trial.memory_limit else half_of_memory()
   folder = scratch.prepare(simulation)
   room = copying.room_in(folder) else 0
-  child = start(simulation, folder, make_fence(simulation, protected, memory_limit))
+  limits = make_fence(simulation, protected, memory_limit)
+  child = start(simulation, folder, limits)
   (verdict, breach) = tasks.race(
-    () => exercise(child.id(), simulation, folder) catch e { Verdict.failed("{e}") },
+    () => exercise(child.id(), simulation, folder) catch e { Verdict.broke_down("{e}") },
     () => wait_for_breach(child.id(), simulation, memory_limit, room / 2),
   )
 
   _ = exec.stop(child, :kill, 10s)
-  breach else verdict
+  outcome = breach else verdict
+  reason: LogLine = match outcome {
+    :failed(reason) => reason
+    :too_slow => "it took longer than {simulation.trial.time_limit}"
+    :passed | :out_of_room | :broke_down(_) => return outcome
+  }
+
+  if limits.was_tried() { return outcome }
+  :broke_down("the coordinator didn't get as far as the command: {reason}{printed(simulation)}")
+}
+
+// What `confine` had to say, since its log isn't kept.
+fn printed(simulation: Simulation) -> LogLine {
+  text = (io.read(simulation.store.path(:trial_log)) catch _ { return "" }).utf8_lossy()
+  if text.is_blank() { "" } else { " ({system.unquoted_line(text.trim().first_bytes(1000))})" }
 }
 
 fn half_of_memory() -> Int {
@@ -128,7 +147,7 @@ fn wait_for_breach(
 
     memory = processes.memory_in_use(Exec.pid(child)) catch e {
       if tasks.is_canceled() { break }
-      return :failed("its memory couldn't be measured: {e}")
+      return :broke_down("its memory couldn't be measured: {e}")
     }
 
     if memory > memory_limit {
@@ -150,6 +169,10 @@ fn exercise(child: ChildId, simulation: Simulation, folder: Path) -> Verdict {
     }
   }
 
+  claim if succeeds and result is :failed(_) {
+    last exec.wait_for_end returned ending and ending is :exited(_) | :killed(_)
+  }
+
   // It's the trial's own save that counts, and not one that the live run makes meanwhile.
   claim before saving.request(asked, watched, _, _, _) {
     asked == child and any io.Folder.open_to_read(path) returned opened {
@@ -160,7 +183,7 @@ fn exercise(child: ChildId, simulation: Simulation, folder: Path) -> Verdict {
   trial = simulation.trial
   if trial.command is not none {
     ending = exec.wait_for_end(child)
-    return if ending is :exited(0) { :passed } else { :failed("it {processes.describe(ending)}") }
+    return if ending is :exited(0) { :passed } else { failure(ending, "") }
   }
 
   // Until it has become the simulation, the child is this program, which blocks most signals.
@@ -171,7 +194,7 @@ fn exercise(child: ChildId, simulation: Simulation, folder: Path) -> Verdict {
   loop {
     ending = tasks.limit_waits(pause, () => exec.wait_for_end(child))
     if ending is not :timed_out or tasks.is_canceled() {
-      return :failed("it {processes.describe(ending)} before it had saved again")
+      return failure(ending, " before it had saved again")
     }
 
     pause = 200ms
@@ -189,4 +212,12 @@ fn exercise(child: ChildId, simulation: Simulation, folder: Path) -> Verdict {
 
     return :passed
   }
+}
+
+fn failure(ending: exec.StopResult, when: LogLine) -> Verdict {
+  if ending is :gone | :timed_out {
+    return :broke_down("the coordinator lost track of its trial")
+  }
+
+  :failed("it {processes.describe(ending)}{when}")
 }

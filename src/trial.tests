@@ -23,9 +23,10 @@ with Fs, Disk, FileInfo, FileControl = disk(),
 
 const runs_on = Script { steps: [:sleep(24h)], ignores_signals: true }
 
-// The child catches SIGUSR1.
+// The child gets as far as the command, which catches SIGUSR1.
 fn pretend(script: Script, megabytes: Int = 1) {
   Exec.register("/proc/self/exe", script)
+  Fs.files["/work/store/merger/scratch/tried"] = []
   masks = "SigBlk: {0.hex(16)}\nSigCgt: {0x200.hex(16)}"
   status = "PPid: 1\nRssAnon: {megabytes * 1024} kB\n{masks}\n"
   Fs.files["/proc/{first_child_pid}/status"] = status.into_bytes()
@@ -39,6 +40,7 @@ fn outcome(command: config.Words? = none) -> Text {
     :failed(reason) => "{reason}"
     :too_slow => "too slow"
     :out_of_room => "out of room"
+    :broke_down(reason) => "broke down: {reason}"
   }
 }
 
