@@ -31,13 +31,14 @@ fn merger() -> Simulation {
   simulation
 }
 
-// Plays the simulation's part, and returns the minutes at which it was asked to save.
+// Plays the part of a simulation that catches SIGUSR1 and SIGTERM, and returns the minutes at which
+// it was asked to save.
 fn play(length: Duration, save: fn() fails io.Error) -> List<Int> {
   began = Clock.monotonic()
   var minutes = List<Int>()
   while Clock.monotonic() - began < length and tasks.sleep(1s) is :woke {
     for index, call in copy Exec.calls {
-      status = "PPid: 1\nSigBlk: {0.hex(16)}\nSigCgt: {0x200.hex(16)}\n".into_bytes()
+      status = "PPid: 1\nSigBlk: {0.hex(16)}\nSigCgt: {0x4200.hex(16)}\n".into_bytes()
       if call[0] == "sim" {
         Fs.files["/proc/{unix.first_child_pid + index}/status"] = status
       }
@@ -58,10 +59,14 @@ fn save_stars(save_time: Duration = 0s) {
   io.save("/work/run/restart/0", "stars") catch io.Error { reason: :full, .. } {}
 }
 
-fn supervise(length: Duration, save: fn() fails io.Error) -> List<Int> {
+fn supervise(
+  length: Duration,
+  save: fn() fails io.Error,
+  simulation: Simulation = merger(),
+) -> List<Int> {
   sim.set_max_delay(0ms)
   :ok(lock, _) = Exec.pipe() else panic("the fake has pipes")
-  supervisor = Supervisor { simulation: merger(), protected: [], lock: lock.id() }
+  supervisor = Supervisor { simulation, protected: [], lock: lock.id() }
   tasks.all(
     () => play(length, save),
     () => tasks.cancel_when(() => supervisor.run(), fakes.confine),
@@ -353,4 +358,70 @@ test "a save that runs out of time is warned of too, as `checkpoint` may match n
   pretend()
   _ = supervise(12m, () => io.save(live("state"), "stars"))
   expect warnings() == ["state"]
+}
+
+// The first save signal comes after a minute.
+table Death         | life: Duration | code: Int | is_by_signal: Bool {
+  of_the_signal     | 24h            | 0         | true
+  reported_by_shell | 70s            | 138       | true
+  before_the_signal | 30s            | 138       | false
+  of_something_else | 70s            | 139       | false
+}
+
+fn starts() -> Int { Exec.calls.count(call => call[0] == "sim") }
+
+fn is_held_for_its_signal() -> Bool {
+  record.load(merger().store).hold is some(:blocked(reason))
+    and reason.contains("save signal killed it")
+    and has_logged("on hold: {reason}")
+}
+
+test "it's put on hold just when two runs in a row have died of the save signal" {
+  deaths = [each(Death.all), each(Death.all), each(Death.all)]
+  for death in deaths {
+    ignores_signals = death is not :of_the_signal
+    Exec.register_once("sim", Script {
+      steps: [:sleep(death.life)],
+      code: death.code,
+      ignores_signals,
+    })
+  }
+
+  pretend()
+  _ = supervise(5m, () => {})
+  second = [1, 2].first_where(run => deaths[run - 1].is_by_signal and deaths[run].is_by_signal)
+  expect is_held_for_its_signal() == (second is not none) and starts() == (second else 3) + 1
+}
+
+test "the two runs may have different coordinators, and a resume gives it two more" {
+  Exec.register("sim", Script { steps: [:sleep(24h)] })
+  for round in 1..=2 {
+    with Shutdown = shutdown.Flag {} {
+      _ = supervise(61s, () => {})
+    }
+
+    expect starts() == 2 * round - 1 and not is_held_for_its_signal()
+    with Shutdown = shutdown.Flag {} {
+      _ = supervise(5m, () => {})
+    }
+
+    expect starts() == 2 * round and is_held_for_its_signal()
+    _ = record.note(merger().store, :released)
+  }
+}
+
+test "a save signal of SIGTERM is told from a plain kill by whether the save had finished" {
+  var simulation = merger()
+  simulation.signal = :term
+  has_saved = each(false, true)
+  Exec.register("sim", Script { steps: [:sleep(90s)], code: 143, ignores_signals: true })
+  Exec.register("/proc/self/exe", Script {})
+  _ = supervise(5m, () => if has_saved { save_stars() }, simulation)
+  known = record.load(merger().store)
+  expect known.crashes == 0
+  if has_saved {
+    expect known.hold == :stopped and starts() == 1
+  } else {
+    expect is_held_for_its_signal() and starts() == 2
+  }
 }
