@@ -55,6 +55,11 @@
   restart after a crash, since that trial may prove a newer checkpoint.
 - A restart waits 1s. That doubles, up to 5m, while runs end with no new proven checkpoint. The
   coordinator never gives up.
+- A run has died of the save signal if it was sent one at any time, and was then killed by that signal
+  or exited with 128 plus its number. That counts as a crash. The row outlasts the coordinator, and any
+  other ending, a stop or the hold itself starts it again.
+- If the save signal is SIGTERM, SIGINT or SIGHUP, a run only dies of it during a save, and that isn't
+  counted as a crash, since it may have been a plain `kill`.
 - A stop has one try at a last checkpoint. Then comes SIGTERM, and SIGKILL 30s later.
 - On a full disk `stop` fails and stops nothing, but Ctrl-C works. If the store can't be changed at all,
   as when it has become read-only, that looks like a crash to the next coordinator.

@@ -3,6 +3,7 @@ import error
 import exec
 import io
 import json { Json }
+import unix { SignalKind }
 import ./history { History, Millis }
 import ./store { Store }
 
@@ -13,6 +14,7 @@ pub data Record {
   hold: Hold? = none,
   leftovers: Leftovers = :finished_work,
   home: Home? = none,
+  died_of_save_signal: Bool = false,  // the last run did, and it wasn't put on hold for that
 }
 
 pub Record is Json { is_saved = true }
@@ -33,7 +35,17 @@ pub type Leftovers =
   | being_replaced               // nobody saw a restore end
   | unknown                      // nobody saw the run end
 
-pub type Ending = finished | deliberate | crashed
+pub type Ending =
+  | finished
+  | deliberate
+  | crashed
+  | of_save_signal(is_crash: Bool)  // it's no crash if it may have been a plain `kill`
+
+// How far a run's latest save signal has got.
+pub type Signalled = not_yet | saving | save_over
+
+pub const killed_by_saves =
+  "the save signal killed it twice in a row, so have it ignore that signal until it can save"
 
 pub type Event =
   | saved(cost: Millis)
@@ -56,9 +68,22 @@ pub fn ending_of(status: exec.StopResult) -> Ending {
   }
 }
 
+pub fn ending_given(status: exec.StopResult, signal: SignalKind, signalled: Signalled) -> Ending {
+  claim if signalled is :not_yet { result is not :of_save_signal(_) }
+  claim if ending_of(status) is :deliberate { not is_crash(result) }
+
+  ending = ending_of(status)
+  is_that_signal = status == :killed(signal.number) or status == :exited(128 + signal.number)
+  if not is_that_signal or signalled is :not_yet { return ending }
+  if ending is :deliberate and signalled is :save_over { return ending }
+  :of_save_signal(ending is :crashed)
+}
+
+spec fn is_crash(ending: Ending) -> Bool { ending is :crashed | :of_save_signal(true) }
+
 pub fn Record.after(self, event: Event) -> Record {
   // A crash is counted exactly when a run that nobody asked to stop has died.
-  claim if event is :ended(:crashed, _) and @phase is :running {
+  claim if event is :ended(ending, _) and is_crash(ending) and @phase is :running {
     result.crashes == @crashes + 1 and result.history == @history.with_crash()
   } else {
     result.crashes == @crashes and result.history.lives == @history.lives
@@ -67,6 +92,21 @@ pub fn Record.after(self, event: Event) -> Record {
   // Nor does a stop make the time between crashes look shorter, or a crash leave it waiting.
   claim if result.crashes == @crashes { result.history.current_life >= @history.current_life }
   claim if event is :ended(:crashed, _) { result.hold == @hold }
+
+  // The second run in a row that dies of its save signal is the last, but one isn't enough.
+  claim if event is :ended(:of_save_signal(_), _) and @phase is :running {
+    if @died_of_save_signal {
+      result.hold == :blocked(killed_by_saves)
+    } else {
+      result.died_of_save_signal and result.hold == @hold
+    }
+  }
+
+  claim if event is :ended(ending, _) and ending is not :of_save_signal(_) and @phase is not :idle {
+    not result.died_of_save_signal
+  }
+
+  claim if event is not :ended(_, _) { result.died_of_save_signal == @died_of_save_signal }
 
   // A request to stop lasts until the run has ended.
   claim if event is :held(_) | :shutting_down { result.phase is not :running }
@@ -89,7 +129,8 @@ pub fn Record.after(self, event: Event) -> Record {
     :ended(ending, leftovers) => {
       if @phase is :idle { return next }
       (next.phase, next.leftovers) = (:idle, leftovers)
-      if @phase is :running { next.end_unasked(ending) }
+      next.died_of_save_signal = false
+      if @phase is :running { next.end_unasked(ending, @died_of_save_signal) }
     }
     :judged => if @leftovers is :unjudged(left) { next.leftovers = :ours(left) }
     :held(hold) => {
@@ -104,13 +145,23 @@ pub fn Record.after(self, event: Event) -> Record {
   next
 }
 
-fn Record.end_unasked(edit self, ending: Ending) {
+fn Record.end_unasked(edit self, ending: Ending, last_died_of_signal: Bool) {
   match ending {
     :finished => (@hold, @leftovers) = (:finished, :finished_work)
     :deliberate => @hold = :stopped
-    :crashed => (@history, @crashes) = (@history.with_crash(), @crashes + 1)
+    :crashed => @count_crash()
+    :of_save_signal(is_a_crash) => {
+      if is_a_crash { @count_crash() }
+      if last_died_of_signal {
+        @hold = :blocked(killed_by_saves)
+      } else {
+        @died_of_save_signal = true
+      }
+    }
   }
 }
+
+fn Record.count_crash(edit self) { (@history, @crashes) = (@history.with_crash(), @crashes + 1) }
 
 // What to do, before a start, with live checkpoint files that aren't the newest proven ones.
 pub type Treatment = try_them | keep_them | replace_them

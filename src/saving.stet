@@ -37,6 +37,7 @@ pub fn request(
   simulation: Simulation,
   others: OtherFiles,
   timeout: Duration,
+  when_sent: fn(),
 ) -> Saved {
   claim if succeeds { result.cost <= max(timeout, 0s) }
   claim if succeeds {
@@ -51,6 +52,7 @@ pub fn request(
     fail NotSaved.not_listening
   }
 
+  when_sent()
   patience = Patience { began, quiet_time: simulation.quiet_time, timeout }
   wait_for_writing(
     folder,

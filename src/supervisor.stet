@@ -11,7 +11,7 @@ import ./copying
 import ./history { History }
 import ./other_files { OtherFiles }
 import ./processes
-import ./record { Event, Leftovers }
+import ./record { Event, Leftovers, Signalled }
 import ./report { first_few, say, span }
 import ./saving { NotSaved }
 import ./schedule { Attempt, Outcome, Schedule }
@@ -31,6 +31,15 @@ const longest_restart_delay = 5m
 
 // How long a simulation has between SIGTERM and SIGKILL.
 const stop_grace = 30s
+
+// The task that asks for a run's saves tells the one that records how it ends.
+shared port SaveSignal = SignalState { set, get }
+
+data SignalState { signalled: Signalled = :not_yet }
+
+fn SignalState.set(edit self, signalled: Signalled) { @signalled = signalled }
+
+fn SignalState.get(self) -> Signalled { @signalled }
 
 pub fn Supervisor.run(self) {
   // The live run is only asked to save on cue.
@@ -152,10 +161,12 @@ fn Supervisor.run_once(self, edit plan: Schedule, edit warned: Set<Text>) -> Boo
   child = @start(command)
   plan.history = record.note(@simulation.store, :starting).history
   @say("running as process {Exec.pid(child)}")
-  (has_proven, _) = tasks.all(
-    () => @keep_checkpointing(child.id(), edit plan, edit warned),
-    () => @keep_time(child.id()),
-  )
+  (has_proven, _) = with SaveSignal = SignalState {} {
+    tasks.all(
+      () => @keep_checkpointing(child.id(), edit plan, edit warned),
+      () => @keep_time(child.id()),
+    )
+  }
 
   // Until this is recorded, a resume keeps a copy of the files that it replaces.
   if not plan.is_unjudged { _ = @note(:judged) }
@@ -304,12 +315,23 @@ fn Supervisor.save(self, child: ChildId, edit warned: Set<Text>) -> saving.Saved
 
   folder = io.Folder.open_to_read(@simulation.folder)
   others = OtherFiles(folder, @simulation.checkpoint_and_skipped())
-  saved = saving.request(child, folder, @simulation, others, @simulation.save_timeout) catch e {
+  timeout = @simulation.save_timeout
+  saved = saving.request(
+    child,
+    folder,
+    @simulation,
+    others,
+    timeout,
+    () => SaveSignal.set(:saving),
+  ) catch e {
+    if SaveSignal.get() is :saving and not Exec.has_ended(child) { SaveSignal.set(:save_over) }
+
     // That's how a save looks if `checkpoint` matches none of it.
     if e is NotSaved(reason) and saving.is_timeout(reason) { @warn(others, folder, edit warned) }
     fail e
   }
 
+  SaveSignal.set(:save_over)
   @warn(others, folder, edit warned)
   saved
 }
@@ -358,13 +380,19 @@ fn Supervisor.record_end(self, status: exec.StopResult) {
   // When the machine shuts down, the simulation may get its SIGTERM before the coordinator does.
   if not pause(500ms) { _ = @note(:shutting_down) }
 
-  ending = record.ending_of(status)
+  ending = record.ending_given(status, @simulation.signal, SaveSignal.get())
   was_asked = @is_stopping()
   while not @note(:ended(ending, leftovers)) and pause(5s) {}
   @say(match ending {
     _ if was_asked => "stopped"
     :finished => "finished"
     :deliberate => "on hold: it {processes.describe(status)}, which looks deliberate"
-    :crashed => "crashed: it {processes.describe(status)}"
+    :of_save_signal(_) if @is_blocked() => "on hold: {system.unquoted_line(record.killed_by_saves)}"
+    :of_save_signal(false) => "it {processes.describe(status)} during a save"
+    :crashed | :of_save_signal(true) => "crashed: it {processes.describe(status)}"
   })
+}
+
+fn Supervisor.is_blocked(self) -> Bool {
+  (record.load(@simulation.store).hold is some(:blocked(_))) catch _ { false }
 }

@@ -174,7 +174,7 @@ fn exercise(child: ChildId, simulation: Simulation, folder: Path) -> Verdict {
   }
 
   // It's the trial's own save that counts, and not one that the live run makes meanwhile.
-  claim before saving.request(asked, watched, _, _, _) {
+  claim before saving.request(asked, watched, _, _, _, _) {
     asked == child and any io.Folder.open_to_read(path) returned opened {
       path == folder and identical(opened, watched)
     }
@@ -204,7 +204,12 @@ fn exercise(child: ChildId, simulation: Simulation, folder: Path) -> Verdict {
     // signal.
     no_others = OtherFiles(watched, ignored: listing.everything)
     _ = saving.request(
-      child, watched, simulation, no_others, trial.time_limit,
+      child,
+      watched,
+      simulation,
+      no_others,
+      trial.time_limit,
+      () => {},
     ) catch NotSaved(reason) {
       if saving.is_timeout(reason) { return :too_slow }
       continue
