@@ -1,30 +1,12 @@
 # Notes
 
 ## Open questions
-- **When has a trial restart succeeded?** A restart command normally runs for weeks, and one that
-  hangs on a bad file looks just like one that works. So being alive isn't enough: the restarted
-  copy has to answer the save signal with a new checkpoint. She can give a trial command of her own
-  instead, which has to exit with 0. A restart that quietly starts over on a bad file still passes,
-  since nothing that's true of every code tells it from a real one. Should a trial command be required?
-- **Which stops are deliberate?** Those made through the coordinator, and a simulation's death by
-  SIGTERM, SIGINT or SIGHUP, as after a plain `kill`. A batch system or an out-of-memory daemon that
-  sends SIGTERM looks the same, so the simulation then waits for her. SIGKILL is a crash. A code that
-  catches a plain `kill` is judged by its exit code, so 0 looks finished and 1 like a crash. That breaks
-  rule 6, but the coordinator can't see the signal. `stop` is always understood.
-- **What does a save that ran out of time cost?** All of `save_timeout`, even if it wrote nothing,
-  since a slow save may write only at its end. So a save that a full disk swallowed spreads out the
-  next five, as a costly one does. A quick retry would break rule 5.
-- **May a trial use /dev/shm?** Not unless she sets `trial.shared_memory`. The kernel can't tell a
-  trial's own files there from the live run's, so a code that needs it, as many MPI codes do, fails its
-  trials until she does. By setting it she vouches that no run keeps a file there under a fixed name.
-- **Should a bash script with an EXIT trap ever get the save signal?** It looks the same whether it
-  has a trap for that signal or would die of it. So it's passed over if anything below it handles the
-  signal, even mpirun, and otherwise it's signalled. That kills a run whose simulation hasn't set up its
-  handler by the first save. Never signalling it would leave a script that does the saving unprotected.
-- **Should a resume wait for room to keep unproven files?** It does, since they may be weeks newer than
-  the proven checkpoint. So after a crash with the store nearly full, nothing runs until she makes room.
-- **Do simulations outlive the coordinator?** No. They die with it, so that two copies never write
-  to one folder. That loses work as a power cut does, so it counts as a crash.
+- **Should a trial's own save wait for other open files, as the live run's does?** It doesn't. That save
+  is thrown away, and a restart that's still loading may open its log after the signal, which would
+  then fail every trial, against rule 7.
+- **What if the save signal is SIGTERM, SIGINT or SIGHUP?** A death by it during a save can't be told
+  from a plain `kill`. It's taken for the save signal's doing, so the first one is restarted, but to keep
+  rule 6 it isn't counted as a crash. At any other time it's deliberate.
 
 ## Rules that must always hold
 1. I'm only ever resumed from a checkpoint that passed a trial restart, and from the newest one.
@@ -45,9 +27,14 @@
 - The time that another file holds a save past its quiet time is part of the save's cost.
 - The warning of files that a resume won't put back comes when a save finishes or runs out of time. It
   names five at most, in order of name. Those that it only counts have been warned of too.
-- A trial's own save only waits for the files that `checkpoint` matches.
 - The signal goes to the outermost process that catches or blocks it, so a wrapper script is passed
   over. One that blocks every signal needs a thread in sigwait. If there's none, nothing is sent and the save counts as failed.
+- A bash script with an EXIT trap is passed over if anything below it handles the signal, even mpirun.
+  Otherwise it's signalled, since it may be what does the saving.
+- A save that runs out of time costs all of `save_timeout`, even if it wrote nothing, since a slow save
+  may write only at its end.
+- After two crashes with no save since, the interval is halved, after three it's a third, and so on until
+  there's a save. It's never below the shortest interval.
 - After a failed save or trial, the next comes after the shortest interval. That doubles with each
   failure in a row, up to the usual interval. But a save or a trial that ran out of time is followed
   by the usual interval. A retry outlasts the simulation's crash, but not the coordinator's.
@@ -58,8 +45,10 @@
 - A run has died of the save signal if it was sent one at any time, and was then killed by that signal
   or exited with 128 plus its number. That counts as a crash. The row outlasts the coordinator, and any
   other ending, a stop or the hold itself starts it again.
-- If the save signal is SIGTERM, SIGINT or SIGHUP, a run only dies of it during a save, and that isn't
-  counted as a crash, since it may have been a plain `kill`.
+- A stop is deliberate if it's made through the coordinator, or is a death by SIGTERM, SIGINT or SIGHUP,
+  whoever sent it. After such a death the simulation waits for her. SIGKILL is a crash. A code that
+  catches a plain `kill` is judged by its exit code.
+- Simulations die with the coordinator, so that two copies never write to one folder. That's a crash.
 - A stop has one try at a last checkpoint. Then comes SIGTERM, and SIGKILL 30s later.
 - On a full disk `stop` fails and stops nothing, but Ctrl-C works. If the store can't be changed at all,
   as when it has become read-only, that looks like a crash to the next coordinator.
@@ -71,9 +60,14 @@
   save got no verdict (it or its trial ran out of time, or no trial could be held), or if the
   coordinator didn't see the run or a restore end. With nothing proven, the simulation starts from the
   beginning.
+- A resume waits for room to keep unproven files, since they may be weeks newer than the proven ones.
 - A resume doesn't rewind files that aren't part of the checkpoint, such as logs.
 - A checkpoint with a link that leads out of it is refused.
 - A checkpoint isn't copied or tried unless the store's disk would still have room for another save.
+- A trial restart has succeeded when it answers the save signal with a new checkpoint. Being alive isn't
+  enough. A trial command of her own is optional, and has to exit with 0.
+- A trial can't write /dev/shm unless she sets `trial.shared_memory`. By that she vouches that no run
+  keeps a file there under a fixed name.
 - A trial is called off, with no verdict, once half of the room that it started with has gone, whoever
   took it. That's looked at twice a second.
 - A trial gives no verdict if it ends, or goes over a limit, before her command is tried, or if the
