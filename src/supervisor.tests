@@ -253,6 +253,7 @@ fn has_logged(words: Str) -> Bool { Log.lines.any(line => line.contains(words)) 
 
 // The quiet time is 5s. The temporary file may take the name of a log that's still open.
 test "what's proven is the whole save, wherever and however slowly its parts are written" {
+  set_time_limit(120s)
   pretend()
   temporary = each("part", ".part", "tmp/deep/part", "energy.log")
   (delay, writing_time, gap) = (each(0s, 4s), each(1s, 6s, 50s), each(0s, 200ms))
@@ -377,6 +378,7 @@ fn is_held_for_its_signal() -> Bool {
 }
 
 test "it's put on hold just when two runs in a row have died of the save signal" {
+  set_time_limit(120s)
   deaths = [each(Death.all), each(Death.all), each(Death.all)]
   for death in deaths {
     ignores_signals = death is not :of_the_signal

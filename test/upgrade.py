@@ -1,6 +1,7 @@
 #!/usr/bin/env python3
 """Replaces the program's files under a running coordinator. Its saves get no verdict, and are kept."""
 import shutil
+import signal
 import lab
 from lab import *
 
@@ -17,7 +18,10 @@ configure(checked("a", "trap 'date +%N > a.chk' USR1", ["true"]))
 coordinator = Coordinator()
 coordinator.wait_for("checkpoint 1 passed")
 
+# It's held meanwhile, so that no trial starts while the files are half replaced.
+coordinator.process.send_signal(signal.SIGSTOP)
 install()
+coordinator.process.send_signal(signal.SIGCONT)
 complaint = coordinator.wait_for("a: (?:couldn't try the checkpoint|the checkpoint failed).*")
 assert "couldn't try" in complaint and "main (deleted).foreign" in complaint, complaint
 coordinator.process.terminate()
