@@ -1,17 +1,14 @@
 # Notes
 
 ## Open questions
-- **Should a trial's own save wait for other open files, as the live run's does?** It doesn't. That save
-  is thrown away, and a restart that's still loading may open its log after the signal, which would
-  then fail every trial, against rule 7.
-- **What if the save signal is SIGTERM, SIGINT or SIGHUP?** A death by it during a save can't be told
-  from a plain `kill`. It's taken for the save signal's doing, so the first one is restarted, but to keep
-  rule 6 it isn't counted as a crash. At any other time it's deliberate.
+- **Does a fresh trial that runs out of time end the search for an older checkpoint?** It does, since
+  that's no verdict for a save either, and going on would withdraw one that may be good. So an older
+  checkpoint that hangs its restart has to be passed by hand.
 
 ## Rules that must always hold
-1. I'm only ever resumed from a checkpoint that passed a trial restart, and from the newest one.
+1. I'm only ever resumed from the newest checkpoint that passed a trial and isn't withdrawn.
 2. My last proven checkpoint stays until a newer one has passed and is safely on disk, wherever the
-   coordinator crashes.
+   coordinator crashes. A rewind only withdraws it once the chosen one is proven.
 3. A trial never disturbs my live run's files.
 4. What's set aside is the whole checkpoint, after the writing has finished, with its holes intact.
 5. Costlier saves never bring my saves closer together, and a crash never spreads them out.
@@ -19,11 +16,16 @@
 7. A log that I keep open all along never stops my saves.
 8. Until I say that it moved, another folder's run never uses or removes my checkpoints.
 9. The coordinator's own failure never condemns a checkpoint.
+10. Going back never destroys a checkpoint. Wherever it's cut short, my next start is from the one
+    chosen or from where it would have been before, never from a third.
+11. Going back never gets a number used twice, even after I empty withdrawn/.
 
 ## Other rules
 - A file that was open at the save signal is the same one after a rename, and a new one that takes its
   name isn't. Folders that can't be read and files that `trial.skip` matches aren't looked at, so a log
   that's renamed out of `trial.skip` during a save holds that one.
+- A trial's own save doesn't wait for other open files. It's thrown away, and a restart that's still
+  loading may open its log after the signal.
 - The time that another file holds a save past its quiet time is part of the save's cost.
 - The warning of files that a resume won't put back comes when a save finishes or runs out of time. It
   names five at most, in order of name. Those that it only counts have been warned of too.
@@ -40,11 +42,13 @@
   by the usual interval. A retry outlasts the simulation's crash, but not the coordinator's.
 - The interval runs from the end of a save, but a save waits for the last one's trial. So does a
   restart after a crash, since that trial may prove a newer checkpoint.
-- A restart waits 1s. That doubles, up to 5m, while runs end with no new proven checkpoint. The
-  coordinator never gives up.
+- A restart waits 1s. That doubles, up to 5m, while runs end with no new proven checkpoint. Without
+  `rewind_after`, the coordinator never gives up.
 - A run has died of the save signal if it was sent one at any time, and was then killed by that signal
   or exited with 128 plus its number. That counts as a crash. The row outlasts the coordinator, and any
   other ending, a stop or the hold itself starts it again.
+- If the save signal is SIGTERM, SIGINT or SIGHUP, a death by it during a save is taken for the save
+  signal's doing, so the first one is restarted, but it isn't a crash. At any other time it's deliberate.
 - A stop is deliberate if it's made through the coordinator, or is a death by SIGTERM, SIGINT or SIGHUP,
   whoever sent it. After such a death the simulation waits for her. SIGKILL is a crash. A code that
   catches a plain `kill` is judged by its exit code.
@@ -75,6 +79,21 @@
 - In a trial, changes of a file's mode, owner, times or attributes seem to work, but do nothing.
 - If a folder stops being a simulation's own under a running coordinator, as when a link is redirected
   or after `resume --moved` with another config, its saves get no verdict and it isn't started again.
+- Withdrawn checkpoints belong to their folder as proven ones do, even if none is proven.
+- `rewind` moves the folder's checkpoint files to unproven/ at once, if the next start would have tried
+  or kept them. If it can't, it exits with 1 and says that the rewind stands, and the next start moves
+  them. It changes nothing if the folder can't be read.
+- A start waits for a `rewind` that's under way. So does another `rewind`, unless a coordinator is
+  running, when it's refused.
+- Crashes from one checkpoint are counted even without `rewind_after`. A run from the beginning doesn't
+  count, nor does a restore that fails.
+- A search, or the hold in its place, comes after the restart's wait. Files that she has put in the
+  folder by then get their trial instead.
+- A stop calls off a search's trial at once. So does `resume`, since it clears the row. A search that
+  dies with the coordinator is held again, and a rewind that does may not count toward the two.
+- A checkpoint that fails a fresh trial is copied to rejected/, and stays proven unless an older one
+  passes. One that has been emptied is passed over.
+- New proven checkpoints don't clear the count of unattended rewinds, however many there are.
 - `stop` and `status` don't ask whose folder it is.
 - One coordinator uses a store at a time.
 - The exit code is 2 for a wrong command line, and 1 for any other failure.
