@@ -46,6 +46,24 @@ test "the status gives the evidence, and follows stop and resume" with scenarios
   })
 }
 
+test "the status lists proven and withdrawn checkpoints, highest first" with scenarios {
+  with_config(() => {
+    for place in ["proven/000007", "withdrawn/000008", "proven/000009", "withdrawn/000010"] {
+      write_file("checkpoints/a/{place}/restart", "stars")
+    }
+
+    lines = run_command("status sims.json").stdout.lines()
+    (newest, some(time)) = lines[1].cut_text(", from ") else panic("one is proven")
+    expect newest.ends_with("proven/000009")
+    expect lines[5..].join("\n") == """
+        checkpoint 10, from {time}, withdrawn
+        checkpoint 9, from {time}
+        checkpoint 8, from {time}, withdrawn
+        checkpoint 7, from {time}
+      """
+  })
+}
+
 test "a stop is recorded whole or not at all" with scenarios {
   with_config(() => check_all_or_nothing("stop sims.json a", reads: ["status sims.json"]))
 }

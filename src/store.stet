@@ -1,5 +1,5 @@
-// One simulation's checkpoints. A folder only appears in proven/ or leaves it by a rename, so
-// whatever is there after a crash is whole.
+// One simulation's checkpoints. A folder only enters or leaves proven/ or withdrawn/ by a rename,
+// so whatever is there after a crash is whole.
 import error
 import io
 import ./copying
@@ -16,7 +16,7 @@ pub StillWriting is Shown {
   fn text(self) -> LogLine { "the files changed while they were being copied" }
 }
 
-// What the store may replace or remove at any time. None of it is in proven/.
+// What the store may replace or remove at any time. None of it is in proven/ or withdrawn/.
 pub type Spare =
   | candidate  // the checkpoint that has been set aside, and is waiting for its trial
   | scratch
@@ -61,6 +61,8 @@ pub spec fn Store.is_superseded(self, path: Path) -> Bool {
 
 pub fn Store.proven(self, number: Int) -> Path { "{@folder}/proven/{number.zero_pad(6)}" }
 
+pub fn Store.withdrawn(self, number: Int) -> Path { "{@folder}/withdrawn/{number.zero_pad(6)}" }
+
 fn Store.unproven(self, number: Int) -> Path { "{@folder}/unproven/{number}" }
 
 // Makes the folders, and removes whatever a crash left half done.
@@ -71,8 +73,17 @@ pub fn Store.tidy(self) {
   io.remove_tree(@path(:trash), durable: false)
 }
 
-pub fn Store.proven_numbers(self) -> List<Size> {
-  names = io.list_names("{@folder}/proven") catch io.Error { reason: :missing, .. } { return [] }
+pub fn Store.proven_numbers(self) -> List<Size> { numbers_in("{@folder}/proven") }
+
+pub fn Store.withdrawn_numbers(self) -> List<Size> { numbers_in("{@folder}/withdrawn") }
+
+// Those of the proven checkpoints and the withdrawn ones, highest first.
+pub fn Store.numbers(self) -> List<Size> {
+  (@proven_numbers() + @withdrawn_numbers()).sorted().reversed()
+}
+
+fn numbers_in(folder: Path) -> List<Size> {
+  names = io.list_names(folder) catch io.Error { reason: :missing, .. } { return [] }
   names.filter_map(name => number_in(name)).sorted()
 }
 
@@ -156,6 +167,26 @@ fn Store.retire(self, number: Size) {
 
   io.rename_new(@proven(number), @path(:trash))
   io.remove_tree(@path(:trash), durable: false)
+}
+
+// Makes a proven or withdrawn checkpoint the newest proven one. Those above it go lowest first, so
+// that none of them is ever the newest on the way.
+pub fn Store.rewind(self, number: Size) {
+  proven = @proven_numbers()
+  if not proven.has(number) { @reinstate(number) }
+  for later in proven {
+    if later > number { @withdraw(later) }
+  }
+}
+
+fn Store.reinstate(self, number: Size) {
+  io.make_folders("{@folder}/proven")
+  io.rename_new(@withdrawn(number), @proven(number))
+}
+
+fn Store.withdraw(self, number: Size) {
+  io.make_folders("{@folder}/withdrawn")
+  io.rename_new(@proven(number), @withdrawn(number))
 }
 
 // Keeps the latest failure to be looked at, with what its trial printed.

@@ -37,12 +37,13 @@ fn proven_versions() -> Text {
   store.proven_numbers().map(number => version_in(store.proven(number))).join(" ")
 }
 
-test "nothing that's spare is in proven/, or has it inside" {
+test "nothing that's spare is in proven/ or withdrawn/, or has one inside" {
   prove_version(1)
   path = store.path(each(Spare.all))
   expect not io.is_within(path, "store/proven") and not io.is_within(store.proven(1), path)
   expect io.is_within(path, "store") and io.is_within(store.proven(1), "store/proven")
   expect not io.is_within(store.unproven(1), "store/proven")
+  expect not io.is_within(path, "store/withdrawn") and not io.is_within(store.withdrawn(1), path)
 }
 
 test "the newest are kept" {
@@ -151,4 +152,20 @@ test "a whole proven checkpoint survives crashes that are each followed by anoth
 
   Disk.restart(Sim.below(9))
   expect proven_versions().words().list().last() is some("1" | "2")
+}
+
+fn withdrawn_versions() -> Text {
+  store.withdrawn_numbers().map(number => version_in(store.withdrawn(number))).join(" ")
+}
+
+test "a rewind withdraws those above the chosen one, and another undoes it" {
+  for version in 1..=4 { prove_version(version, keep: 4) }
+  store.rewind(4)
+  expect proven_versions() == "1 2 3 4" and withdrawn_versions() == ""
+  store.rewind(2)
+  expect proven_versions() == "1 2" and withdrawn_versions() == "3 4"
+  store.rewind(4)
+  expect proven_versions() == "1 2 4" and withdrawn_versions() == "3"
+  store.rewind(3)
+  expect proven_versions() == "1 2 3" and withdrawn_versions() == "4"
 }
