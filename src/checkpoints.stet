@@ -33,7 +33,7 @@ spec fn has_checked_room() -> Bool {
 }
 
 fn try_files(simulation: Simulation, files: Listing, protected: [Path]) -> Outcome {
-  claim before Store.promote(_, _) {
+  claim before Store.promote(_, _, _) {
     Store.set_aside returned _ and last trial.run returned :passed
   }
 
@@ -45,14 +45,14 @@ fn try_files(simulation: Simulation, files: Listing, protected: [Path]) -> Outco
   claim if succeeds and result is :failed { last trial.run returned :failed(_) }
 
   // Another folder's saves never push these checkpoints out.
-  claim before Store.promote(_, _) { home.check(simulation) returned _ }
+  claim before Store.promote(_, _, _) { home.check(simulation) returned _ }
 
   home.settle(simulation)
   shelf = simulation.store
   shelf.set_aside(io.Folder.open_to_read(simulation.folder), simulation.checkpoint, files)
   match trial.run(simulation, protected) {
     :passed => {
-      number = shelf.promote(simulation.keep)
+      number = shelf.promote(simulation.keep, record.load(shelf).highest_number)
       say(simulation.name, "checkpoint {number} passed its trial")
       :proven
     }

@@ -7,7 +7,7 @@ import ./listing
 import ./record { Home }
 import ./store
 
-// Fails if its proven checkpoints are another folder's. It changes nothing.
+// Fails if its proven or withdrawn checkpoints are another folder's. It changes nothing.
 pub fn check(simulation: Simulation) -> Home {
   claim if succeeds { last locate returned found and found == result }
   claim if succeeds {
@@ -15,13 +15,13 @@ pub fn check(simulation: Simulation) -> Home {
       and (known.home is none
         or (known.home is some(was)
           and (was.path == result.path or was.from_store == result.from_store))
-        or last store.Store.newest returned none)
+        or (last store.Store.numbers returned numbers and numbers.is_empty()))
   }
 
   now = locate(simulation)
   was = record.load(simulation.store).home else return now
   if was.path == now.path or was.from_store == now.from_store { return now }
-  if simulation.store.newest() is none { return now }
+  if simulation.store.numbers().is_empty() { return now }
   advice: LogLine =
     "Choose a new name, or if the folder has moved, use `resume CONFIG NAME --moved`"
   fail error.other(

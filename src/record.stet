@@ -15,6 +15,8 @@ pub data Record {
   leftovers: Leftovers = :finished_work,
   home: Home? = none,
   died_of_save_signal: Bool = false,  // the last run did, and it wasn't put on hold for that
+  // that a checkpoint had by the last rewind, as withdrawn/ may be emptied
+  highest_number: Size = 0,
 }
 
 pub Record is Json { is_saved = true }
@@ -58,6 +60,7 @@ pub type Event =
   | shutting_down
   | released
   | lives_in(Home)
+  | rewinding(newest: Size?)
 
 // A shell reports its child's signal as 128 plus its number.
 pub fn ending_of(status: exec.StopResult) -> Ending {
@@ -140,6 +143,7 @@ pub fn Record.after(self, event: Event) -> Record {
     :shutting_down => if @phase is :running { next.phase = :stopping }
     :released => next.hold = none
     :lives_in(home) => next.home = home
+    :rewinding(newest) => next.highest_number = max(@highest_number, newest else 0)
   }
 
   next

@@ -54,7 +54,7 @@ pub spec fn Store.is_spare(self, path: Path) -> Bool {
 
 // Whether it's a proven checkpoint that a newer one has safely replaced.
 pub spec fn Store.is_superseded(self, path: Path) -> Bool {
-  any Store.publish(of) returned newer {
+  any Store.publish(of, _) returned newer {
     of == self and any older: Size { older < newer and path == @proven(older) }
   }
 }
@@ -127,16 +127,17 @@ fn Store.copy_to_candidate(self, live: io.Folder, files: Listing) {
   copying.copy_all(live, io.Folder.open_or_create(@path(:candidate)), files)
 }
 
-// Makes the candidate the newest proven checkpoint, and only then lets older ones go.
-pub fn Store.promote(self, keep: Keep) -> Size {
+// Makes the candidate the newest proven checkpoint, and only then lets older ones go. Its number is
+// above `highest_used`, and above all that are in the store.
+pub fn Store.promote(self, keep: Keep, highest_used: Size) -> Size {
   claim before Store.retire(_, older) {
-    any Store.publish(_) returned newer { older < newer }
+    any Store.publish(_, _) returned newer { older < newer }
   }
 
   claim never uses files except [files.read, Store.publish, Store.retire]
 
   earlier = @proven_numbers()
-  number = @publish()
+  number = @publish(highest_used)
   for older in earlier.first_items(max(earlier.size - (keep - 1), 0)) {
     if older >= number { continue }
     @retire(older) catch e { Log.line("couldn't remove {@proven(older)}: {e}") }
@@ -145,7 +146,7 @@ pub fn Store.promote(self, keep: Keep) -> Size {
   number
 }
 
-fn Store.publish(self) -> Size {
+fn Store.publish(self, highest_used: Size) -> Size {
   claim before io.rename_new(from, _, _) { io.sync_tree(from) returned _ }
   claim if succeeds {
     any io.rename_new(from, to, durable) returned _ {
@@ -155,7 +156,7 @@ fn Store.publish(self) -> Size {
 
   claim never uses files except [files.read, io.sync_tree, io.rename_new]
 
-  number = (@newest() else 0) + 1
+  number = max(@numbers().max() else 0, highest_used) + 1
   candidate = @path(:candidate)
   io.sync_tree(candidate)
   io.rename_new(candidate, @proven(number))

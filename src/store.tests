@@ -23,7 +23,7 @@ fn set_aside() { store.set_aside(live(), checkpoint, checkpoint.list(live())) }
 fn prove_version(version: Int, keep: Keep = 1) {
   save(version)
   set_aside()
-  _ = store.promote(keep)
+  _ = store.promote(keep, 0)
 }
 
 // The version in a folder, which has to be whole.
@@ -107,7 +107,7 @@ fn try_to_replace(arrange_fault: fn()) -> Bool {
   arrange_fault()
   {
     set_aside()
-    _ = store.promote(1)
+    _ = store.promote(1, 0)
   } catch _ {
     return false
   }
@@ -146,7 +146,7 @@ test "a whole proven checkpoint survives crashes that are each followed by anoth
   simulate(() => sim.with_crashes(() => {
     {
       set_aside()
-      _ = store.promote(1)
+      _ = store.promote(1, 0)
     } catch _ {}
   }))
 
