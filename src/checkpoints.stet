@@ -5,7 +5,7 @@ import ./config { Simulation, Words }
 import ./copying
 import ./home
 import ./listing { Listing }
-import ./record
+import ./record { Treatment }
 import ./report { say }
 import ./schedule { Outcome }
 import ./store { Store }
@@ -128,6 +128,10 @@ pub fn prepare_start(simulation: Simulation, protected: [Path]) -> Words {
 // Identifies what a run or a restore has left in the live folder. It's synced first, or a power cut
 // could change it, and it would then be taken for the user's.
 pub fn fingerprint_leftovers(simulation: Simulation) -> Text {
+  sync_leftovers(simulation).fingerprint()
+}
+
+pub fn sync_leftovers(simulation: Simulation) -> Listing {
   live = io.Folder.open_to_edit(simulation.folder)
   files = simulation.checkpoint.list(live)
   var names = Set<Text>()
@@ -137,15 +141,13 @@ pub fn fingerprint_leftovers(simulation: Simulation) -> Text {
   }
 
   live.sync_all(names.keys())
-  files.fingerprint()
+  files
 }
 
 // The user may have run the simulation by hand, so what's in the live folder can be precious.
 fn deal_with_leftovers(simulation: Simulation, live: io.Folder, protected: [Path]) {
   files = simulation.checkpoint.list(live)
-  fingerprint = files.fingerprint()
-  if not files.has_files() or fingerprint == proven_fingerprint(simulation.store) { return }
-  match record.load(simulation.store).treatment(fingerprint) {
+  match treatment(simulation, files) {
     :try_them => {
       say(simulation.name, "trying the checkpoint that's already in its folder")
       if vet(simulation, files, protected) is :proven { return }
@@ -156,6 +158,16 @@ fn deal_with_leftovers(simulation: Simulation, live: io.Folder, protected: [Path
     :keep_them => move_out(simulation, live)
     :replace_them => {}
   }
+}
+
+// What the next start would do with these live files.
+pub fn treatment(simulation: Simulation, files: Listing) -> Treatment {
+  if not files.has_files() { return :replace_them }
+  fingerprint = files.fingerprint()
+
+  // One that can't be read is no copy of them, and mustn't keep the user from going back past it.
+  if fingerprint == (proven_fingerprint(simulation.store) catch _ { none }) { return :replace_them }
+  record.load(simulation.store).treatment(fingerprint)
 }
 
 fn proven_fingerprint(shelf: Store) -> Text? {

@@ -1,9 +1,7 @@
 import exec { Exec, FakeExec, FakeStreams, Script, Scripts }
-import io
 import net
 import system { FakeDisk, FakeLog }
 import unix { FakeMachine, FakeProcess, Machine, Process, ProcessControl }
-import ./checkpoints
 import ./fakes { FakeHoles }
 import ./holes { Holes }
 
@@ -54,7 +52,6 @@ test "the next start is from the chosen one, which may be the newest or a withdr
   prove_checkpoints([1, 2, 3])
   for choice in [each(1..=3), each(1..=3)] {
     by_hand(merger(), choice)
-    io.remove("/work/run/restart")
     expect next_start() == "{choice}" and merger().store.numbers() == [3, 2, 1]
   }
 }
@@ -82,4 +79,113 @@ test "withdrawn checkpoints aren't another folder's, even if none is proven" {
   io.make_folders("/work/run2")
   expect by_hand(Simulation { ..merger(), folder: "/work/run2" }, 2) fails error.Error { .. }
   expect merger().store.newest() is none
+}
+
+// What's in the folder at a rewind, when checkpoint 4 is the newest.
+table Left           | is_tried: Bool | is_kept: Bool {
+  nothing            | false          | false
+  copy_of_the_newest | false          | false
+  by_a_crash         | false          | false
+  with_no_verdict    | false          | true
+  by_a_power_cut     | false          | true
+  by_a_finished_run  | true           | true
+  by_the_user        | true           | true
+}
+
+fn prove_four_and_leave(left: Left) {
+  prove_checkpoints([1, 2, 3, 4])
+  note(:starting)
+  if left is :nothing {
+    io.remove("/work/run/restart")
+  } else if left is not :copy_of_the_newest | :by_the_user {
+    save("last")
+  }
+
+  fingerprint = checkpoints.fingerprint_leftovers(merger())
+  match left {
+    :nothing | :by_a_crash | :by_the_user => note(:ended(:crashed, :ours(fingerprint)))
+    :with_no_verdict => note(:ended(:crashed, :unjudged(fingerprint)))
+    :copy_of_the_newest | :by_a_finished_run => note(:ended(:finished, :unknown))
+    :by_a_power_cut => {}
+  }
+
+  if left is :by_the_user { save("last") }
+}
+
+fn has_kept_the_last() -> Bool {
+  Fs.files.get("/work/store/merger/unproven/1/restart") is some(kept) and kept == "last"
+}
+
+test "no files in the folder undo a rewind, and those that may be good are kept" {
+  (left, choice) = (each(Left.all), each(2, 4))
+  prove_four_and_leave(left)
+  by_hand(merger(), choice)
+  expect not io.exists("/work/run/restart") and has_kept_the_last() == left.is_kept
+  expect next_start() == "{choice}" and Exec.calls.size == 4
+  expect io.exists("/work/store/merger/unproven") == left.is_kept
+}
+
+test "files that she puts there after a rewind are tried, even if it had no room to keep others" {
+  (left, has_room) = (each(Left.all), each(true, false))
+  prove_four_and_leave(left)
+  if has_room {
+    by_hand(merger(), 2)
+  } else {
+    save("long".repeat(20_000))
+    Fs.free_bytes = 50_000
+    expect by_hand(merger(), 2) fails error.Error { .. }
+    Fs.free_bytes = 1 << 30
+  }
+
+  expect merger().store.newest() == 2
+  if each(true, false) {
+    save("hers")
+    expect next_start() == "hers" and merger().store.newest() == 5
+  } else {
+    expect next_start() == "2"
+  }
+}
+
+test "she can go back past a checkpoint that can't be read" {
+  prove_four_and_leave(:by_a_crash)
+  io.remove_tree(merger().store.proven(4))
+  io.save(merger().store.proven(4), "not even a folder")
+  by_hand(merger(), 3)
+  expect next_start() == "3"
+}
+
+const most_changes = 80
+
+test "wherever a rewind is cut short, nothing is lost, and no third checkpoint is started from" {
+  set_time_limit(120s)
+  left = each(Left.copy_of_the_newest, :by_a_crash, :by_a_finished_run)
+  prove_four_and_leave(left)
+
+  // She goes back to a proven one or a withdrawn one, or forward again.
+  (withdrawn, choice) = each((0, 1), (1, 1), (4, 4))
+  shelf = merger().store
+  if withdrawn > 0 {
+    io.make_folders("/work/store/merger/withdrawn")
+    io.rename(shelf.proven(withdrawn), shelf.withdrawn(withdrawn))
+  }
+
+  before = if left.is_tried { Text("last") } else { "{shelf.newest() else 0}" }
+  (changes, is_power_cut) = (each(0..=most_changes), each(true, false))
+  if is_power_cut { Disk.power_loss_after = changes } else { Disk.failing_changes = [changes] }
+  var is_done = true
+  by_hand(merger(), choice) catch _ { is_done = false }
+  if changes == most_changes { expect is_done }  // So none was left out.
+  Disk.failing_changes = []
+  if is_power_cut { Disk.restart(changes) }
+
+  expect shelf.numbers() == [4, 3, 2, 1]
+  for number in 1..=4 {
+    is_proven = shelf.proven_numbers().has(number)
+    place = if is_proven { shelf.proven(number) } else { shelf.withdrawn(number) }
+    expect io.read_text("{place}/restart") == "{number}"
+  }
+
+  found = next_start()
+  expect found == "{choice}" or (found == before and not is_done)
+  expect found == "last" or has_kept_the_last() or not left.is_kept
 }

@@ -240,9 +240,12 @@ pub fn Store.move_out_unproven(self, live: io.Folder, checkpoint: Selection) -> 
   io.sync_tree(@path(:candidate))
   io.make_folders("{@folder}/unproven")
   io.rename_new(@path(:candidate), place)
+  remove_files(live, files)
+  place
+}
+
+pub fn remove_files(live: io.Folder, files: Listing) {
   for entry in files.entries {
     if entry.kind is not :folder(_) { live.remove(entry.name) }
   }
-
-  place
 }

@@ -135,8 +135,9 @@ fn Supervisor.is_held(self) -> Bool {
     @say("it went down with the last coordinator, which is a crash")
   }
 
+  // What it left is unknown, unless a rewind has dealt with that since.
   if known.phase is not :idle {
-    _ = record.note(@simulation.store, :ended(:crashed, :unknown))
+    _ = record.note(@simulation.store, :ended(:crashed, known.leftovers))
   }
 
   known.hold is not none
