@@ -83,8 +83,7 @@
 - `rewind` moves the folder's checkpoint files to unproven/ at once, if the next start would have tried
   or kept them. If it can't, it exits with 1 and says that the rewind stands, and the next start moves
   them. It changes nothing if the folder can't be read.
-- A start waits for a `rewind` that's under way. So does another `rewind`, unless a coordinator is
-  running, when it's refused.
+- A start waits for a `rewind` that's under way, and so does another `rewind`.
 - Crashes from one checkpoint are counted even without `rewind_after`. A run from the beginning doesn't
   count, nor does a restore that fails.
 - A search, or the hold in its place, comes after the restart's wait. Files that she has put in the

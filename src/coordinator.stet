@@ -23,6 +23,20 @@ pub fn is_running(setup: Config) -> Bool {
   false
 }
 
+// Keeps every coordinator away from the simulation until the result is dropped. Fails if one is
+// using it, or is about to.
+pub fn keep_away(setup: Config, simulation: Simulation) -> io.Lock {
+  // A supervisor's turn lasts for a moment after it has said that a run is over.
+  turn = if is_in_use(setup, simulation) { none } else { simulation.store.take_turn(500ms) }
+  advice: LogLine = "stop the simulation first, and wait for its run, trial or restore to end"
+  turn else fail error.other("a coordinator is using {simulation.name}, so {advice}")
+}
+
+fn is_in_use(setup: Config, simulation: Simulation) -> Bool {
+  known = record.load(simulation.store)
+  (known.hold is none or known.phase is not :idle) and is_running(setup)
+}
+
 // Returns when every simulation has finished, or has been stopped after a signal.
 pub fn run(setup: Config) {
   fence.check_kernel()

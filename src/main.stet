@@ -9,6 +9,7 @@ import ./coordinator
 import ./fence
 import ./home
 import ./record
+import ./rewinding
 import ./status
 import ./store
 import ./supervisor
@@ -27,6 +28,7 @@ claim never uses fence.mark_as_tried except [fence.enter]
 claim never uses io.rename_new except [
   store.Store.publish,
   store.Store.retire,
+  store.Store.rewind,
   store.Store.move_out_unproven,
 ]
 
@@ -35,6 +37,7 @@ claim never uses supervisor.Supervisor.start except [supervisor.Supervisor.run_o
 claim never uses files except [
   files.read,
   supervisor.Supervisor.run,
+  rewinding.by_hand,
   record.note,
   io.make_folders,
   io.lock,
@@ -50,12 +53,13 @@ claim never uses Exec.spawn except [supervisor.Supervisor.start, trial.run, fenc
 
 // Tells long simulations when to save, and trusts a checkpoint only after a trial restart.
 type Invocation =
-  | run(config: cli.File)                         // run the simulations until they finish
-  | status(config: cli.File)                      // show each one's state, checkpoint and interval
-  | stop(config: cli.File, name: Text)            // save one, stop it and put it on hold
+  | run(config: cli.File)  // run the simulations until they finish
+  | status(config: cli.File)  // show each one's state, checkpoint and interval
+  | stop(config: cli.File, name: Text)  // save one, stop it and put it on hold
   | resume(config: cli.File, name: Text, Resume)  // take one off hold
-  | toy(toy.Options)                              // run a toy simulation, which saves at SIGUSR1
-  | confine(fence: cli.File)                      // used by the coordinator, to start a trial
+  | rewind(config: cli.File, name: Text, number: Int)  // go back to that checkpoint
+  | toy(toy.Options)  // run a toy simulation, which saves at SIGUSR1
+  | confine(fence: cli.File)  // used by the coordinator, to start a trial
 
 data Resume {
   moved: Bool,  // its folder has moved, and its checkpoints go with it
@@ -73,12 +77,21 @@ fn resume(simulation: Simulation, options: Resume) {
   _ = record.note(simulation.store, :released)
 }
 
+fn rewind(setup: Config, name: Str, choice: Int) {
+  simulation = setup.simulation(name)
+  _ = rewinding.check_choice(simulation, choice)  // A refusal doesn't even make a lock file.
+  _other_rewinds_wait = io.lock("{simulation.store.folder}/")
+  _turn = coordinator.keep_away(setup, simulation)
+  rewinding.by_hand(simulation, choice)
+}
+
 fn perform(invocation: Invocation) {
   match invocation {
     :run(file) => coordinator.run(load(file))
     :status(file) => Console.print(status.describe_all(load(file)))
     :stop(file, name) => _ = record.note(load(file).simulation(name).store, :held(:stopped))
     :resume(file, name, options) => resume(load(file).simulation(name), options)
+    :rewind(file, name, number) => rewind(load(file), name, number)
     :toy(options) => toy.run(options)
     :confine(file) => fence.enter(file.path())
   }

@@ -1,6 +1,6 @@
 // These tests run the real main on a simulated machine. The scripts in test/ use real processes.
 import server/scenarios {
-  CommandResult, check_all_or_nothing, run_command, start_command, write_file,
+  CommandResult, check_all_or_nothing, check_concurrent, run_command, start_command, write_file,
 }
 
 test "the toy ends with the same stars after a restart" with scenarios {
@@ -81,11 +81,54 @@ test "a folder that isn't there yet is another one, until she says that it moved
   })
 }
 
+fn with_checkpoints(scene: fn()) {
+  places = ["withdrawn/000001", "proven/000002", "proven/000003"]
+  files = places.map(place => ("checkpoints/a/{place}/restart", place))
+    + [("sims.json", config_file), ("a/params", "")]
+  scenarios.run(main, autostart: false, files: files.map(x => (x.0[..], x.1.bytes)), scene)
+}
+
+test "a rewind prints nothing, and leaves a hold, the crashes and the interval alone"
+    with scenarios {
+  with_checkpoints(() => {
+    write_file("checkpoints/a/record.json", record_file)
+    expect run_command("stop sims.json a").exit_code == 0
+    before = run_command("status sims.json").stdout.lines()
+    expect run_command("rewind sims.json a 1") == CommandResult {}
+    after = run_command("status sims.json").stdout.lines()
+    expect after[0] == "a: on hold" and after[2..5] == before[2..5]
+    expect after[1].contains("proven/000001")
+    expect after[5..].map(line => line.ends_with(", withdrawn")) == [true, true, false]
+  })
+}
+
+test "a rewind to a checkpoint that isn't there names those that are" with scenarios {
+  number = each(-1, 0, 4, Int.max_value())
+  with_checkpoints(() => {
+    stderr = "checkpointer: a has no checkpoint {number}. It has 3, 2, 1\n"
+    expect run_command("rewind sims.json a {number}") == CommandResult { exit_code: 1, stderr }
+  })
+}
+
+test "a rewind by one step is made whole or not at all" with scenarios {
+  with_checkpoints(() => check_all_or_nothing("rewind sims.json a 2", reads: ["status sims.json"]))
+}
+
+test "a rewind takes turns with her other commands" with scenarios {
+  set_time_limit(120s)
+  other = each("rewind sims.json a 3", "stop sims.json a")
+  with_checkpoints(() => check_concurrent("rewind sims.json a 1", other, reads: [
+    "status sims.json",
+  ]))
+}
+
 test "mistakes are reported" with scenarios {
   with_config(() => {
     expect run_command("stop sims.json b")
       == CommandResult { exit_code: 1, stderr: "checkpointer: no simulation is named b\n" }
     expect run_command("status missing.json").exit_code == 1
     expect run_command("run").exit_code == 2
+    expect run_command("rewind sims.json a last").exit_code == 2
+    expect run_command("rewind sims.json a 1").stderr.ends_with("It has none\n")
   })
 }

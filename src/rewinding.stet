@@ -15,7 +15,7 @@ pub fn check_choice(simulation: Simulation, choice: Int) -> Size {
   numbers.first_where(number => number == choice) else {
     all = if numbers.is_empty() { "none" } else { numbers.map(number => "{number}").join(", ") }
     fail error.other(
-      "{simulation.name} has no checkpoint {choice}. It has {system.unquoted_line(all)}"
+      system.unquoted_line("{simulation.name} has no checkpoint {choice}. It has {all}")
     )
   }
 }

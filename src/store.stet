@@ -30,6 +30,7 @@ pub type Spare =
   | output_log
   | record
   | no_stop  // an empty file, from a run's start until the coordinator is told to stop
+  | turn
 
 pub fn Store.path(self, spare: Spare) -> Path {
   match spare {
@@ -45,6 +46,7 @@ pub fn Store.path(self, spare: Spare) -> Path {
     :output_log => "{@folder}/output.log"
     :record => "{@folder}/record.json"
     :no_stop => "{@folder}/no-stop"
+    :turn => "{@folder}/.lock"
   }
 }
 
@@ -64,6 +66,13 @@ pub fn Store.proven(self, number: Int) -> Path { "{@folder}/proven/{number.zero_
 pub fn Store.withdrawn(self, number: Int) -> Path { "{@folder}/withdrawn/{number.zero_pad(6)}" }
 
 fn Store.unproven(self, number: Int) -> Path { "{@folder}/unproven/{number}" }
+
+// Whoever holds this may change the checkpoints and the live folder: a supervisor from before a
+// start until the run's last trial is over, or a rewind. It's none if someone else still does.
+pub fn Store.take_turn(self, wait: Duration) -> io.Lock? {
+  io.make_folders(@folder)
+  io.lock(@path(:turn), wait) catch io.Error { reason: :busy, .. } { return none }
+}
 
 // Makes the folders, and removes whatever a crash left half done.
 pub fn Store.tidy(self) {
@@ -178,6 +187,10 @@ pub fn Store.rewind(self, number: Size) {
   for later in proven {
     if later > number { @withdraw(later) }
   }
+
+  // An earlier try may have been cut short between a rename and its sync.
+  io.sync("{@folder}/withdrawn")
+  io.sync("{@folder}/proven")
 }
 
 fn Store.reinstate(self, number: Size) {

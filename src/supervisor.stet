@@ -59,6 +59,7 @@ pub fn Supervisor.run(self) {
   claim before io.remove_tree(path, _) { @simulation.store.is_spare(path) }
   claim before io.save(path, _, _) { @simulation.store.is_spare(path) }
   claim before io.update(path, _) { @simulation.store.is_spare(path) }
+  claim before io.lock(path, _, _) { @simulation.store.is_spare(path) }
   claim before exec.start(_, options) {
     options.output is :file(path, _)
       and @simulation.store.is_spare(path)
@@ -74,12 +75,14 @@ pub fn Supervisor.run(self) {
   claim never uses files except [
     files.read,
     io.make_folders,
+    io.sync,
     io.sync_tree,
     io.rename_new,
     io.rename,
     io.remove_tree,
     io.save,
     io.update,
+    io.lock,
     exec.start,
     io.Folder.open_or_create,
     io.Folder.open_to_edit,
@@ -105,6 +108,7 @@ pub fn Supervisor.run(self) {
         continue
       }
 
+      _turn = @simulation.store.take_turn(tick) else continue
       @run_once(edit plan, edit warned)
     } catch e {
       @say("couldn't start it: {e}")

@@ -427,3 +427,16 @@ test "a save signal of SIGTERM is told from a plain kill by whether the save had
     expect is_held_for_its_signal() and starts() == 2
   }
 }
+
+test "a start waits for a rewind that's under way" {
+  turn = merger().store.take_turn(0s)
+  pretend()
+  _ = supervise(10s, () => {})
+  expect starts() == 0
+  _ = take turn
+  with Shutdown = shutdown.Flag {} {
+    _ = supervise(10s, () => {})
+  }
+
+  expect starts() == 1
+}

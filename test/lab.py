@@ -60,6 +60,10 @@ def output(name):
     return Path(f"checkpoints/{name}/output.log").read_text()
 
 
+def everything():
+    return {path: path.stat().st_ctime_ns for path in Path().rglob("*")}
+
+
 def is_alive(pid):
     try:
         return "\nState:\tZ" not in Path(f"/proc/{pid}/status").read_text()

@@ -8,14 +8,9 @@ new = {**checked("b", "exit", ["true"]), "name": "a", "restart": ["test", "-s", 
 configure(old)
 assert command("run", "sims.json").returncode == 0 and proven("a")
 
-
-def everything():
-    return {path: path.stat().st_ctime_ns for path in Path().rglob("*")}
-
-
 configure(checked("other", "touch started; exit", ["true"]), new)
 before = everything()
-for words in [["resume", "sims.json", "a"], ["run", "sims.json"]]:
+for words in [["resume", "sims.json", "a"], ["run", "sims.json"], ["rewind", "sims.json", "a", "1"]]:
     result = command(*words)
     assert result.returncode == 1 and everything() == before, result
     for part in [str(Path("a").resolve()), str(Path("b").resolve()), "new name", "resume CONFIG NAME --moved"]:
