@@ -42,7 +42,7 @@ fn save(contents: Str) -> Listing {
 fn note(event: record.Event) { _ = record.note(merger().store, event) }
 
 fn crash_after_saving(contents: Str) {
-  note(:starting)
+  note(:starting(none))
   note(:ended(:crashed, :ours(save(contents).fingerprint())))
 }
 
@@ -94,7 +94,7 @@ test "a checkpoint of the user's own that fails is left alone" {
 
 test "what's found after the coordinator crashed is kept, but not trusted" {
   expect vet(merger(), save("1"), []) == :proven
-  note(:starting)
+  note(:starting(none))
   _ = save("torn, or run by hand")
   expect next_start() == "sim --restart: 1"
   expect io.read_text("/work/store/merger/unproven/1/restart/0") == "torn, or run by hand"

@@ -17,6 +17,9 @@ pub data Record {
   died_of_save_signal: Bool = false,  // the last run did, and it wasn't put on hold for that
   // that a checkpoint had by the last rewind, as withdrawn/ may be emptied
   highest_number: Size = 0,
+  resumed_from: Size? = none,  // the checkpoint that the latest run started from
+  crash_row: Size = 0,         // how many runs in a row have resumed from that one and crashed
+  unattended_rewinds: Size = 0,
 }
 
 pub Record is Json { is_saved = true }
@@ -41,6 +44,7 @@ pub type Ending =
   | finished
   | deliberate
   | crashed
+  | with_the_coordinator
   | of_save_signal(is_crash: Bool)  // it's no crash if it may have been a plain `kill`
 
 // How far a run's latest save signal has got.
@@ -53,7 +57,7 @@ pub type Event =
   | saved(cost: Millis)
   | ran_for(Millis)
   | left(Leftovers)
-  | starting
+  | starting(from: Size?)
   | ended(Ending, Leftovers)
   | judged  // the run that has ended made no save since a trial's last verdict
   | held(Hold)
@@ -61,6 +65,10 @@ pub type Event =
   | released
   | lives_in(Home)
   | rewinding(newest: Size?)
+  | rewound(Rewinder, Leftovers)
+  | searched_in_vain
+
+pub type Rewinder = user | coordinator
 
 // A shell reports its child's signal as 128 plus its number.
 pub fn ending_of(status: exec.StopResult) -> Ending {
@@ -82,7 +90,9 @@ pub fn ending_given(status: exec.StopResult, signal: SignalKind, signalled: Sign
   :of_save_signal(ending is :crashed)
 }
 
-spec fn is_crash(ending: Ending) -> Bool { ending is :crashed | :of_save_signal(true) }
+spec fn is_crash(ending: Ending) -> Bool {
+  ending is :crashed | :with_the_coordinator | :of_save_signal(true)
+}
 
 pub fn Record.after(self, event: Event) -> Record {
   // A crash is counted exactly when a run that nobody asked to stop has died.
@@ -94,7 +104,7 @@ pub fn Record.after(self, event: Event) -> Record {
 
   // Nor does a stop make the time between crashes look shorter, or a crash leave it waiting.
   claim if result.crashes == @crashes { result.history.current_life >= @history.current_life }
-  claim if event is :ended(:crashed, _) { result.hold == @hold }
+  claim if event is :ended(:crashed | :with_the_coordinator, _) { result.hold == @hold }
 
   // The second run in a row that dies of its save signal is the last, but one isn't enough.
   claim if event is :ended(:of_save_signal(_), _) and @phase is :running {
@@ -114,7 +124,7 @@ pub fn Record.after(self, event: Event) -> Record {
   // A request to stop lasts until the run has ended.
   claim if event is :held(_) | :shutting_down { result.phase is not :running }
   claim if result.phase is :running and @phase is not :running {
-    event is :starting and @hold is none
+    event is :starting(_) and @hold is none
   }
 
   // No other event changes whose its checkpoints are.
@@ -125,14 +135,18 @@ pub fn Record.after(self, event: Event) -> Record {
     :saved(cost) => next.history = @history.with_save(cost)
     :ran_for(time) => next.history = @history.with_running_time(time)
     :left(leftovers) => next.leftovers = leftovers
-    :starting => {
+    :starting(from) => {
+      next.follow(from)
       next.phase = if @hold is none { :running } else { :stopping }
       next.leftovers = :unknown
     }
     :ended(ending, leftovers) => {
       if @phase is :idle { return next }
-      (next.phase, next.leftovers) = (:idle, leftovers)
-      next.died_of_save_signal = false
+      (next.phase, next.died_of_save_signal) = (:idle, false)
+      next.crash_row = if ending is :crashed and @phase is :running { @crash_row + 1 } else { 0 }
+
+      // What that run left has been unknown since its start, unless a rewind has dealt with it.
+      if ending is not :with_the_coordinator { next.leftovers = leftovers }
       if @phase is :running { next.end_unasked(ending, @died_of_save_signal) }
     }
     :judged => if @leftovers is :unjudged(left) { next.leftovers = :ours(left) }
@@ -141,19 +155,32 @@ pub fn Record.after(self, event: Event) -> Record {
       if @phase is :running { next.phase = :stopping }
     }
     :shutting_down => if @phase is :running { next.phase = :stopping }
-    :released => next.hold = none
+    :released => (next.hold, next.crash_row, next.unattended_rewinds) = (none, 0, 0)
     :lives_in(home) => next.home = home
-    :rewinding(newest) => next.highest_number = max(@highest_number, newest else 0)
+    :rewinding(newest) => {
+      next.highest_number = max(@highest_number, newest else 0)
+      next.follow(newest)  // Or a rewind that's cut short could revive an older checkpoint's row.
+    }
+    :rewound(rewinder, leftovers) => {
+      (next.leftovers, next.crash_row) = (leftovers, 0)
+      next.unattended_rewinds = if rewinder is :user { 0 } else { @unattended_rewinds + 1 }
+    }
+    :searched_in_vain => next.crash_row = 0
   }
 
   next
+}
+
+// A row of crashes belongs to one checkpoint.
+fn Record.follow(edit self, checkpoint: Size?) {
+  if checkpoint != @resumed_from { (@resumed_from, @crash_row) = (checkpoint, 0) }
 }
 
 fn Record.end_unasked(edit self, ending: Ending, last_died_of_signal: Bool) {
   match ending {
     :finished => (@hold, @leftovers) = (:finished, :finished_work)
     :deliberate => @hold = :stopped
-    :crashed => @count_crash()
+    :crashed | :with_the_coordinator => @count_crash()
     :of_save_signal(is_a_crash) => {
       if is_a_crash { @count_crash() }
       if last_died_of_signal {
@@ -166,6 +193,17 @@ fn Record.end_unasked(edit self, ending: Ending, last_died_of_signal: Bool) {
 }
 
 fn Record.count_crash(edit self) { (@history, @crashes) = (@history.with_crash(), @crashes + 1) }
+
+// How many crashes in a row from one checkpoint the coordinator goes back after.
+pub type RowLength = Int where 1 <= it
+
+// What to do, before a start, about the latest crashes.
+pub type Remedy = carry_on | search | hold
+
+pub fn Record.remedy(self, rewind_after: RowLength, newest: Size) -> Remedy {
+  if @resumed_from != newest or @crash_row < rewind_after { return :carry_on }
+  if @unattended_rewinds < 2 { :search } else { :hold }
+}
 
 // What to do, before a start, with live checkpoint files that aren't the newest proven ones.
 pub type Treatment = try_them | keep_them | replace_them
@@ -209,7 +247,7 @@ pub fn note(store: Store, event: Event) -> Record {
   io.make_folders(store.folder)
 
   // Removing a file takes no room, so a stop is remembered even if the record can't be saved.
-  if event is :starting { io.save(store.path(:no_stop), "") }
+  if event is :starting(_) { io.save(store.path(:no_stop), "") }
   if event is :shutting_down { io.remove_tree(store.path(:no_stop)) }
   io.update(store.path(:record), saved => {
     latest = decode(store, saved).after(event)

@@ -5,7 +5,7 @@ import system
 import ./checkpoints
 import ./config { Simulation }
 import ./home
-import ./record
+import ./record { Leftovers, Rewinder }
 import ./store
 
 // Fails unless the simulation has this checkpoint. It changes nothing.
@@ -22,7 +22,7 @@ pub fn check_choice(simulation: Simulation, choice: Int) -> Size {
 
 pub fn by_hand(simulation: Simulation, choice: Int) {
   number = check_choice(simulation, choice)
-  go_back(simulation, number)
+  go_back(simulation, number, :user)
   clear_folder(simulation) catch e {
     fail error.other(
       "it's rewound, but the checkpoint files in its folder stay there until the next start: {e}"
@@ -32,18 +32,18 @@ pub fn by_hand(simulation: Simulation, choice: Int) {
 
 // The next start is as it would have been until the store has been rewound. If the live files were
 // to be tried, they'd have been the newest, so they only lose their trial after that.
-fn go_back(simulation: Simulation, number: Size) {
+fn go_back(simulation: Simulation, number: Size, rewinder: Rewinder) {
   shelf = simulation.store
   (newest, files) = (shelf.newest(), checkpoints.sync_leftovers(simulation))
   is_precious = newest is none or checkpoints.treatment(simulation, files) is not :replace_them
+  fingerprint = files.fingerprint()
+  leftovers: Leftovers = if is_precious { :unjudged(fingerprint) } else { :ours(fingerprint) }
 
   // A copy of the newest would look like the user's own as soon as that was withdrawn.
-  if not is_precious { _ = record.note(shelf, :left(:ours(files.fingerprint()))) }
+  if not is_precious { _ = record.note(shelf, :left(leftovers)) }
   _ = record.note(shelf, :rewinding(newest))
   shelf.rewind(number)
-  if is_precious {
-    _ = record.note(shelf, :left(:unjudged(files.fingerprint())))
-  }
+  _ = record.note(shelf, :rewound(rewinder, leftovers))
 }
 
 // Keeps or removes the live checkpoint files, as the next start would. If they stayed until then,

@@ -94,7 +94,7 @@ table Left           | is_tried: Bool | is_kept: Bool {
 
 fn prove_four_and_leave(left: Left) {
   prove_checkpoints([1, 2, 3, 4])
-  note(:starting)
+  note(:starting(none))
   if left is :nothing {
     io.remove("/work/run/restart")
   } else if left is not :copy_of_the_newest | :by_the_user {

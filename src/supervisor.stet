@@ -139,9 +139,8 @@ fn Supervisor.is_held(self) -> Bool {
     @say("it went down with the last coordinator, which is a crash")
   }
 
-  // What it left is unknown, unless a rewind has dealt with that since.
   if known.phase is not :idle {
-    _ = record.note(@simulation.store, :ended(:crashed, known.leftovers))
+    _ = record.note(@simulation.store, :ended(:with_the_coordinator, :unknown))
   }
 
   known.hold is not none
@@ -163,8 +162,9 @@ fn Supervisor.run_once(self, edit plan: Schedule, edit warned: Set<Text>) -> Boo
 
   // That may have taken a long time.
   if Shutdown.is_requested() or @is_held() { return true }
+  from = @simulation.store.newest()
   child = @start(command)
-  plan.history = record.note(@simulation.store, :starting).history
+  plan.history = record.note(@simulation.store, :starting(from)).history
   @say("running as process {Exec.pid(child)}")
   (has_proven, _) = with SaveSignal = SignalState {} {
     tasks.all(
@@ -394,7 +394,8 @@ fn Supervisor.record_end(self, status: exec.StopResult) {
     :deliberate => "on hold: it {processes.describe(status)}, which looks deliberate"
     :of_save_signal(_) if @is_blocked() => "on hold: {system.unquoted_line(record.killed_by_saves)}"
     :of_save_signal(false) => "it {processes.describe(status)} during a save"
-    :crashed | :of_save_signal(true) => "crashed: it {processes.describe(status)}"
+    :crashed | :with_the_coordinator | :of_save_signal(true) =>
+      "crashed: it {processes.describe(status)}"
   })
 }
 
