@@ -9,7 +9,7 @@ import ./record { Treatment }
 import ./report { say }
 import ./schedule { Outcome }
 import ./store { Store }
-import ./trial
+import ./trial { Verdict }
 
 // Sets these live files aside, and keeps them as proven if a trial passes.
 pub fn vet(simulation: Simulation, files: Listing, protected: [Path]) -> Outcome {
@@ -67,6 +67,19 @@ fn try_files(simulation: Simulation, files: Listing, protected: [Path]) -> Outco
     :out_of_room => fail error.other("half of the room on the store's disk went during its trial")
     :broke_down(reason) => fail error.other(reason)
   }
+}
+
+// Gives a copy of a proven checkpoint a fresh trial. The caller has to tidy the store.
+pub fn try_again(simulation: Simulation, number: Size, protected: [Path]) -> Verdict {
+  home.settle(simulation)
+  if not simulation.store.set_aside_proven(number) {
+    say(simulation.name, "checkpoint {number} has been emptied")
+    return :failed("it has no files")
+  }
+
+  verdict = trial.run(simulation, protected)
+  if verdict is :failed(reason) { reject(simulation, reason) }
+  verdict
 }
 
 fn reject(simulation: Simulation, reason: LogLine) {

@@ -8,6 +8,7 @@ import time
 import unix { SignalKind }
 import ./history { Policy }
 import ./listing { Selection }
+import ./record { RowLength }
 import ./store { Keep, Store }
 
 pub data Config { store: Path, simulations: List<Simulation> }
@@ -23,6 +24,7 @@ pub data Simulation {
   save_timeout: Duration,
   policy: Policy,
   keep: Keep,
+  rewind_after: RowLength?,
   trial: Trial,
   store: Store,
 }
@@ -82,6 +84,7 @@ data WrittenSimulation {
   shortest_interval: Span = "1m",
   assume_crash_every: Span = "24h",
   keep: Keep = 2,
+  rewind_after: RowLength? = none,
   trial: WrittenTrial = WrittenTrial {},
 }
 
@@ -130,6 +133,7 @@ fn WrittenSimulation.resolved(self, base: Str, store: Path) -> Simulation {
       shortest_interval: duration(@shortest_interval).ms(),
     },
     keep: @keep,
+    rewind_after: @rewind_after,
     trial: Trial {
       command: @trial.command,
       skip: Selection { patterns: @trial.skip.map(pattern => Text(pattern)) },

@@ -33,6 +33,13 @@ test "a trial's limits are read" {
   expect trial.time_limit == 2m and trial.memory_limit == 8 << 30
 }
 
+test "rewind_after is optional, and a whole number from 1 up" {
+  expect load_with([merger]).simulation("merger").rewind_after is none
+  expect load_with([merger_with(`"rewind_after": 1`)]).simulation("merger").rewind_after == 1
+  field = `"rewind_after": ` + each("0", "-1", "1.5", `"2"`, "true")
+  expect complaint([merger_with(field)]).contains("rewind_after")
+}
+
 test "a mistake is named" {
   expect complaint([]).contains("has to list a simulation")
   expect complaint([merger.replace("SIGUSR1", "KILL")])

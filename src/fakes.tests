@@ -40,6 +40,7 @@ pub fn merger() -> Simulation {
     save_timeout: 10m,
     policy: Policy { assumed_life: 24h.ms(), shortest_interval: 1m.ms() },
     keep: 2,
+    rewind_after: none,
     trial: Trial {
       command: none,
       skip: Selection { patterns: ["snapshots/*"] },

@@ -66,7 +66,7 @@ pub type Event =
   | lives_in(Home)
   | rewinding(newest: Size?)
   | rewound(Rewinder, Leftovers)
-  | searched_in_vain
+  | searched  // for an older checkpoint to go back to
 
 pub type Rewinder = user | coordinator
 
@@ -165,7 +165,7 @@ pub fn Record.after(self, event: Event) -> Record {
       (next.leftovers, next.crash_row) = (leftovers, 0)
       next.unattended_rewinds = if rewinder is :user { 0 } else { @unattended_rewinds + 1 }
     }
-    :searched_in_vain => next.crash_row = 0
+    :searched => next.crash_row = 0
   }
 
   next

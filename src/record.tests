@@ -117,7 +117,7 @@ test "any other ending of a run starts the row again" {
 test "the third full row is held, whatever is proven meanwhile, until she steps in" {
   for checkpoint in [7, 8] {
     expect crash_from(checkpoint).remedy(1, checkpoint) == :search
-    expect replay([:searched_in_vain]).remedy(1, checkpoint) == :carry_on
+    expect replay([:searched]).remedy(1, checkpoint) == :carry_on
     expect crash_from(checkpoint).remedy(1, checkpoint) == :search
     _ = replay([:rewinding(checkpoint), :rewound(:coordinator, :unknown)])
   }

@@ -1,12 +1,16 @@
-// Going back to an earlier checkpoint.
+// Going back to an earlier checkpoint, at the user's word or after a row of crashes.
 import error
 import io
 import system
+import tasks
 import ./checkpoints
 import ./config { Simulation }
 import ./home
 import ./record { Leftovers, Rewinder }
+import ./report { say }
+import ./shutdown { Shutdown, tick }
 import ./store
+import ./trial { Verdict }
 
 // Fails unless the simulation has this checkpoint. It changes nothing.
 pub fn check_choice(simulation: Simulation, choice: Int) -> Size {
@@ -28,6 +32,77 @@ pub fn by_hand(simulation: Simulation, choice: Int) {
       "it's rewound, but the checkpoint files in its folder stay there until the next start: {e}"
     )
   }
+}
+
+// Comes before each start, and deals with a full row of crashes.
+pub fn unattended(simulation: Simulation, protected: [Path]) {
+  (name, shelf) = (simulation.name, simulation.store)
+  rewind_after = simulation.rewind_after else return
+  newest = shelf.newest() else return
+  known = record.load(shelf)
+  remedy = known.remedy(rewind_after, newest)
+  if remedy is :carry_on or has_files_to_try(simulation) { return }
+  if remedy is :hold {
+    _ = record.note(shelf, :held(:blocked(keeps_crashing)))
+    return say(name, "on hold: {system.unquoted_line(keeps_crashing)}")
+  }
+
+  runs = system.unquoted_line(known.crash_row.with_noun("run", "runs in a row"))
+  reason: LogLine = "{runs} crashed from checkpoint {newest}"
+  outcome: LogLine = match search(simulation, newest, protected) {
+    some(number) => "rewound to checkpoint {number}, because {reason}"
+    none => "{reason}, but no older one passed a fresh trial"
+  } catch e {
+    "{reason}, but the search for an older one was cut short: {e}"
+  }
+
+  say(name, outcome)
+  shelf.tidy() catch e { say(name, "couldn't clean up: {e}") }
+  _ = record.note(shelf, :searched)
+}
+
+const keeps_crashing = "it keeps crashing after being rewound"
+
+// The user has put them there since the crash. They'll be the newest, or else it'll be held.
+fn has_files_to_try(simulation: Simulation) -> Bool {
+  files = simulation.checkpoint.list(io.Folder.open_to_read(simulation.folder))
+  checkpoints.treatment(simulation, files) is :try_them
+}
+
+// Rewinds to the first older checkpoint that passes a fresh trial, if any does, and returns it.
+fn search(simulation: Simulation, newest: Size, protected: [Path]) -> Size? {
+  numbers = simulation.store.proven_numbers()
+  for number in reverse numbers {
+    if number >= newest { continue }
+    say(simulation.name, "giving checkpoint {number} a fresh trial")
+    verdict = tasks.cancel_when(
+      () => checkpoints.try_again(simulation, number, protected),
+      () => while tasks.sleep(tick) is :woke
+        and not (is_called_off(simulation) catch _ { false }) {},
+    ) catch e {
+      Verdict.broke_down("{e}")
+    }
+
+    if is_called_off(simulation) { fail error.other("you stopped or resumed it") }
+    match verdict {
+      :passed => {
+        go_back(simulation, number, :coordinator)
+        return number
+      }
+      :failed(_) => {}
+      :too_slow => fail error.other("its trial took longer than {simulation.trial.time_limit}")
+      :out_of_room => fail error.other("half of the room on the store's disk went during its trial")
+      :broke_down(reason) => fail error.other(reason)
+    }
+  }
+
+  none
+}
+
+// A stop may have been lifted already, but `resume` clears the row.
+fn is_called_off(simulation: Simulation) -> Bool {
+  known = record.load(simulation.store)
+  Shutdown.is_requested() or known.hold is not none or known.crash_row == 0
 }
 
 // The next start is as it would have been until the store has been rewound. If the live files were

@@ -1,5 +1,6 @@
 import exec { Exec, FakeExec, FakeStreams, Script, Scripts }
 import net
+import sim
 import system { FakeDisk, FakeLog }
 import unix { FakeMachine, FakeProcess, Machine, Process, ProcessControl }
 import ./fakes { FakeHoles }
@@ -19,7 +20,8 @@ with Fs, Disk, FileInfo, FileControl = disk(),
   unix.Children = exec.FakeChildren.new(),
   Process, ProcessControl = FakeProcess.new(),
   Machine = FakeMachine.new(),
-  Log = FakeLog.new()
+  Log = FakeLog.new(),
+  Shutdown = shutdown.Flag {}
 
 fn merger() -> Simulation {
   var simulation = fakes.merger()
@@ -188,4 +190,75 @@ test "wherever a rewind is cut short, nothing is lost, and no third checkpoint i
   found = next_start()
   expect found == "{choice}" or (found == before and not is_done)
   expect found == "last" or has_kept_the_last() or not left.is_kept
+}
+
+fn crash_from_the_newest() {
+  note(:starting(merger().store.newest()))
+  note(:ended(:crashed, :ours(checkpoints.fingerprint_leftovers(merger()))))
+}
+
+fn run_unattended() {
+  tasks.cancel_when(() => unattended(Simulation { ..merger(), rewind_after: 1 }, []), fakes.confine)
+}
+
+table Fate    | time: Duration | code: Int {
+  passes      | 1s             | 0
+  is_refused  | 1s             | 1
+  too_slow    | 1h             | 0
+  breaks_down | 0s             | 1
+}
+
+test "it rewinds to the first older one that passes, unless a trial before that gives no verdict" {
+  prove_checkpoints([1, 2, 3, 4])
+  crash_from_the_newest()
+  fates = [each(Fate.all), each(Fate.all), each(Fate.all)]
+  for fate in fates {
+    Exec.register_once("/proc/self/exe", Script { steps: [:sleep(fate.time)], code: fate.code })
+  }
+
+  // The row starts again after the first search, so there's no second.
+  for _ in 0..2 { run_unattended() }
+  last = fates.find_where(fate => fate is not :is_refused) else 2
+  newest = if fates[last] is :passes { 3 - last } else { 4 }
+  expect Exec.calls.size == 4 + last + 1 and merger().store.numbers() == [4, 3, 2, 1]
+  expect merger().store.proven_numbers().size == newest and next_start() == "{newest}"
+
+  message = "rewound to checkpoint {newest}, because 1 run crashed from checkpoint 4"
+  expect Log.lines.any(line => line.ends_with(message)) == (newest < 4)
+}
+
+test "a search passes over checkpoints that are withdrawn or have been emptied" {
+  prove_checkpoints([1, 2, 3, 4])
+  for choice in [2, 4] { by_hand(merger(), choice) }
+  io.remove("{merger().store.proven(2)}/restart")
+  crash_from_the_newest()
+  run_unattended()
+  expect next_start() == "1"
+}
+
+type Stop = shutdown | hold | hold_and_resume
+
+test "a stop ends a search at once with nothing withdrawn, even just before a trial passes" {
+  prove_checkpoints([1, 2])
+  crash_from_the_newest()
+  sim.set_max_delay(0ms)
+  Exec.register("/proc/self/exe", Script { steps: [:sleep(10_100ms)] })
+  (moment, stop, began) = (each(0s, 5s, 10_050ms), each(Stop.all), Clock.monotonic())
+  _ = tasks.all(run_unattended, () => {
+    _ = tasks.sleep(moment)
+    if stop is :shutdown { Shutdown.request() } else { note(:held(:stopped)) }
+    if stop is :hold_and_resume { note(:released) }
+  })
+
+  expect merger().store.proven_numbers() == [1, 2] and Clock.monotonic() - began < moment + 1s
+  expect record.load(merger().store).crash_row == 0
+  expect not io.exists(merger().store.path(each(:candidate, :scratch, :rejected)))
+}
+
+test "files that she has put in the folder get their trial in place of a search" {
+  prove_checkpoints([1, 2])
+  crash_from_the_newest()
+  save("hers")
+  run_unattended()
+  expect next_start() == "hers" and merger().store.proven_numbers() == [1, 2, 3]
 }

@@ -130,10 +130,19 @@ pub fn Store.set_aside(self, live: io.Folder, checkpoint: Selection, files: List
   if checkpoint.list(live) != files { fail StillWriting {} }
 }
 
-fn Store.copy_to_candidate(self, live: io.Folder, files: Listing) {
+// Copies a proven checkpoint to be the candidate again. Returns false if it has been emptied.
+pub fn Store.set_aside_proven(self, number: Size) -> Bool {
+  proven = io.Folder.open_to_read(@proven(number))
+  files = listing.everything.list(proven)
+  if not files.has_files() { return false }
+  @copy_to_candidate(proven, files)
+  true
+}
+
+fn Store.copy_to_candidate(self, from: io.Folder, files: Listing) {
   @tidy()
-  copying.check_room(@folder, 2 * files.allocated(live))  // That leaves room for the next save.
-  copying.copy_all(live, io.Folder.open_or_create(@path(:candidate)), files)
+  copying.check_room(@folder, 2 * files.allocated(from))  // That leaves room for the next save.
+  copying.copy_all(from, io.Folder.open_or_create(@path(:candidate)), files)
 }
 
 // Makes the candidate the newest proven checkpoint, and only then lets older ones go. Its number is

@@ -13,6 +13,7 @@ import ./other_files { OtherFiles }
 import ./processes
 import ./record { Event, Leftovers, Signalled }
 import ./report { first_few, say, span }
+import ./rewinding
 import ./saving { NotSaved }
 import ./schedule { Attempt, Outcome, Schedule }
 import ./shutdown { Shutdown, pause, tick }
@@ -152,6 +153,8 @@ fn Supervisor.run_once(self, edit plan: Schedule, edit warned: Set<Text>) -> Boo
     last checkpoints.prepare_start returned prepared and words == prepared
   }
 
+  rewinding.unattended(@simulation, @protected)
+  if Shutdown.is_requested() or @is_held() { return true }
   command = checkpoints.prepare_start(
     @simulation, @protected,
   ) catch checkpoints.Unusable { reason } {

@@ -194,9 +194,11 @@ test "stopping the coordinator because the disk is full isn't a crash" {
   expect crashes_at_next_start() == 0
 }
 
-fn prove_an_old_checkpoint() {
-  io.make_folders("{merger().store.proven(1)}/restart")
-  io.save("{merger().store.proven(1)}/restart/0", "weeks old")
+fn prove_old_checkpoints(count: Int) {
+  for number in 1..=count {
+    io.make_folders("{merger().store.proven(number)}/restart")
+    io.save("{merger().store.proven(number)}/restart/0", "weeks old")
+  }
 }
 
 // The checkpoint fits on the disk, but a trial's copy of the folder doesn't.
@@ -210,7 +212,7 @@ fn has_kept_the_last_save() -> Bool {
 }
 
 test "a stop's last save isn't thrown away because there was no room to try it" {
-  prove_an_old_checkpoint()
+  prove_old_checkpoints(1)
   leave_no_room_for_trials()
   _ = tasks.all(
     () => minutes_of_saves(4s, 24h, 5m),
@@ -225,7 +227,7 @@ type Fate = no_room | broken_trial | slow_save | slow_trial | passes | fails_its
 
 // Each run crashes in its 15th minute, and is resumed.
 test "a resume only throws away the last save if a trial has judged it" {
-  prove_an_old_checkpoint()
+  prove_old_checkpoints(1)
   fate = each(Fate.all)
   if fate is :no_room { leave_no_room_for_trials() }
   script = Script {
@@ -439,4 +441,62 @@ test "a start waits for a rewind that's under way" {
   }
 
   expect starts() == 1
+}
+
+// The checkpoints that runs have resumed from.
+fn resumes() -> Text {
+  Log.lines.filter_map(line => line.cut_text("resuming from checkpoint ").1).join(" ")
+}
+
+fn is_held_for_crashing() -> Bool {
+  reason = "it keeps crashing after being rewound"
+  record.load(merger().store).hold == :blocked(reason) and has_logged("on hold: {reason}")
+}
+
+// The first save would come after a minute.
+test "a run that always crashes is rewound twice and then held, if there's a way back" {
+  (rewind_after, count, expected) = each(
+    (0, 4, "4 4 4 4 4 4 4"),
+    (1, 4, "4 3 2"),
+    (2, 4, "4 4 3 3 2 2"),
+    (2, 3, "3 3 2 2 1 1"),
+    (2, 2, "2 2 1 1 1 1 1"),
+  )
+
+  prove_old_checkpoints(count)
+  pretend(life: 1s)
+  _ = supervise(2m, () => {}, Simulation {
+    ..merger(),
+    rewind_after: record.RowLength.of(rewind_after),
+  })
+
+  expect resumes() == expected and is_held_for_crashing() == (starts() < 7)
+}
+
+// Its trial may end after the crash.
+test "a run that proves a newer checkpoint before it crashes isn't rewound" {
+  prove_old_checkpoints(2)
+  pretend(life: 70s, trial_script: Script { steps: [:sleep(each(1s, 20s))] })
+  _ = supervise(3m + 10s, () => save_stars(), Simulation { ..merger(), rewind_after: 1 })
+  expect resumes() == "2 3 4" and merger().store.withdrawn_numbers().is_empty()
+}
+
+test "the row and the count of rewinds outlast the coordinator" {
+  prove_old_checkpoints(4)
+  pretend(life: 1s)
+  for _ in 0..8 {
+    with Shutdown = shutdown.Flag {} {
+      _ = supervise(2s, () => {}, Simulation { ..merger(), rewind_after: 2 })
+    }
+  }
+
+  expect resumes() == "4 4 3 3 2 2" and is_held_for_crashing()
+}
+
+test "a run that went down with the coordinator doesn't fill a row" {
+  prove_old_checkpoints(2)
+  _ = record.note(merger().store, :starting(2))
+  pretend()
+  _ = supervise(5s, () => {}, Simulation { ..merger(), rewind_after: 1 })
+  expect resumes() == "2" and record.load(merger().store).crashes == 1
 }
