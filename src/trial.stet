@@ -84,8 +84,11 @@ fn make_fence(simulation: Simulation, protected: [Path], memory_limit: Int) -> F
   }
 
   live = io.real_path(simulation.folder)
-  names =
-    simulation.checkpoint.list(io.Folder.open_to_read(simulation.store.path(:candidate))).names()
+
+  // An older checkpoint's files may have other names than the live one's.
+  candidate = simulation.checkpoint.list(io.Folder.open_to_read(simulation.store.path(:candidate)))
+  latest = simulation.checkpoint.list(io.Folder.open_to_read(simulation.folder))
+  names = candidate.names().union(latest.names())
   roots = names.keys().filter(name => not names.has(listing.parent_of(name)))
   Fence {
     scratch: io.real_path(simulation.store.path(:scratch)),
