@@ -44,6 +44,11 @@ fn try_files(simulation: Simulation, files: Listing, protected: [Path]) -> Outco
 
   claim if succeeds and result is :failed { last trial.run returned :failed(_) }
 
+  // Its number is above any that has been withdrawn.
+  claim before Store.promote(_, _, highest_used) {
+    last record.load returned known and highest_used == known.highest_number
+  }
+
   // Another folder's saves never push these checkpoints out.
   claim before Store.promote(_, _, _) { home.check(simulation) returned _ }
 
@@ -71,6 +76,14 @@ fn try_files(simulation: Simulation, files: Listing, protected: [Path]) -> Outco
 
 // Gives a copy of a proven checkpoint a fresh trial. The caller has to tidy the store.
 pub fn try_again(simulation: Simulation, number: Size, protected: [Path]) -> Verdict {
+  claim if succeeds and result is :passed { last trial.run returned :passed }
+  claim before trial.run(_, _) {
+    home.check(simulation) returned _ and Store.set_aside_proven(_, number) returned true
+  }
+
+  claim before io.Folder.open_to_edit(path) { simulation.store.is_spare(path) }
+  claim before io.Folder.open_or_create(_) { has_checked_room() }
+
   home.settle(simulation)
   if not simulation.store.set_aside_proven(number) {
     say(simulation.name, "checkpoint {number} has been emptied")

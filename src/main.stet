@@ -21,6 +21,7 @@ claim never uses store.Store.promote except [checkpoints.try_files]
 claim never uses store.Store.publish except [store.Store.promote]
 claim never uses store.Store.retire except [store.Store.promote]
 claim never uses store.Store.restore except [checkpoints.prepare_start]
+claim never uses store.Store.rewind except [rewinding.by_hand, rewinding.unattended]
 
 claim never uses home.accept_move except [resume]
 claim never uses fence.mark_as_tried except [fence.enter]

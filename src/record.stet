@@ -15,10 +15,9 @@ pub data Record {
   leftovers: Leftovers = :finished_work,
   home: Home? = none,
   died_of_save_signal: Bool = false,  // the last run did, and it wasn't put on hold for that
-  // that a checkpoint had by the last rewind, as withdrawn/ may be emptied
-  highest_number: Size = 0,
+  highest_number: Size = 0,  // as of the last rewind, since withdrawn/ may be emptied
   resumed_from: Size? = none,  // the checkpoint that the latest run started from
-  crash_row: Size = 0,         // how many runs in a row have resumed from that one and crashed
+  crash_row: Size = 0,  // how many runs in a row have resumed from that one and crashed
   unattended_rewinds: Size = 0,
 }
 
@@ -130,6 +129,31 @@ pub fn Record.after(self, event: Event) -> Record {
   // No other event changes whose its checkpoints are.
   claim result.home == if event is :lives_in(home) { home } else { @home }
 
+  // Only a crash of its own lengthens the row, and any other ending starts it again.
+  claim if event is :ended(:crashed, _) and @phase is :running {
+    result.crash_row == @crash_row + 1
+  } else if event is :ended(_, _) and @phase is not :idle {
+    result.crash_row == 0
+  } else {
+    result.crash_row <= @crash_row
+  }
+
+  // Crashes are never blamed on another checkpoint.
+  claim if result.resumed_from != @resumed_from { result.crash_row == 0 }
+
+  // Only the user can give it more rewinds, and nobody can free a number.
+  claim result.unattended_rewinds == match event {
+    :released | :rewound(:user, _) => 0
+    :rewound(:coordinator, _) => @unattended_rewinds + 1
+    else => @unattended_rewinds
+  }
+
+  claim result.highest_number >= @highest_number
+  claim if event is :rewinding(some(newest)) { result.highest_number >= newest }
+  claim if event is :rewinding(_) | :rewound(_, _) {
+    result.hold == @hold and result.history == @history
+  }
+
   var next = copy self
   match event {
     :saved(cost) => next.history = @history.with_save(cost)
@@ -201,6 +225,9 @@ pub type RowLength = Int where 1 <= it
 pub type Remedy = carry_on | search | hold
 
 pub fn Record.remedy(self, rewind_after: RowLength, newest: Size) -> Remedy {
+  claim (result is not :carry_on) == (@resumed_from == newest and @crash_row >= rewind_after)
+  claim if result is not :carry_on { (result is :hold) == (@unattended_rewinds >= 2) }
+
   if @resumed_from != newest or @crash_row < rewind_after { return :carry_on }
   if @unattended_rewinds < 2 { :search } else { :hold }
 }

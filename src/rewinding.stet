@@ -5,11 +5,12 @@ import system
 import tasks
 import ./checkpoints
 import ./config { Simulation }
+import ./copying
 import ./home
 import ./record { Leftovers, Rewinder }
 import ./report { say }
 import ./shutdown { Shutdown, tick }
-import ./store
+import ./store { Store }
 import ./trial { Verdict }
 
 // Fails unless the simulation has this checkpoint. It changes nothing.
@@ -25,6 +26,35 @@ pub fn check_choice(simulation: Simulation, choice: Int) -> Size {
 }
 
 pub fn by_hand(simulation: Simulation, choice: Int) {
+  claim before Store.rewind(_, number) { number == choice and home.check(simulation) returned _ }
+  claim if succeeds { Store.rewind returned _ }
+
+  // No checkpoint in the store is destroyed.
+  claim before io.rename_new(from, to, _) {
+    simulation.store.is_spare(from) or simulation.store.is_reshelving(from, to)
+  }
+
+  claim before io.remove_tree(path, _) { simulation.store.is_spare(path) }
+  claim before io.Folder.open_or_create(path) { simulation.store.is_spare(path) }
+  claim before io.Folder.open_to_edit(path) {
+    path == simulation.folder or simulation.store.is_spare(path)
+  }
+
+  claim never uses files except [
+    files.read,
+    record.note,
+    io.make_folders,
+    io.sync,
+    io.sync_tree,
+    io.rename_new,
+    io.remove_tree,
+    io.Folder.open_or_create,
+    io.Folder.open_to_edit,
+    io.Folder.remove,
+    io.Folder.sync_all,
+    copying.copy_entry,
+  ]
+
   number = check_choice(simulation, choice)
   go_back(simulation, number, :user)
   clear_folder(simulation) catch e {
@@ -36,6 +66,13 @@ pub fn by_hand(simulation: Simulation, choice: Int) {
 
 // Comes before each start, and deals with a full row of crashes.
 pub fn unattended(simulation: Simulation, protected: [Path]) {
+  claim if simulation.rewind_after is none {
+    Store.rewind never called and record.note never called
+  }
+
+  claim before search(_, _, _) { last record.Record.remedy returned :search }
+  claim before Store.rewind(_, number) { last checkpoints.try_again(_, number) returned :passed }
+
   (name, shelf) = (simulation.name, simulation.store)
   rewind_after = simulation.rewind_after else return
   newest = shelf.newest() else return
@@ -71,20 +108,20 @@ fn has_files_to_try(simulation: Simulation) -> Bool {
 
 // Rewinds to the first older checkpoint that passes a fresh trial, if any does, and returns it.
 fn search(simulation: Simulation, newest: Size, protected: [Path]) -> Size? {
+  // It only goes on past a checkpoint that was refused.
+  claim before try_unless_stopped(_, _, _) {
+    try_unless_stopped never failed
+      and every try_unless_stopped(_, _, _) returned verdict { verdict is :failed(_) }
+  }
+
+  claim before Store.rewind(_, number) {
+    number < newest and last try_unless_stopped(_, number) returned :passed
+  }
+
   numbers = simulation.store.proven_numbers()
   for number in reverse numbers {
     if number >= newest { continue }
-    say(simulation.name, "giving checkpoint {number} a fresh trial")
-    verdict = tasks.cancel_when(
-      () => checkpoints.try_again(simulation, number, protected),
-      () => while tasks.sleep(tick) is :woke
-        and not (is_called_off(simulation) catch _ { false }) {},
-    ) catch e {
-      Verdict.broke_down("{e}")
-    }
-
-    if is_called_off(simulation) { fail error.other("you stopped or resumed it") }
-    match verdict {
+    match try_unless_stopped(simulation, number, protected) {
       :passed => {
         go_back(simulation, number, :coordinator)
         return number
@@ -99,6 +136,27 @@ fn search(simulation: Simulation, newest: Size, protected: [Path]) -> Size? {
   none
 }
 
+fn try_unless_stopped(simulation: Simulation, number: Size, protected: [Path]) -> Verdict {
+  claim if succeeds and result is :passed | :failed(_) {
+    any checkpoints.try_again(_, tried, _) returned verdict {
+      tried == number
+        and (verdict is :passed) == (result is :passed)
+        and verdict is :passed | :failed(_)
+    }
+  }
+
+  say(simulation.name, "giving checkpoint {number} a fresh trial")
+  verdict = tasks.cancel_when(
+    () => checkpoints.try_again(simulation, number, protected),
+    () => while tasks.sleep(tick) is :woke and not (is_called_off(simulation) catch _ { false }) {},
+  ) catch e {
+    Verdict.broke_down("{e}")
+  }
+
+  if is_called_off(simulation) { fail error.other("you stopped or resumed it") }
+  verdict
+}
+
 // A stop may have been lifted already, but `resume` clears the row.
 fn is_called_off(simulation: Simulation) -> Bool {
   known = record.load(simulation.store)
@@ -108,6 +166,11 @@ fn is_called_off(simulation: Simulation) -> Bool {
 // The next start is as it would have been until the store has been rewound. If the live files were
 // to be tried, they'd have been the newest, so they only lose their trial after that.
 fn go_back(simulation: Simulation, number: Size, rewinder: Rewinder) {
+  // A number is on record before it's withdrawn.
+  claim before Store.rewind(_, _) {
+    any Store.newest(_) returned newest { record.note(_, :rewinding(newest)) returned _ }
+  }
+
   shelf = simulation.store
   (newest, files) = (shelf.newest(), checkpoints.sync_leftovers(simulation))
   is_precious = newest is none or checkpoints.treatment(simulation, files) is not :replace_them

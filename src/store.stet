@@ -61,6 +61,14 @@ pub spec fn Store.is_superseded(self, path: Path) -> Bool {
   }
 }
 
+// Whether a rename only moves a checkpoint between proven/ and withdrawn/, under its own number.
+pub spec fn Store.is_reshelving(self, from: Path, to: Path) -> Bool {
+  any number: Size {
+    (from == @proven(number) and to == @withdrawn(number))
+      or (from == @withdrawn(number) and to == @proven(number))
+  }
+}
+
 pub fn Store.proven(self, number: Int) -> Path { "{@folder}/proven/{number.zero_pad(6)}" }
 
 pub fn Store.withdrawn(self, number: Int) -> Path { "{@folder}/withdrawn/{number.zero_pad(6)}" }
@@ -88,6 +96,12 @@ pub fn Store.withdrawn_numbers(self) -> List<Size> { numbers_in("{@folder}/withd
 
 // Those of the proven checkpoints and the withdrawn ones, highest first.
 pub fn Store.numbers(self) -> List<Size> {
+  claim if succeeds {
+    last Store.proven_numbers returned proven
+      and last Store.withdrawn_numbers returned withdrawn
+      and is_permutation(result, proven + withdrawn)
+  }
+
   (@proven_numbers() + @withdrawn_numbers()).sorted().reversed()
 }
 
@@ -172,6 +186,12 @@ fn Store.publish(self, highest_used: Size) -> Size {
     }
   }
 
+  claim if succeeds {
+    result > highest_used
+      and last Store.numbers returned numbers
+      and numbers.all(number => number < result)
+  }
+
   claim never uses files except [files.read, io.sync_tree, io.rename_new]
 
   number = max(@numbers().max() else 0, highest_used) + 1
@@ -191,6 +211,27 @@ fn Store.retire(self, number: Size) {
 // Makes a proven or withdrawn checkpoint the newest proven one. Those above it go lowest first, so
 // that none of them is ever the newest on the way.
 pub fn Store.rewind(self, number: Size) {
+  // Nothing is destroyed.
+  claim before io.rename_new(from, to, durable) { durable and @is_reshelving(from, to) }
+  claim never uses files except [files.read, io.make_folders, io.rename_new, io.sync]
+
+  // Whenever one goes, the chosen one is proven, and all that were between them have gone.
+  claim before Store.withdraw(_, later) {
+    last Store.proven_numbers returned listed
+      and later > number
+      and (listed.has(number) or Store.reinstate(_, number) returned _)
+      and every other in listed {
+        other <= number or other >= later or Store.withdraw(_, other) returned _
+      }
+  }
+
+  claim before Store.reinstate(_, chosen) { chosen == number }
+  claim if succeeds {
+    last Store.proven_numbers returned listed
+      and (listed.has(number) or Store.reinstate(_, number) returned _)
+      and every other in listed { other <= number or Store.withdraw(_, other) returned _ }
+  }
+
   proven = @proven_numbers()
   if not proven.has(number) { @reinstate(number) }
   for later in proven {

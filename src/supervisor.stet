@@ -48,9 +48,12 @@ pub fn Supervisor.run(self) {
   claim never uses Supervisor.save except [Supervisor.checkpoint]
   claim never uses Supervisor.checkpoint except [Supervisor.keep_checkpointing]
 
-  // A proven checkpoint is only ever touched to retire it, once a newer one is safe.
-  claim before io.rename_new(from, _, _) {
-    @simulation.store.is_spare(from) or @simulation.store.is_superseded(from)
+  // A proven checkpoint is only ever touched to retire it, once a newer one is safe, or to withdraw
+  // it.
+  claim before io.rename_new(from, to, _) {
+    @simulation.store.is_spare(from)
+      or @simulation.store.is_superseded(from)
+      or @simulation.store.is_reshelving(from, to)
   }
 
   claim before io.rename(from, to, _) {
