@@ -1,5 +1,5 @@
 #!/usr/bin/env python3
-"""Adopts and restores a terabyte of sparse file, some dense data and thousands of small files."""
+"""Adopts, restores and rewinds a terabyte of sparse file, some dense data and thousands of small files."""
 import os
 from lab import *
 
@@ -24,7 +24,8 @@ coordinator = Coordinator()
 assert coordinator.exit_code() == 0 and coordinator.said("resuming from checkpoint 1")
 assert os.stat("a/restart/dense").st_ctime_ns != made
 
-for top in [proven("a")[0] / "restart", Path("a/restart")]:
+
+def check(top):
     assert (top / "dense").read_bytes() == dense and os.readlink(top / "latest") == "ranks/7"
     assert all((top / "ranks" / os.fsdecode(name)).read_bytes() == name for name in names)
     details = (top / "mesh").stat()
@@ -32,3 +33,12 @@ for top in [proven("a")[0] / "restart", Path("a/restart")]:
     with open(top / "mesh", "rb") as mesh:
         for offset in offsets:
             assert os.pread(mesh.fileno(), len(block) + 2, offset - 1) == b"\0" + block + b"\0"
+
+
+check(proven("a")[0] / "restart")
+check(Path("a/restart"))
+
+# These are now a finished run's files.
+Path("a/restart/dense").touch()
+assert command("rewind", "sims.json", "a", "1").returncode == 0
+check(Path("checkpoints/a/unproven/1/restart"))
