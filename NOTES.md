@@ -79,10 +79,10 @@
 - In a trial, changes of a file's mode, owner, times or attributes seem to work, but do nothing.
 - If a folder stops being a simulation's own under a running coordinator, as when a link is redirected
   or after `resume --moved` with another config, its saves get no verdict and it isn't started again.
-- Withdrawn checkpoints belong to their folder as proven ones do, even if none is proven.
-- `rewind` moves the folder's checkpoint files to unproven/ at once, if the next start would have tried
-  or kept them. If it can't, it exits with 1 and says that the rewind stands, and the next start moves
-  them. It changes nothing if the folder can't be read.
+- If `rewind` can't clear the checkpoint's files out of the folder, it exits with 1 and says that the
+  rewind stands. The next start moves them. If the folder can't be read at all, nothing is rewound.
+- A rewind that's cut short may have withdrawn some checkpoints below the newest, or made the chosen one
+  proven again. Running it again finishes it.
 - A start waits for a `rewind` that's under way, and so does another `rewind`.
 - Crashes from one checkpoint are counted even without `rewind_after`. A run from the beginning doesn't
   count, nor does a restore that fails.
