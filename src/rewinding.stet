@@ -70,7 +70,13 @@ pub fn unattended(simulation: Simulation, protected: [Path]) {
     Store.rewind never called and record.note never called
   }
 
-  claim before search(_, _, _) { last record.Record.remedy returned :search }
+  claim before search(_, newest, _) {
+    last record.Record.remedy(known, length, newest) returned :search
+      and length == simulation.rewind_after
+      and record.load(simulation.store) returned known
+      and Store.newest returned some(newest)
+  }
+
   claim before Store.rewind(_, number) { last checkpoints.try_again(_, number) returned :passed }
 
   (name, shelf) = (simulation.name, simulation.store)

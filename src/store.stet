@@ -244,11 +244,17 @@ pub fn Store.rewind(self, number: Size) {
 }
 
 fn Store.reinstate(self, number: Size) {
+  claim before io.rename_new(from, _, _) { from == @withdrawn(number) }
+  claim if succeeds { io.rename_new returned _ }
+
   io.make_folders("{@folder}/proven")
   io.rename_new(@withdrawn(number), @proven(number))
 }
 
 fn Store.withdraw(self, number: Size) {
+  claim before io.rename_new(from, _, _) { from == @proven(number) }
+  claim if succeeds { io.rename_new returned _ }
+
   io.make_folders("{@folder}/withdrawn")
   io.rename_new(@proven(number), @withdrawn(number))
 }
