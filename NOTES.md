@@ -1,9 +1,9 @@
 # Notes
 
 ## Open questions
-- **Does a fresh trial that runs out of time end the search for an older checkpoint?** It does, since
-  that's no verdict for a save either, and going on would withdraw one that may be good. So an older
-  checkpoint that hangs its restart has to be passed by hand.
+- **Should a run be computing during a save that it was asked for?** It's taken not to be, since a slow
+  save may write only at its end, and ending it would lose the checkpoint. So a deadlock that meets a save
+  is only caught when `save_timeout` is up. The save's silence does count then, so the run gets no more time.
 
 ## Rules that must always hold
 1. I'm only ever resumed from the newest checkpoint that passed a trial and isn't withdrawn.
@@ -19,6 +19,8 @@
 10. Going back never destroys a checkpoint. Wherever it's cut short, my next start is from the one
     chosen or from where it would have been before, never from a third.
 11. Going back never gets a number used twice, even after I empty withdrawn/.
+12. My run is never taken for hung if it has shown a sign of life within `hang_time`.
+13. Without `hang_time`, my run is never taken for hung.
 
 ## Other rules
 - A file that was open at the save signal is the same one after a rename, and a new one that takes its
@@ -50,8 +52,16 @@
 - If the save signal is SIGTERM, SIGINT or SIGHUP, a death by it during a save is taken for the save
   signal's doing, so the first one is restarted, but it isn't a crash. At any other time it's deliberate.
 - A stop is deliberate if it's made through the coordinator, or is a death by SIGTERM, SIGINT or SIGHUP,
-  whoever sent it. After such a death the simulation waits for her. SIGKILL is a crash. A code that
-  catches a plain `kill` is judged by its exit code.
+  whoever sent it, unless the run had been taken for hung. After such a death the simulation waits for
+  her. SIGKILL is a crash. A code that catches a plain `kill` is judged by its exit code.
+- A run should be computing from its start until a stop is asked for, except during a save that it was
+  asked for. That includes the time while its checkpoint is copied and tried.
+- Once a run has been taken for hung, nothing takes that back. A stop while it's being ended gets no last
+  save, and the hang still counts as a crash, but the run isn't restarted.
+- Making, renaming or removing anything in the folder is a sign of life, whoever does it. What's in a
+  folder that can't be read, such as lost+found, isn't looked at.
+- A look for signs of life that fails starts the run's time afresh, and is logged once for each run. So does
+  one that finds under 1 MiB free on the store's disk, since what the run prints may then be lost.
 - Simulations die with the coordinator, so that two copies never write to one folder. That's a crash.
 - A stop has one try at a last checkpoint. Then comes SIGTERM, and SIGKILL 30s later.
 - On a full disk `stop` fails and stops nothing, but Ctrl-C works. If the store can't be changed at all,
@@ -88,6 +98,8 @@
   count, nor does a restore that fails.
 - A search, or the hold in its place, comes after the restart's wait. Files that she has put in the
   folder by then get their trial instead.
+- A fresh trial that runs out of time ends the search, since going on would withdraw a checkpoint that may
+  be good. So an older one that hangs its restart has to be passed by hand.
 - A stop calls off a search's trial at once. So does `resume`, since it clears the row. A search that
   dies with the coordinator is held again, and a rewind that does may not count toward the two.
 - A checkpoint that fails a fresh trial is copied to rejected/, and stays proven unless an older one
