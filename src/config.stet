@@ -22,6 +22,7 @@ pub data Simulation {
   checkpoint: Selection,
   quiet_time: Duration,
   save_timeout: Duration,
+  hang_time: Duration?,
   policy: Policy,
   keep: Keep,
   rewind_after: RowLength?,
@@ -57,6 +58,10 @@ type Span = Text
   where time.parse_duration(it) is some(span) and span >= 1ms,
     "has to be a length of time, such as 90s"
 
+type HangTime = Text
+  where time.parse_duration(it) is some(span) and span > 0s,
+    "has to be a length of time above zero, such as 30m"
+
 type Memory = Text
   where settings.SizeBase.binary.parse_size(it) is some(bytes) and bytes > 0,
     "has to be a size, such as 8G"
@@ -81,6 +86,7 @@ data WrittenSimulation {
   checkpoint: Patterns,
   quiet_time: Span = "5s",
   save_timeout: Span = "1h",
+  hang_time: HangTime? = none,
   shortest_interval: Span = "1m",
   assume_crash_every: Span = "24h",
   keep: Keep = 2,
@@ -128,6 +134,7 @@ fn WrittenSimulation.resolved(self, base: Str, store: Path) -> Simulation {
     checkpoint: Selection { patterns: @checkpoint.map(pattern => Text(pattern)) },
     quiet_time: duration(@quiet_time),
     save_timeout: duration(@save_timeout),
+    hang_time: time.parse_duration(@hang_time else ""),
     policy: Policy {
       assumed_life: duration(@assume_crash_every).ms(),
       shortest_interval: duration(@shortest_interval).ms(),

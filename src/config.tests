@@ -40,6 +40,18 @@ test "rewind_after is optional, and a whole number from 1 up" {
   expect complaint([merger_with(field)]).contains("rewind_after")
 }
 
+test "hang_time is optional, and any duration above zero" {
+  expect load_with([merger]).simulation("merger").hang_time is none
+  (written, length) = each((`"30m"`, 30m), (`"1us"`, 1us), (`"7d"`, 168h))
+  expect load_with([merger_with(`"hang_time": ` + written)]).simulation("merger").hang_time
+    == length
+}
+
+test "any other hang_time is refused by name" {
+  field = `"hang_time": ` + each(`"0s"`, `"-1m"`, `"30"`, `"never"`, `""`, "30", "true")
+  expect complaint([merger_with(field)]).contains("hang_time")
+}
+
 test "a mistake is named" {
   expect complaint([]).contains("has to list a simulation")
   expect complaint([merger.replace("SIGUSR1", "KILL")])

@@ -38,6 +38,7 @@ pub fn merger() -> Simulation {
     checkpoint: Selection { patterns: ["restart"] },
     quiet_time: 5s,
     save_timeout: 10m,
+    hang_time: none,
     policy: Policy { assumed_life: 24h.ms(), shortest_interval: 1m.ms() },
     keep: 2,
     rewind_after: none,
