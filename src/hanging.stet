@@ -1,0 +1,92 @@
+// Watches a live run for signs of life. This polls, for the same reasons that watching a save does.
+import file_details
+import io
+import system { FileTime, Stat }
+import tasks
+import ./config { Simulation }
+import ./copying
+import ./listing { Listing, Selection }
+import ./report { say }
+import ./shutdown { tick }
+
+// Returns true once the run has hung, or false if it's canceled. The run's time starts at this
+// call.
+pub fn wait_for_hang(
+  simulation: Simulation,
+  hang_time: Duration,
+  should_compute: fn() -> Bool,
+) -> Bool {
+  period = max(hang_time / 20, 10ms)
+  var watch = Watch {}
+  var first_quiet = watch.look(simulation)
+  while tasks.sleep(period) is :woke {
+    // The look that decides has to come after a save, which may write only at its end.
+    is_overdue = Clock.monotonic() - first_quiet.ended >= hang_time
+    while is_overdue and not should_compute() {
+      if tasks.sleep(tick) is not :woke { return false }
+    }
+
+    latest = watch.look(simulation)
+    if latest.signs is none or latest.signs != first_quiet.signs {
+      first_quiet = latest
+    } else if is_overdue and should_compute() {
+      return true
+    }
+  }
+
+  false
+}
+
+// Each sign of life changes these.
+data Signs {
+  output: Stat,
+  files: Listing,
+  folders: List<FileTime?>,  // when each last changed, which shows a file that came and went
+}
+
+// `signs` is none if they couldn't be seen.
+data Look { signs: Signs?, ended: MonotonicTime }
+
+type Watch { sources: Sources? = none, has_complained: Bool = false }
+
+fn Watch.look(edit self, simulation: Simulation) -> Look {
+  signs: Signs? = @read_signs(simulation) catch e {
+    if not tasks.is_canceled() and not replace(edit @has_complained, true) {
+      say(simulation.name, "couldn't look for signs of life: {e}")
+    }
+
+    none
+  }
+
+  Look { signs, ended: Clock.monotonic() }
+}
+
+// These stay open, since the run goes on writing to them even if they're renamed or removed.
+type Sources { output: io.File, folder: io.Folder }
+
+// What a run prints to a full disk is lost, and some disks are full with a little still free.
+const room_to_print = 1 << 20
+
+fn Watch.read_signs(edit self, simulation: Simulation) -> Signs {
+  if @sources is none {
+    @sources = Sources {
+      output: io.open(simulation.store.path(:output_log)),
+      folder: io.Folder.open_to_read(simulation.folder),
+    }
+  }
+
+  sources = @sources else panic("they've been opened")
+  copying.check_room(simulation.store.folder, room_to_print)
+  files = Selection { patterns: [] }.list_the_readable_rest(sources.folder)
+  var folders: List<FileTime?> = [last_change(sources.folder, "")]
+  for entry in files.entries {
+    if entry.kind is :folder(_) { folders.push(last_change(sources.folder, entry.name)) }
+  }
+
+  // The output comes last, since a large folder takes a while.
+  Signs { output: sources.output.stat(), files, folders }
+}
+
+fn last_change(top: io.Folder, name: Str) -> FileTime? {
+  file_details.metadata_in(top, name)?.changed
+}
