@@ -43,6 +43,7 @@ pub type Ending =
   | finished
   | deliberate
   | crashed
+  | hung  // the coordinator began to end it before any stop was asked for
   | with_the_coordinator
   | of_save_signal(is_crash: Bool)  // it's no crash if it may have been a plain `kill`
 
@@ -90,12 +91,17 @@ pub fn ending_given(status: exec.StopResult, signal: SignalKind, signalled: Sign
 }
 
 spec fn is_crash(ending: Ending) -> Bool {
-  ending is :crashed | :with_the_coordinator | :of_save_signal(true)
+  ending is :crashed | :hung | :with_the_coordinator | :of_save_signal(true)
+}
+
+// Whether the ending came before any request to stop.
+spec fn is_unasked(ending: Ending, phase: Phase) -> Bool {
+  phase is :running or (phase is :stopping and ending is :hung)
 }
 
 pub fn Record.after(self, event: Event) -> Record {
   // A crash is counted exactly when a run that nobody asked to stop has died.
-  claim if event is :ended(ending, _) and is_crash(ending) and @phase is :running {
+  claim if event is :ended(ending, _) and is_crash(ending) and is_unasked(ending, @phase) {
     result.crashes == @crashes + 1 and result.history == @history.with_crash()
   } else {
     result.crashes == @crashes and result.history.lives == @history.lives
@@ -103,7 +109,7 @@ pub fn Record.after(self, event: Event) -> Record {
 
   // Nor does a stop make the time between crashes look shorter, or a crash leave it waiting.
   claim if result.crashes == @crashes { result.history.current_life >= @history.current_life }
-  claim if event is :ended(:crashed | :with_the_coordinator, _) { result.hold == @hold }
+  claim if event is :ended(:crashed | :hung | :with_the_coordinator, _) { result.hold == @hold }
 
   // The second run in a row that dies of its save signal is the last, but one isn't enough.
   claim if event is :ended(:of_save_signal(_), _) and @phase is :running {
@@ -130,7 +136,9 @@ pub fn Record.after(self, event: Event) -> Record {
   claim result.home == if event is :lives_in(home) { home } else { @home }
 
   // Only a crash of its own lengthens the row, and any other ending starts it again.
-  claim if event is :ended(:crashed, _) and @phase is :running {
+  claim if event is :ended(ending, _)
+      and ending is :crashed | :hung
+      and is_unasked(ending, @phase) {
     result.crash_row == @crash_row + 1
   } else if event is :ended(_, _) and @phase is not :idle {
     result.crash_row == 0
@@ -167,11 +175,12 @@ pub fn Record.after(self, event: Event) -> Record {
     :ended(ending, leftovers) => {
       if @phase is :idle { return next }
       (next.phase, next.died_of_save_signal) = (:idle, false)
-      next.crash_row = if ending is :crashed and @phase is :running { @crash_row + 1 } else { 0 }
+      was_unasked = @phase is :running or ending is :hung
+      next.crash_row = if was_unasked and ending is :crashed | :hung { @crash_row + 1 } else { 0 }
 
       // What that run left has been unknown since its start, unless a rewind has dealt with it.
       if ending is not :with_the_coordinator { next.leftovers = leftovers }
-      if @phase is :running { next.end_unasked(ending, @died_of_save_signal) }
+      if was_unasked { next.end_unasked(ending, @died_of_save_signal) }
     }
     :judged => if @leftovers is :unjudged(left) { next.leftovers = :ours(left) }
     :held(hold) => {
@@ -204,7 +213,7 @@ fn Record.end_unasked(edit self, ending: Ending, last_died_of_signal: Bool) {
   match ending {
     :finished => (@hold, @leftovers) = (:finished, :finished_work)
     :deliberate => @hold = :stopped
-    :crashed | :with_the_coordinator => @count_crash()
+    :crashed | :hung | :with_the_coordinator => @count_crash()
     :of_save_signal(is_a_crash) => {
       if is_a_crash { @count_crash() }
       if last_died_of_signal {

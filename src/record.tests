@@ -97,6 +97,16 @@ test "a row is full when that many runs have crashed from the newest checkpoint"
   expect full.remedy(3, 7) == :carry_on and full.remedy(2, 8) == :carry_on
 }
 
+test "a hang is recorded just as a crash is" (known: Record) {
+  running = Record { ..known, phase: :running, crashes: 3, crash_row: 1, history: History {} }
+  expect running.after(:ended(:hung, :ours("torn"))) == running.after(crash)
+}
+
+test "a stop that comes while a hung run is being ended doesn't take the crash back" {
+  known = replay([:starting(7), :held(:stopped), :ended(:hung, :unknown)])
+  expect known.crashes == 1 and known.crash_row == 1 and known.hold == :stopped
+}
+
 test "any other ending of a run starts the row again" {
   _ = crash_from(7)
   ending: Ending = each(

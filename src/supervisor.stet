@@ -400,7 +400,7 @@ fn Supervisor.record_end(self, status: exec.StopResult) {
     :deliberate => "on hold: it {processes.describe(status)}, which looks deliberate"
     :of_save_signal(_) if @is_blocked() => "on hold: {system.unquoted_line(record.killed_by_saves)}"
     :of_save_signal(false) => "it {processes.describe(status)} during a save"
-    :crashed | :with_the_coordinator | :of_save_signal(true) =>
+    :crashed | :hung | :with_the_coordinator | :of_save_signal(true) =>
       "crashed: it {processes.describe(status)}"
   })
 }
