@@ -5,13 +5,15 @@ import io
 import net
 import system
 import tasks
+import time
 import ./checkpoints
 import ./config { Simulation, Words }
 import ./copying
+import ./hanging
 import ./history { History }
 import ./other_files { OtherFiles }
 import ./processes
-import ./record { Event, Leftovers, Signalled }
+import ./record { Ending, Event, Leftovers, Signalled }
 import ./report { first_few, say, span }
 import ./rewinding
 import ./saving { NotSaved }
@@ -41,6 +43,22 @@ data SignalState { signalled: Signalled = :not_yet }
 fn SignalState.set(edit self, signalled: Signalled) { @signalled = signalled }
 
 fn SignalState.get(self) -> Signalled { @signalled }
+
+// A run that's saving isn't taken for hung, and one that has been isn't asked to save.
+shared port Activity = ActivityState { get, change }
+
+type Doing = computing | saving | hung(silence: Duration)
+
+data ActivityState { doing: Doing = :computing }
+
+fn ActivityState.get(self) -> Doing { @doing }
+
+// Returns false if it was doing something else.
+fn ActivityState.change(edit self, from: Doing, to: Doing) -> Bool {
+  if @doing != from { return false }
+  @doing = to
+  true
+}
 
 pub fn Supervisor.run(self) {
   // The live run is only asked to save on cue.
@@ -172,10 +190,10 @@ fn Supervisor.run_once(self, edit plan: Schedule, edit warned: Set<Text>) -> Boo
   child = @start(command)
   plan.history = record.note(@simulation.store, :starting(from)).history
   @say("running as process {Exec.pid(child)}")
-  (has_proven, _) = with SaveSignal = SignalState {} {
+  (has_proven, _) = with SaveSignal = SignalState {}, Activity = ActivityState {} {
     tasks.all(
       () => @keep_checkpointing(child.id(), edit plan, edit warned),
-      () => @keep_time(child.id()),
+      () => tasks.cancel_when(() => @keep_time(child.id()), () => @end_if_hung(child.id())),
     )
   }
 
@@ -224,7 +242,7 @@ fn Supervisor.keep_checkpointing(
   var last_save = Clock.monotonic(), has_proven = false
   loop {
     cue = @wait_for_cue(child, edit plan, last_save)
-    if cue is :ended { break }
+    if cue is :ended or not Activity.change(:computing, :saving) { break }
     if cue is :stop { @say("saving once more before it stops") }
     (attempt, saved_at) = @checkpoint(child, edit warned)
     (plan, last_save) = (plan.after(attempt), saved_at)
@@ -302,6 +320,7 @@ fn Supervisor.checkpoint(self, child: ChildId, edit warned: Set<Text>) -> (Attem
   claim if trial.run returned :too_slow { result.0.outcome is :too_slow }
 
   saved = @save(child, edit warned) catch e {
+    _ = Activity.change(:saving, :computing)
     @say("no checkpoint: {e}")
     if not (e is NotSaved(reason) and saving.is_timeout(reason)) {
       outcome: Outcome = if Exec.has_ended(child) { :cut_short } else { :untried }
@@ -314,6 +333,7 @@ fn Supervisor.checkpoint(self, child: ChildId, edit warned: Set<Text>) -> (Attem
     return (Attempt { outcome: :too_slow, cost }, Clock.monotonic())
   }
 
+  _ = Activity.change(:saving, :computing)
   cost = saved.cost.ms()
   @say("saved in {span(cost)}")
   _ = @note(:saved(cost))
@@ -358,6 +378,27 @@ fn Supervisor.warn(self, others: OtherFiles, folder: io.Folder, edit warned: Set
   @say("a resume won't put back {first_few(names)}, which changed during the save. {advice}")
 }
 
+// Returns only when it's canceled.
+fn Supervisor.end_if_hung(self, child: ChildId) {
+  while @simulation.hang_time is some(hang_time)
+      and hanging.wait_for_hang(@simulation, hang_time, () => @should_compute(child)) {
+    if not Activity.change(:computing, :hung(hang_time)) { continue }
+    _ = exec.stop(child, :term, stop_grace)
+    break
+  }
+
+  _ = tasks.sleep(forever)
+}
+
+// A record that can't be read may hold a request to stop.
+fn Supervisor.should_compute(self, child: ChildId) -> Bool {
+  known = record.load(@simulation.store) catch _ { return false }
+  known.phase is :running
+    and not Shutdown.is_requested()
+    and Activity.get() is :computing
+    and not Exec.has_ended(child)
+}
+
 // Records the running time, and how the run ends. It's a task of its own, so that a long copy or
 // trial doesn't hold that up.
 fn Supervisor.keep_time(self, child: ChildId) {
@@ -391,9 +432,20 @@ fn Supervisor.record_end(self, status: exec.StopResult) {
   // When the machine shuts down, the simulation may get its SIGTERM before the coordinator does.
   if not pause(500ms) { _ = @note(:shutting_down) }
 
-  ending = record.ending_given(status, @simulation.signal, SaveSignal.get())
+  doing = Activity.get()
+  ending: Ending = if doing is :hung(_) {
+    :hung
+  } else {
+    record.ending_given(status, @simulation.signal, SaveSignal.get())
+  }
+
   was_asked = @is_stopping()
   while not @note(:ended(ending, leftovers)) and pause(5s) {}
+  if doing is :hung(silence) {
+    length = system.unquoted_line(time.format_duration(silence))
+    return @say("crashed: it hung, with no sign of life for {length}")
+  }
+
   @say(match ending {
     _ if was_asked => "stopped"
     :finished => "finished"
