@@ -9,27 +9,51 @@ import ./listing { Listing, Selection }
 import ./report { say }
 import ./shutdown { tick }
 
-// Returns true once the run has hung, or false if it's canceled. The run's time starts at this
-// call.
+// Returns true once the run has hung, or false if it's canceled. Its time starts at this call.
 pub fn wait_for_hang(
   simulation: Simulation,
   hang_time: Duration,
   should_compute: fn() -> Bool,
 ) -> Bool {
+  // The last look found just what another did, a whole `hang_time` earlier.
+  claim if result {
+    last Watch.look returned latest
+      and latest.signs is not none
+      and any Watch.look returned earlier {
+        earlier.signs == latest.signs and latest.began - earlier.ended >= hang_time
+      }
+  }
+
+  // Nor did any look within that time fail.
+  claim if result {
+    last Watch.look returned latest
+      and every Watch.look returned other {
+        other.signs is not none or latest.began - other.ended >= hang_time
+      }
+  }
+
   period = max(hang_time / 20, 10ms)
   var watch = Watch {}
-  var first_quiet = watch.look(simulation)
+  first = watch.look(simulation)
+  var seen = first.signs, quiet_since = first.ended
   while tasks.sleep(period) is :woke {
+    invariant any Watch.look returned earlier {
+      earlier.signs == seen and earlier.ended <= quiet_since
+    }
+
+    invariant every Watch.look returned other {
+      other.signs is not none or other.ended <= quiet_since
+    }
+
     // The look that decides has to come after a save, which may write only at its end.
-    is_overdue = Clock.monotonic() - first_quiet.ended >= hang_time
-    while is_overdue and not should_compute() {
+    while Clock.monotonic() - quiet_since >= hang_time and not should_compute() {
       if tasks.sleep(tick) is not :woke { return false }
     }
 
     latest = watch.look(simulation)
-    if latest.signs is none or latest.signs != first_quiet.signs {
-      first_quiet = latest
-    } else if is_overdue and should_compute() {
+    if latest.signs is none or latest.signs != seen {
+      (seen, quiet_since) = (latest.signs, max(quiet_since, latest.ended))
+    } else if latest.began - quiet_since >= hang_time and should_compute() {
       return true
     }
   }
@@ -45,11 +69,12 @@ data Signs {
 }
 
 // `signs` is none if they couldn't be seen.
-data Look { signs: Signs?, ended: MonotonicTime }
+data Look { signs: Signs?, began: MonotonicTime, ended: MonotonicTime }
 
 type Watch { sources: Sources? = none, has_complained: Bool = false }
 
 fn Watch.look(edit self, simulation: Simulation) -> Look {
+  began = Clock.monotonic()
   signs: Signs? = @read_signs(simulation) catch e {
     if not tasks.is_canceled() and not replace(edit @has_complained, true) {
       say(simulation.name, "couldn't look for signs of life: {e}")
@@ -58,7 +83,7 @@ fn Watch.look(edit self, simulation: Simulation) -> Look {
     none
   }
 
-  Look { signs, ended: Clock.monotonic() }
+  Look { signs, began, ended: Clock.monotonic() }
 }
 
 // These stay open, since the run goes on writing to them even if they're renamed or removed.

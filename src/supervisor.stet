@@ -66,6 +66,13 @@ pub fn Supervisor.run(self) {
   claim never uses Supervisor.save except [Supervisor.checkpoint]
   claim never uses Supervisor.checkpoint except [Supervisor.keep_checkpointing]
 
+  // It's only ended for a stop, or because it has hung.
+  claim never uses exec.stop except [
+    Supervisor.keep_checkpointing,
+    Supervisor.end_if_hung,
+    trial.run,
+  ]
+
   // A proven checkpoint is only ever touched to retire it, once a newer one is safe, or to withdraw
   // it.
   claim before io.rename_new(from, to, _) {
@@ -232,6 +239,12 @@ fn Supervisor.keep_checkpointing(
       and Supervisor.wait_for_cue.calls.size == Supervisor.checkpoint.calls.size + 1
   }
 
+  // This never takes a run for hung.
+  claim before Activity.change(_, to) { to is not :hung(_) }
+  claim before exec.stop(_, signal, _) {
+    if signal is :term { last Supervisor.wait_for_cue returned :stop }
+  }
+
   // The next wait starts from the end of that save, and allows for how it went.
   claim before Supervisor.wait_for_cue(_, _, used, since) {
     if last Supervisor.checkpoint returned (attempt, saved_at) {
@@ -380,6 +393,18 @@ fn Supervisor.warn(self, others: OtherFiles, folder: io.Folder, edit warned: Set
 
 // Returns only when it's canceled.
 fn Supervisor.end_if_hung(self, child: ChildId) {
+  claim if @simulation.hang_time is none { Activity.change never called and exec.stop never called }
+  claim before Activity.change(from, _) {
+    from is :computing
+      and last hanging.wait_for_hang(watched, limit, _) returned true
+      and watched == @simulation
+      and limit == @simulation.hang_time
+  }
+
+  claim before exec.stop(ended, signal, grace) {
+    last Activity.change returned true and ended == child and signal is :term and grace == 30s
+  }
+
   while @simulation.hang_time is some(hang_time)
       and hanging.wait_for_hang(@simulation, hang_time, () => @should_compute(child)) {
     if not Activity.change(:computing, :hung(hang_time)) { continue }
