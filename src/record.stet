@@ -80,6 +80,7 @@ pub fn ending_of(status: exec.StopResult) -> Ending {
 }
 
 pub fn ending_given(status: exec.StopResult, signal: SignalKind, signalled: Signalled) -> Ending {
+  claim result is not :hung
   claim if signalled is :not_yet { result is not :of_save_signal(_) }
   claim if ending_of(status) is :deliberate { not is_crash(result) }
 

@@ -427,6 +427,12 @@ fn Supervisor.should_compute(self, child: ChildId) -> Bool {
 // Records the running time, and how the run ends. It's a task of its own, so that a long copy or
 // trial doesn't hold that up.
 fn Supervisor.keep_time(self, child: ChildId) {
+  // It only records a hang that another task has found.
+  claim never uses Activity.change
+  claim before record.note(_, event) {
+    if event is :ended(:hung, _) { last Activity.get returned :hung(_) }
+  }
+
   var recorded_until = Clock.monotonic(), is_shutdown_recorded = false
   loop {
     status = tasks.limit_waits(tick, () => exec.wait_for_end(child))
