@@ -98,3 +98,129 @@ only tested.
 - Keeping one proven checkpoint, whatever `keep` is.
 - Dating a look for signs of life an hour late, so that a short silence is a hang.
 - Never clearing the count of crashes since the last save.
+
+## 2027-01-06, at 6cdb25f
+This second review looked where the first didn't. No code has changed, so the bugs above are still open.
+Tried on the built program:
+- Checkpoints: a new folder for each save, links inside one, and a 1 TiB sparse file in 100,000 pieces.
+- Trials: a slow loader, forked workers, sockets in TMPDIR, and a restart that compiles its code.
+- Endings: a closed terminal, SIGTERM to the run or its trial along with the coordinator, a wrapper's 30s
+  of grace, and children that are still writing when their parent crashes.
+- A project that's moved or copied, two configs for one folder, huge settings, and 150 simulations at once.
+
+Still not tried: a full disk, a network disk, MPI, or a user other than root.
+
+### Bugs
+They're numbered on from those above, worst first. Each starts from the sims.json above. Where a/sim.py is
+given, a/sim.sh is `exec python3 sim.py`. "The plain script" is this a/sim.sh:
+
+    trap 'echo good > a.chk' USR1
+    while :; do sleep 0.1; [ -e die ] && { rm die; echo torn > a.chk; exit 9; }; done
+
+**5. Garbage passes its trial if the restart makes a backup while it loads.**
+- Input: `"checkpoint": ["a.chk*"]`. Run until checkpoint 1 passes, and `touch a/bad`. a/sim.py is:
+
+      import os, shutil, signal, sys, time
+      asked = []
+      signal.signal(10, lambda *a: asked.append(1))
+      if os.path.exists("a.chk"):
+          time.sleep(1); shutil.copy("a.chk", "a.chk.bak"); time.sleep(1)
+          if open("a.chk").read() != "good": sys.exit(7)
+      while 1:
+          time.sleep(.1)
+          if asked: asked.clear(); open("a.chk", "w").write("torn" if os.path.exists("bad") else "good")
+
+- Right: the torn saves fail, and checkpoint 1 stays. This restart refuses a bad file, as README.md
+  advises, and never answers the signal. NOTES.md says "Being alive isn't enough".
+- Seen: 2 and 3 "passed", both hold `torn`, and checkpoint 1 is removed. Each resume then exits with 7.
+  Garbage also passes with the default `run_time` and `quiet_time`, if the two sleeps are 12s and 8s. With
+  `["a.chk"]` it's refused.
+
+**6. With a folder for each save, one crash during a save stops every resume.**
+- Input: `"checkpoint": ["step*/restart"]` and `"rewind_after": 2`. Run until checkpoint 2 passes, and
+  `touch a/die`. a/sim.sh restarts from its latest folder:
+
+      n=0
+      for d in step*; do [ -d $d ] && last=$d; done
+      [ $last ] && { n=$(cat $last/restart) || exit 7; }
+      trap 'n=$((n+1)); mkdir step$n; [ -e die ] && { rm die; : > step$n/restart; exit 9; }
+        echo $n > step$n/restart' USR1
+      while :; do sleep 0.1; done
+
+- Right: it goes on from checkpoint 2, as it does with `["step*"]`. The pattern matches every file of a
+  save, as README.md asks, and the log warned of nothing.
+- Seen: the resume empties step3 and leaves it there, so each run exits with 7. The good checkpoint 1 then
+  "failed" its fresh trial. `rewind` to 1 doesn't help, and leaves step2 empty too.
+- `["step*"]` fails as well if the crash is in the first save (`touch a/die` before the run). An empty step1
+  stays, though the pattern matches it, and each start "from the beginning" exits with 7.
+
+**7. After a project is moved with tar, a crash's torn files become the proven checkpoint.**
+- Input: the plain script and `"keep": 1`. Run until checkpoint 1 passes, `touch a/die`, and send the
+  coordinator SIGTERM as soon as it logs the crash. Then `mkdir ../new; tar cf - . | tar xf - -C ../new`,
+  and run there.
+- Right: it resumes from checkpoint 1, as it does after `cp -a`. README.md says "a whole project can be
+  moved", and NOTES.md that "Files that a crash or a stop left are never tried".
+- Seen: "resuming from checkpoint 2", which holds `torn`, and checkpoint 1 is removed. That's the harm of
+  bug 1, with no edit of the config.
+
+**8. A copy of a project uses and removes the original's checkpoints, if checkpoints/a is a link.**
+- Input: the plain script, and checkpoints/a as a link by full path to an empty folder elsewhere, as for a
+  bigger disk. `cp -a . ../copy`, and change `good` to `other` in the copy's script. Run the original until
+  checkpoint 1 passes, and Ctrl-C it. Then run the copy.
+- Right: `run` refuses, as it does if checkpoints itself is the link. Nothing moved, and the original is
+  still there. That's rule 8 in NOTES.md.
+- Seen: the copy logs "resuming from checkpoint 2". Two saves later, all of the original's proven
+  checkpoints are gone, and those in their place hold `other`.
+
+**9. A trial that uses 1 GiB is failed for using over 11.8 GiB, if it has forked workers.**
+- Input: `"trial": {"run_time": "5s"}`, with the default limit on a 24 GiB machine. a/sim.py is:
+
+      import os, signal, time
+      table = b"x" * 2**30
+      for _ in range(16):
+          if not os.fork(): time.sleep(9999)
+      signal.signal(10, lambda *a: open("a.chk", "w").write("good"))
+      while 1: time.sleep(.1)
+
+- Right: it passes, as it does with 4 workers. They share the table, and AnonPages for the whole machine,
+  with the live run and the trial, peaked at 2.1 GiB.
+- Seen: every save "failed its trial: it used more than 11.8 GiB". After a stop it starts from the beginning.
+
+**10. A code that makes a socket in TMPDIR fails every trial if the project's path is longish.**
+- Input: a project whose full path has 50 characters or more. a/sim.py is:
+
+      import multiprocessing, signal, time
+      manager = multiprocessing.Manager()
+      signal.signal(10, lambda *a: open("a.chk", "w").write("good"))
+      while 1: time.sleep(.1)
+
+- Right: it passes, as it does with 49. The live run works, and it's the coordinator that chooses the
+  trial's TMPDIR. Rule 9 in NOTES.md says that its own failure never condemns a checkpoint.
+- Seen: every save "failed its trial", with "AF_UNIX path too long" in rejected/trial.log.
+
+**11. A link that stays inside the checkpoint is refused, if it goes through another.**
+- Input: `"checkpoint": ["out"]`, and the plain script with this as its trap's command:
+  `mkdir -p out/s1; echo x > out/s1/state; ln -sfn s1 out/latest; ln -sfn latest/state out/restart`.
+- Right: it's tried. NOTES.md only refuses a link that leads out.
+- Seen: "the link out/restart leads out of the checkpoint" at every save, so nothing is ever proven.
+
+**12. `stop` after a power cut erases that crash.**
+- Input: the plain script. `kill -9` the coordinator, so that `status` says "went down with the
+  coordinator". Then `stop`, `resume` and `run`.
+- Right: 1 crash, as without the `stop`. The run was already dead, and README.md says that this counts.
+- Seen: 0 crashes, and no line about it in the log.
+
+### For the owner to decide
+Each was seen. NOTES.md already allows for these:
+- **A save that a code makes on SIGTERM is deleted.** If a shutdown signals the run along with the
+  coordinator, the next start replaces that save with the older proven one, and keeps no copy. The same goes
+  for a whole save that was asked for, if the run is killed within `quiet_time` of it.
+- **A restart that compiles a program fails every trial.** `cc -o m m.c && ./m` gives "Permission denied",
+  since a change of mode does nothing there. README.md doesn't warn of it.
+
+Neither page warns of these:
+- A SIGTERM that reaches the trial of a stop's last save, as a shutdown's may, condemns that good save. The
+  next start is from the one before.
+- Two configs with different stores run two copies in one folder at once, with no warning.
+- Two hard links to one checkpoint file come back as two files, so later saves only change one of them.
+- A good save "fails" if the simulation gets to its end, and exits with 0, within `trial.run_time`.
