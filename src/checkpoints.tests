@@ -295,3 +295,122 @@ test "whichever of the coordinator's own calls fails, a good checkpoint isn't co
     expect outcome == :proven and not Disk.failing_calls.is_empty()
   }
 }
+
+// Each setting matches some of these files, which a save writes all of.
+const parts: List<Text> = ["a", "b", "c"]
+
+fn matching(bits: Int) -> Simulation {
+  var simulation = merger()
+  simulation.checkpoint.patterns = parts.filter(part => has_part(bits, part))
+  simulation
+}
+
+fn has_part(bits: Int, part: Str) -> Bool { ((bits >> (part[0] - 'a')) & 1) == 1 }
+
+// The dates aren't whole seconds.
+fn write_parts(names: [Text], contents: Str) {
+  _ = tasks.sleep(100ms)
+  for name in names { io.open_to_write("/work/run/{name}").write_at(0, contents) }
+}
+
+fn part_holds(name: Str) -> Text {
+  io.read_text("/work/run/{name}") catch io.Error { reason: :missing, .. } { "nothing" }
+}
+
+type End = crash | crash_before_a_verdict | power_cut
+
+// Starts a run, which leaves every part torn.
+fn run_until(end: End, simulation: Simulation, proves_one: Bool) {
+  Exec.register("/proc/self/exe", Script {})
+  _ = prepare_start(simulation, [])
+  note(:starting(simulation.store.newest()))
+  if proves_one {
+    write_parts(parts, "good")
+    files = simulation.checkpoint.list(io.Folder.open_to_read("/work/run"))
+    expect vet(simulation, files, []) == :proven
+  }
+
+  write_parts(parts, "torn")
+  if end is :power_cut { return note(:ended(:with_the_coordinator, :unknown)) }
+  note(:ended(:crashed, :unjudged(fingerprint_leftovers(simulation))))
+  if end is :crash { note(:judged) }
+}
+
+// As a move does that keeps dates to the second.
+fn blur_dates(nanos: Int) {
+  _ = tasks.sleep(2s)
+  top = io.Folder.open_to_edit("/work")
+  for entry in listing.everything.list(top).entries {
+    :file(details) = entry.kind else continue
+    modified = system.FileTime.from_seconds(details.modified.seconds, nanos)
+    file_details.set_metadata(top, entry.name, modified: modified)
+  }
+}
+
+fn is_kept(part: Str, contents: Str) -> Bool {
+  Fs.files.any((name, held) => {
+    name.contains("/unproven/") and name.ends_with("/{part}") and held == contents
+  })
+}
+
+test "after any edit or move, a crash's files get no trial, and a resume only undoes the save" {
+  (before, after, end) = (each(1..8), each(1..8), each(End.all))
+  run_until(end, matching(before), proves_one: true)
+  if each(none, 0, 999_999_999) is some(nanos) { blur_dates(nanos) }
+
+  // The second time, the checkpoint is still one from before the edit.
+  for _ in 0..2 {
+    expect prepare_start(matching(after), []) == merger().restart
+    expect Exec.calls.size == 1 and merger().store.proven_numbers() == [1]
+    for part in parts {
+      expect part_holds(part) == if has_part(before, part) { "good" } else { "torn" }
+      if end is not :crash and has_part(before, part) { expect is_kept(part, "torn") }
+    }
+
+    run_until(end, matching(after), proves_one: false)
+  }
+
+  if end is :crash { expect not io.exists("/work/store/merger/unproven") }
+}
+
+test "with nothing proven, an edit gets no file tried or lost, and one that was added stays" {
+  (before, after) = (each(1..8), each(1..8))
+  run_until(each(End.all), matching(before), proves_one: false)
+  expect prepare_start(matching(after), []) == merger().start and Exec.calls.is_empty()
+  for part in parts {
+    expect part_holds(part) == if has_part(before & after, part) { "nothing" } else { "torn" }
+    expect is_kept(part, "torn") == has_part(after, part)
+  }
+
+  expect not io.exists("/work/store/merger/unproven/2")
+}
+
+// They have the size of the crash's files, and may be from the same second.
+test "her own checkpoint is tried after any edit or move" {
+  after = matching(each(1..8))
+  run_until(each(End.crash, :crash_before_a_verdict), matching(each(1..8)), proves_one: true)
+  if each(false, true) { blur_dates(0) }
+  write_parts(after.checkpoint.patterns, "hers")
+  expect prepare_start(after, []) == merger().restart and merger().store.newest() == 2
+  expect after.checkpoint.patterns.all(part => part_holds(part) == "hers")
+}
+
+test "changing a file that she adds or drops doesn't get the crash's others tried, or lose it" {
+  (before, after) = each((1, 3), (3, 1))
+  run_until(:crash, matching(before), proves_one: true)
+  is_removed = each(false, true)
+  if is_removed { io.remove("/work/run/b") } else { write_parts(["b"], "hers") }
+  _ = prepare_start(matching(after), [])
+  expect Exec.calls.size == 1 and part_holds("a") == "good"
+  expect is_removed or part_holds("b") == "hers" or is_kept("b", "hers")
+}
+
+test "a fresh trial gets the files that a resume would leave, after any edit" {
+  (before, after) = (each(1..8), each(1..8))
+  run_until(:crash, matching(before), proves_one: true)
+  expect try_again(matching(after), 1, []) is :passed
+  for part in parts {
+    expect io.read_text("/work/store/merger/scratch/root/work/run/{part}")
+      == if has_part(before, part) { "good" } else { "torn" }
+  }
+}

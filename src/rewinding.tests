@@ -262,3 +262,15 @@ test "files that she has put in the folder get their trial in place of a search"
   run_unattended()
   expect next_start() == "hers" and merger().store.proven_numbers() == [1, 2, 3]
 }
+
+test "a file that she adds to `checkpoint` stays, and gets no trial, before or after a rewind" {
+  prove_checkpoints([1, 2])
+  save("torn")
+  io.save("/work/run/rng", "the run's")
+  crash_from_the_newest()
+  var edited = merger()
+  edited.checkpoint.patterns.push("rng")
+  by_hand(if each(false, true) { edited } else { merger() }, 1)
+  expect checkpoints.prepare_start(edited, []) == merger().restart and Exec.calls.size == 2
+  expect io.read_text("/work/run/restart") == "1" and io.read_text("/work/run/rng") == "the run's"
+}
