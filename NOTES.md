@@ -21,6 +21,8 @@
 11. Going back never gets a number used twice, even after I empty withdrawn/.
 12. My run is never taken for hung if it has shown a sign of life within `hang_time`.
 13. Without `hang_time`, my run is never taken for hung.
+14. Files that a crash or a stop left are never tried, even after an edit of `checkpoint` or a move that
+    keeps their dates to the second.
 
 ## Other rules
 - A file that was open at the save signal is the same one after a rename, and a new one that takes its
@@ -69,11 +71,16 @@
 - Holds and finishes outlast the coordinator. `resume` lifts either, and starts no coordinator.
 - Checkpoint files that she put in the folder, or that a finished run left, get a trial before the next
   start. If they pass, they're the newest. If not, they're left alone and the simulation is held.
-- Files that a crash or a stop left are never tried. They're replaced by the newest proven checkpoint.
-  First they go to unproven/ in the store, which only she empties, if nothing is proven, if the last
-  save got no verdict (it or its trial ran out of time, or no trial could be held), or if the
-  coordinator didn't see the run or a restore end. With nothing proven, the simulation starts from the
-  beginning.
+- Files that a crash or a stop left are replaced by the newest proven checkpoint. First they go to
+  unproven/ in the store, which only she empties, if nothing is proven, if the last save got no verdict
+  (it or its trial ran out of time, or no trial could be held), if the coordinator didn't see the run or a
+  restore end, or if she has changed them in a way that earns no trial. With nothing proven, the
+  simulation starts from the beginning.
+- If she adds or changes one checkpoint file, they're all hers, and are tried together. Removing some earns
+  no trial. After an edit, only the files that both settings match can earn one, unless there are none.
+- A start from the beginning clears what the last run's `checkpoint` and the new one both match. A file that
+  only the new one matches stays, and is also copied to unproven/.
+- A fresh trial of an older checkpoint gets the files that a resume from it would leave.
 - A resume waits for room to keep unproven files, since they may be weeks newer than the proven ones.
 - A resume doesn't rewind files that aren't part of the checkpoint, such as logs.
 - A checkpoint with a link that leads out of it is refused.

@@ -4,8 +4,9 @@ import io
 import ./config { Simulation, Words }
 import ./copying
 import ./home
-import ./listing { Listing }
-import ./record { Treatment }
+import ./inventory { Change, Inventory }
+import ./listing { Listing, Selection }
+import ./record { Leftovers, Setting, Treatment }
 import ./report { say }
 import ./schedule { Outcome }
 import ./store { Store }
@@ -55,7 +56,7 @@ fn try_files(simulation: Simulation, files: Listing, protected: [Path]) -> Outco
   home.settle(simulation)
   shelf = simulation.store
   shelf.set_aside(io.Folder.open_to_read(simulation.folder), simulation.checkpoint, files)
-  match trial.run(simulation, protected) {
+  match trial.run(simulation, protected, simulation.checkpoint) {
     :passed => {
       number = shelf.promote(simulation.keep, record.load(shelf).highest_number)
       say(simulation.name, "checkpoint {number} passed its trial")
@@ -90,7 +91,7 @@ pub fn try_again(simulation: Simulation, number: Size, protected: [Path]) -> Ver
     return :failed("it has no files")
   }
 
-  verdict = trial.run(simulation, protected)
+  verdict = trial.run(simulation, protected, cleared_for(simulation, number))
   if verdict is :failed(reason) { reject(simulation, reason) }
   verdict
 }
@@ -130,34 +131,59 @@ pub fn prepare_start(simulation: Simulation, protected: [Path]) -> Words {
   }
 
   shelf.tidy()
-  deal_with_leftovers(simulation, live, protected)
+  remember_setting(simulation)
+  fate = treatment(simulation)
+  if fate is :try_them { adopt(simulation, checkpoint.list(live), protected) }
 
-  number = shelf.newest() else {
-    move_out(simulation, live)
-    _ = record.note(shelf, :left(:finished_work))
+  newest = shelf.newest()
+  cleared = cleared_for(simulation, newest)
+  if fate is :keep_them or newest is none {
+    move_out(simulation, live, at_stake(simulation, newest, live), cleared)
+  }
+
+  number = newest else {
+    _ = record.note(shelf, :left(:ours(take_stock(simulation))))
     say(simulation.name, "starting from the beginning")
     return simulation.start
   }
 
   _ = record.note(shelf, :left(:being_replaced))
-  shelf.restore(number, live, checkpoint) catch e {
+  shelf.restore(number, live, cleared) catch e {
     // Or each further try would keep the last one's partial copy.
-    _ = record.note(shelf, :left(:ours(fingerprint_leftovers(simulation)))) catch _ {}
+    _ = record.note(shelf, :left(:ours(take_stock(simulation)))) catch _ {}
     fail e
   }
 
-  _ = record.note(shelf, :left(:ours(fingerprint_leftovers(simulation))))
+  _ = record.note(shelf, :left(:ours(take_stock(simulation))))
   say(simulation.name, "resuming from checkpoint {number}")
   simulation.restart
 }
 
-// Identifies what a run or a restore has left in the live folder. It's synced first, or a power cut
-// could change it, and it would then be taken for the user's.
-pub fn fingerprint_leftovers(simulation: Simulation) -> Text {
-  sync_leftovers(simulation).fingerprint()
+// Records what `checkpoint` is for those to come. An older build's are taken to have had it too.
+fn remember_setting(simulation: Simulation) {
+  (shelf, patterns) = (simulation.store, simulation.checkpoint.patterns)
+  known = record.load(shelf)
+  next = max(shelf.numbers().max() else 0, known.highest_number) + 1
+  if known.patterns_of(next) == patterns { return }
+  first = if known.settings.is_empty() { 0 } else { next }
+  _ = record.note(shelf, :configured(Setting { first, patterns }))
 }
 
-pub fn sync_leftovers(simulation: Simulation) -> Listing {
+// What a start from that checkpoint, or from the beginning, may clear out of the live folder. A
+// file that only the new `checkpoint` matches can't be in it, though a restart may need it.
+pub fn cleared_for(simulation: Simulation, number: Size?) -> Selection {
+  earlier = match number {
+    some(proven) => record.load(simulation.store).patterns_of(proven)
+    none => inventory.load(simulation.store)?.patterns
+  }
+
+  simulation.checkpoint.shared_with(earlier else simulation.checkpoint.patterns)
+}
+
+// Saves the inventory of what a run or a start has left in the live folder, and returns the
+// fingerprint of the checkpoint's files. They're synced first, or a power cut could change them,
+// and they would then be taken for the user's.
+pub fn take_stock(simulation: Simulation) -> Text {
   live = io.Folder.open_to_edit(simulation.folder)
   files = simulation.checkpoint.list(live)
   var names = Set<Text>()
@@ -167,42 +193,54 @@ pub fn sync_leftovers(simulation: Simulation) -> Listing {
   }
 
   live.sync_all(names.keys())
-  files
+  found = listing.nothing.list_the_readable_rest(live)
+  Inventory(simulation.checkpoint, found).save(simulation.store)
+  files.fingerprint()
 }
 
 // The user may have run the simulation by hand, so what's in the live folder can be precious.
-fn deal_with_leftovers(simulation: Simulation, live: io.Folder, protected: [Path]) {
-  files = simulation.checkpoint.list(live)
-  match treatment(simulation, files) {
-    :try_them => {
-      say(simulation.name, "trying the checkpoint that's already in its folder")
-      if vet(simulation, files, protected) is :proven { return }
-      fail Unusable {
-        reason: "the checkpoint in its folder couldn't be proven, so mend the trial or move the files",
-      }
-    }
-    :keep_them => move_out(simulation, live)
-    :replace_them => {}
+fn adopt(simulation: Simulation, files: Listing, protected: [Path]) {
+  say(simulation.name, "trying the checkpoint that's already in its folder")
+  if vet(simulation, files, protected) is :proven { return }
+  fail Unusable {
+    reason: "the checkpoint in its folder couldn't be proven, so mend the trial or move the files",
   }
 }
 
-// What the next start would do with these live files.
-pub fn treatment(simulation: Simulation, files: Listing) -> Treatment {
-  if not files.has_files() { return :replace_them }
-  fingerprint = files.fingerprint()
+// What the next start would do with the live files.
+pub fn treatment(simulation: Simulation) -> Treatment {
+  proven = files_of(simulation.store, simulation.store.newest())
+  files = simulation.checkpoint.list_along_with(proven, io.Folder.open_to_read(simulation.folder))
+  if not files.has_files() or files.fingerprint() == proven.fingerprint() { return :replace_them }
 
-  // One that can't be read is no copy of them, and mustn't keep the user from going back past it.
-  if fingerprint == (proven_fingerprint(simulation.store) catch _ { none }) { return :replace_them }
-  record.load(simulation.store).treatment(fingerprint)
+  known = record.load(simulation.store)
+  fate = known.treatment(change_to(files, simulation, known.leftovers))
+  is_any_matched = files.within(simulation.checkpoint).has_files()
+  if fate is :try_them and not is_any_matched { :keep_them } else { fate }
 }
 
-fn proven_fingerprint(shelf: Store) -> Text? {
-  listing.everything.list(io.Folder.open_to_read(shelf.proven(try shelf.newest()))).fingerprint()
+fn change_to(files: Listing, simulation: Simulation, leftovers: Leftovers) -> Change {
+  checkpoint = simulation.checkpoint
+  if inventory.load(simulation.store) is some(left) { return left.compare(files, checkpoint) }
+  (:ours(fingerprint) | :unjudged(fingerprint)) = leftovers else return :put_her_own
+  if files.fingerprint() == fingerprint { return :untouched }
+  if files.within(checkpoint).fingerprint() == fingerprint { :touched } else { :put_her_own }
 }
 
-fn move_out(simulation: Simulation, live: io.Folder) {
+// The live files that `checkpoint` matches, and any others that a resume from that one writes over.
+pub fn at_stake(simulation: Simulation, number: Size?, live: io.Folder) -> Listing {
+  simulation.checkpoint.list_along_with(files_of(simulation.store, number), live)
+}
+
+// One that can't be read has none, and mustn't keep the user from going back past it.
+fn files_of(shelf: Store, number: Size?) -> Listing {
+  proven = shelf.proven(number else return Listing {})
+  listing.everything.list(io.Folder.open_to_read(proven)) catch _ { Listing {} }
+}
+
+fn move_out(simulation: Simulation, live: io.Folder, files: Listing, cleared: Selection) {
   // If this is interrupted, the files that remain mustn't be taken for the user's.
   _ = record.note(simulation.store, :left(:unknown))
-  place = simulation.store.move_out_unproven(live, simulation.checkpoint) else return
+  place = simulation.store.move_out_unproven(live, files, cleared) else return
   say(simulation.name, "moved an unproven checkpoint to {place}")
 }

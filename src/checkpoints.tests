@@ -43,7 +43,8 @@ fn note(event: record.Event) { _ = record.note(merger().store, event) }
 
 fn crash_after_saving(contents: Str) {
   note(:starting(none))
-  note(:ended(:crashed, :ours(save(contents).fingerprint())))
+  _ = save(contents)
+  note(:ended(:crashed, :ours(take_stock(merger()))))
 }
 
 // The command, and the checkpoint that it would find.
@@ -60,7 +61,8 @@ test "it resumes from the newest checkpoint that passed" {
   expect tasks.cancel_when(() => vet(merger(), garbage, []), fakes.confine) == :failed
   crash_after_saving("torn")
   expect next_start() == "sim --restart: 22"
-  expect io.list_names(merger().store.folder) == ["no-stop", "proven", "record.json", "rejected"]
+  expect io.list_names(merger().store.folder)
+    == ["inventory.json", "no-stop", "proven", "record.json", "rejected"]
 }
 
 test "with nothing proven it starts over, and keeps what the crash left" {
@@ -330,9 +332,10 @@ fn run_until(end: End, simulation: Simulation, proves_one: Bool) {
     expect vet(simulation, files, []) == :proven
   }
 
+  _ = tasks.sleep(1s)
   write_parts(parts, "torn")
   if end is :power_cut { return note(:ended(:with_the_coordinator, :unknown)) }
-  note(:ended(:crashed, :unjudged(fingerprint_leftovers(simulation))))
+  note(:ended(:crashed, :unjudged(take_stock(simulation))))
   if end is :crash { note(:judged) }
 }
 
@@ -413,4 +416,23 @@ test "a fresh trial gets the files that a resume would leave, after any edit" {
     expect io.read_text("/work/store/merger/scratch/root/work/run/{part}")
       == if has_part(before, part) { "good" } else { "torn" }
   }
+}
+
+test "an older build's crash gets no trial, though it left no inventory" {
+  expect vet(merger(), save("1"), []) == :proven
+  io.save(
+    merger().store.path(:record),
+    `{"leftovers": {"ours": "#"}}`.replace("#", save("torn").fingerprint()),
+  )
+  is_hers = each(false, true)
+  if is_hers { _ = save("by hand") }
+  expect next_start() == if is_hers { "sim --restart: by hand" } else { "sim --restart: 1" }
+  expect not io.exists("/work/store/merger/unproven")
+}
+
+test "if she only removes some of a crash's files, the rest are kept but not tried" {
+  run_until(:crash, matching(3), proves_one: true)
+  io.remove("/work/run/b")
+  _ = prepare_start(matching(3), [])
+  expect Exec.calls.size == 1 and is_kept("a", "torn")
 }

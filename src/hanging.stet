@@ -5,7 +5,7 @@ import system { FileTime, Stat }
 import tasks
 import ./config { Simulation }
 import ./copying
-import ./listing { Listing, Selection }
+import ./listing { Listing }
 import ./report { say }
 import ./shutdown { tick }
 
@@ -102,7 +102,7 @@ fn Watch.read_signs(edit self, simulation: Simulation) -> Signs {
 
   sources = @sources else panic("they've been opened")
   copying.check_room(simulation.store.folder, room_to_print)
-  files = Selection { patterns: [] }.list_the_readable_rest(sources.folder)
+  files = listing.nothing.list_the_readable_rest(sources.folder)
   var folders: List<FileTime?> = [last_change(sources.folder, "")]
   for entry in files.entries {
     if entry.kind is :folder(_) { folders.push(last_change(sources.folder, entry.name)) }

@@ -7,10 +7,11 @@ import sha256
 import system { FileTime }
 
 // Names such as "output/restart.*", relative to a folder. One that names a folder takes in all
-// that's below it.
-pub data Selection { patterns: List<Text> }
+// that's below it. If there's a `limit`, a name has to match one of those too.
+pub data Selection { patterns: List<Text>, limit: List<Text>? = none }
 
 pub const everything = Selection { patterns: ["*"] }
+pub const nothing = Selection { patterns: [] }
 
 pub data Entry { name: Text, kind: Kind }
 pub type Kind = file(Details) | folder(mode: Mode) | link(target: Text)
@@ -41,9 +42,21 @@ fn agrees(pattern: Str, name: Str) -> Bool {
   true
 }
 
-pub fn Selection.covers(self, name: Str) -> Bool {
-  @patterns.any(pattern => agrees(pattern, name) and name.count("/") >= pattern.count("/"))
+pub fn Selection.shared_with(self, patterns: [Text]) -> Selection {
+  Selection { patterns: @patterns, limit: if patterns == @patterns { none } else { copy patterns } }
 }
+
+fn Selection.has_pattern(self, fits: fn(Str) -> Bool) -> Bool {
+  if @limit is some(others) and not others.any(pattern => fits(pattern)) { return false }
+  @patterns.any(pattern => fits(pattern))
+}
+
+pub fn Selection.covers(self, name: Str) -> Bool {
+  @has_pattern(pattern => agrees(pattern, name) and name.count("/") >= pattern.count("/"))
+}
+
+// Whether it covers the name, or could cover something below it.
+fn Selection.reaches(self, name: Str) -> Bool { @has_pattern(pattern => agrees(pattern, name)) }
 
 pub fn Selection.list(self, top: io.Folder) -> Listing {
   var listing = @list_with_the_way(top)
@@ -51,10 +64,20 @@ pub fn Selection.list(self, top: io.Folder) -> Listing {
   listing
 }
 
+// Also lists the files that have the names of those in `others`.
+pub fn Selection.list_along_with(self, others: Listing, top: io.Folder) -> Listing {
+  var listing = Listing {}
+  names = others.names()
+  listing.add_below(top, "", name => @reaches(name) or names.has(name))
+  files = Set.of(others.files().map(entry => entry.name))
+  listing.entries.retain(entry => @covers(entry.name) or files.has(entry.name))
+  listing
+}
+
 // Also lists what's on the way to the selected names, such as "output".
 fn Selection.list_with_the_way(self, top: io.Folder) -> Listing {
   var listing = Listing {}
-  listing.add_below(top, "", name => @patterns.any(pattern => agrees(pattern, name)))
+  listing.add_below(top, "", name => @reaches(name))
   listing
 }
 
@@ -139,6 +162,13 @@ fn kind_of(top: io.Folder, name: Str) -> Kind? {
 }
 
 pub fn Listing.has_files(self) -> Bool { @entries.any(entry => entry.kind is not :folder(_)) }
+
+// Those that aren't folders.
+pub fn Listing.files(self) -> List<Entry> { @entries.filter(entry => entry.kind is not :folder(_)) }
+
+pub fn Listing.within(self, selection: Selection) -> Listing {
+  Listing { entries: @entries.filter(entry => selection.covers(entry.name)) }
+}
 
 pub fn Listing.names(self) -> Set<Text> { Set.of(@entries.map(entry => entry.name)) }
 

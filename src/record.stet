@@ -5,6 +5,7 @@ import io
 import json { Json }
 import unix { SignalKind }
 import ./history { History, Millis }
+import ./inventory { Change }
 import ./store { Store }
 
 pub data Record {
@@ -19,6 +20,7 @@ pub data Record {
   resumed_from: Size? = none,  // the checkpoint that the latest run started from
   crash_row: Size = 0,  // how many runs in a row have resumed from that one and crashed
   unattended_rewinds: Size = 0,
+  settings: List<Setting> = [],  // oldest first
 }
 
 pub Record is Json { is_saved = true }
@@ -26,12 +28,16 @@ pub Record is Json { is_saved = true }
 // The folder that its checkpoints came from: its real path, and the way there from the store.
 pub data Home { path: Text, from_store: Text }
 
+// What `checkpoint` was for the checkpoints from number `first` on.
+pub data Setting { first: Size, patterns: List<Text> }
+
 pub type Phase = idle | running | stopping
 
 // Why it isn't to be started until the user says so.
 pub type Hold = stopped | finished | blocked(reason: Text)
 
-// What's known about the checkpoint files in the live folder.
+// What's known about the checkpoint files in the live folder. The inventory says which were left,
+// and a fingerprint stands in for it if there's none.
 pub type Leftovers =
   | finished_work                // they're the user's, or those of a run that went to its end
   | ours(fingerprint: Text)      // a stop, a crash or a restore left files like these
@@ -64,6 +70,7 @@ pub type Event =
   | shutting_down
   | released
   | lives_in(Home)
+  | configured(Setting)
   | rewinding(newest: Size?)
   | rewound(Rewinder, Leftovers)
   | searched  // for an older checkpoint to go back to
@@ -191,6 +198,8 @@ pub fn Record.after(self, event: Event) -> Record {
     :shutting_down => if @phase is :running { next.phase = :stopping }
     :released => (next.hold, next.crash_row, next.unattended_rewinds) = (none, 0, 0)
     :lives_in(home) => next.home = home
+    :configured(setting) =>
+      next.settings = @settings.filter(earlier => earlier.first < setting.first) + [setting]
     :rewinding(newest) => {
       next.highest_number = max(@highest_number, newest else 0)
       next.follow(newest)  // Or a rewind that's cut short could revive an older checkpoint's row.
@@ -228,6 +237,11 @@ fn Record.end_unasked(edit self, ending: Ending, last_died_of_signal: Bool) {
 
 fn Record.count_crash(edit self) { (@history, @crashes) = (@history.with_crash(), @crashes + 1) }
 
+// What `checkpoint` was when that one was saved, if it's known.
+pub fn Record.patterns_of(self, number: Size) -> List<Text>? {
+  @settings.last_where(setting => setting.first <= number)?.patterns
+}
+
 // How many crashes in a row from one checkpoint the coordinator goes back after.
 pub type RowLength = Int where 1 <= it
 
@@ -246,15 +260,15 @@ pub fn Record.remedy(self, rewind_after: RowLength, newest: Size) -> Remedy {
 pub type Treatment = try_them | keep_them | replace_them
 
 // Files that a dying run may have torn never get a trial, since one might pass by luck.
-pub fn Record.treatment(self, fingerprint: Str) -> Treatment {
+pub fn Record.treatment(self, change: Change) -> Treatment {
   // Nothing is thrown away but the very files that the coordinator saw a run or a restore leave.
-  claim if result is :replace_them { @leftovers is :ours(left) and left == fingerprint }
+  claim if result is :replace_them { @leftovers is :ours(_) and change is :untouched }
+  claim if result is :try_them { @leftovers is :finished_work or change is :put_her_own }
 
-  match @leftovers {
-    :finished_work => :try_them
-    :ours(left) => if left == fingerprint { :replace_them } else { :try_them }
-    :unjudged(left) => if left == fingerprint { :keep_them } else { :try_them }
-    :being_replaced | :unknown => :keep_them
+  match (@leftovers, change) {
+    (:finished_work, _) | (:ours(_) | :unjudged(_), :put_her_own) => :try_them
+    (:ours(_), :untouched) => :replace_them
+    else => :keep_them
   }
 }
 

@@ -55,19 +55,19 @@ test "a plain kill is deliberate, and the kernel's is a crash" {
 }
 
 test "only files that no dying run left behind get a trial" {
-  expect load(merger).treatment("hers") == :try_them
-  expect replay([:starting(none)]).treatment("torn") == :keep_them
-  expect replay([crash]).treatment("torn") == :replace_them
-  expect load(merger).treatment("hers") == :try_them
-  expect replay([:left(:being_replaced), crash]).treatment("half restored") == :keep_them
+  expect load(merger).treatment(:put_her_own) == :try_them
+  expect replay([:starting(none)]).treatment(:untouched) == :keep_them
+  expect replay([crash]).treatment(:untouched) == :replace_them
+  expect load(merger).treatment(:put_her_own) == :try_them
+  expect replay([:left(:being_replaced), crash]).treatment(:untouched) == :keep_them
 }
 
 test "a run's files are kept until it's known that a trial judged its last save" {
   ended = replay([:starting(none), :ended(each(Ending.crashed, :deliberate), :unjudged("last"))])
-  expect ended.treatment("last") == :keep_them and ended.treatment("hers") == :try_them
-  expect replay([:judged]).treatment("last") == :replace_them
+  expect ended.treatment(:untouched) == :keep_them and ended.treatment(:put_her_own) == :try_them
+  expect replay([:judged]).treatment(:untouched) == :replace_them
   finished = replay([:released, :starting(none), :ended(:finished, :unjudged("last")), :judged])
-  expect finished.treatment("last") == :try_them
+  expect finished.treatment(:untouched) == :try_them
 }
 
 test "events that arrive at once are all kept" {

@@ -35,6 +35,7 @@ pub fn by_hand(simulation: Simulation, choice: Int) {
   }
 
   claim before io.remove_tree(path, _) { simulation.store.is_spare(path) }
+  claim before io.save(path, _, _) { simulation.store.is_spare(path) }
   claim before io.Folder.open_or_create(path) { simulation.store.is_spare(path) }
   claim before io.Folder.open_to_edit(path) {
     path == simulation.folder or simulation.store.is_spare(path)
@@ -48,6 +49,7 @@ pub fn by_hand(simulation: Simulation, choice: Int) {
     io.sync_tree,
     io.rename_new,
     io.remove_tree,
+    io.save,
     io.Folder.open_or_create,
     io.Folder.open_to_edit,
     io.Folder.remove,
@@ -57,7 +59,7 @@ pub fn by_hand(simulation: Simulation, choice: Int) {
 
   number = check_choice(simulation, choice)
   go_back(simulation, number, :user)
-  clear_folder(simulation) catch e {
+  clear_folder(simulation, number) catch e {
     fail error.other(
       "it's rewound, but the checkpoint files in its folder stay there until the next start: {e}"
     )
@@ -108,8 +110,7 @@ const keeps_crashing = "it keeps crashing after being rewound"
 
 // The user has put them there since the crash. They'll be the newest, or else it'll be held.
 fn has_files_to_try(simulation: Simulation) -> Bool {
-  files = simulation.checkpoint.list(io.Folder.open_to_read(simulation.folder))
-  checkpoints.treatment(simulation, files) is :try_them
+  checkpoints.treatment(simulation) is :try_them
 }
 
 // Rewinds to the first older checkpoint that passes a fresh trial, if any does, and returns it.
@@ -178,10 +179,13 @@ fn go_back(simulation: Simulation, number: Size, rewinder: Rewinder) {
   }
 
   shelf = simulation.store
-  (newest, files) = (shelf.newest(), checkpoints.sync_leftovers(simulation))
-  is_precious = newest is none or checkpoints.treatment(simulation, files) is not :replace_them
-  fingerprint = files.fingerprint()
-  leftovers: Leftovers = if is_precious { :unjudged(fingerprint) } else { :ours(fingerprint) }
+  newest = shelf.newest()
+  is_precious = checkpoints.treatment(simulation) is not :replace_them or newest is none
+  leftovers: Leftovers = if is_precious {
+    :unknown
+  } else {
+    :ours(checkpoints.take_stock(simulation))
+  }
 
   // A copy of the newest would look like the user's own as soon as that was withdrawn.
   if not is_precious { _ = record.note(shelf, :left(leftovers)) }
@@ -192,26 +196,24 @@ fn go_back(simulation: Simulation, number: Size, rewinder: Rewinder) {
 
 // Keeps or removes the live checkpoint files, as the next start would. If they stayed until then,
 // the user might write over them, or add others that they'd be tried along with.
-fn clear_folder(simulation: Simulation) {
+fn clear_folder(simulation: Simulation, number: Size) {
   shelf = simulation.store
   live = io.Folder.open_to_edit(simulation.folder)
-  (files, known) = (simulation.checkpoint.list(live), record.load(shelf))
+  (files, known) = (checkpoints.at_stake(simulation, number, live), record.load(shelf))
+  cleared = checkpoints.cleared_for(simulation, number)
 
   // If this is interrupted, the files that remain mustn't be taken for the user's.
   _ = record.note(shelf, :left(:unknown))
   {
-    if known.treatment(files.fingerprint()) is :replace_them {
-      store.remove_files(live, files)
+    if known.leftovers is :ours(_) {
+      store.remove_files(live, files.within(cleared))
     } else {
-      _ = shelf.move_out_unproven(live, simulation.checkpoint)
+      _ = shelf.move_out_unproven(live, files, cleared)
     }
   } catch e {
-    _ = record.note(
-      shelf,
-      :left(:unjudged(checkpoints.fingerprint_leftovers(simulation))),
-    ) catch _ {}
+    _ = record.note(shelf, :left(:unjudged(checkpoints.take_stock(simulation)))) catch _ {}
     fail e
   }
 
-  _ = record.note(shelf, :left(:finished_work))
+  _ = record.note(shelf, :left(:ours(checkpoints.take_stock(simulation))))
 }

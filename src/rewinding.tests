@@ -103,7 +103,7 @@ fn prove_four_and_leave(left: Left) {
     save("last")
   }
 
-  fingerprint = checkpoints.fingerprint_leftovers(merger())
+  fingerprint = checkpoints.take_stock(merger())
   match left {
     :nothing | :by_a_crash | :by_the_user => note(:ended(:crashed, :ours(fingerprint)))
     :with_no_verdict => note(:ended(:crashed, :unjudged(fingerprint)))
@@ -194,7 +194,7 @@ test "wherever a rewind is cut short, nothing is lost, and no third checkpoint i
 
 fn crash_from_the_newest() {
   note(:starting(merger().store.newest()))
-  note(:ended(:crashed, :ours(checkpoints.fingerprint_leftovers(merger()))))
+  note(:ended(:crashed, :ours(checkpoints.take_stock(merger()))))
 }
 
 fn run_unattended() {
@@ -264,6 +264,7 @@ test "files that she has put in the folder get their trial in place of a search"
 }
 
 test "a file that she adds to `checkpoint` stays, and gets no trial, before or after a rewind" {
+  _ = checkpoints.prepare_start(merger(), [])
   prove_checkpoints([1, 2])
   save("torn")
   io.save("/work/run/rng", "the run's")

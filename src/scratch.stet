@@ -3,16 +3,18 @@ import io
 import system
 import ./config { Simulation }
 import ./copying
-import ./listing
+import ./listing { Selection }
 
 // Fills the store's scratch folder, and returns where the trial should run. That has the candidate
-// in place of the live checkpoint, and copies of the rest of the live folder.
-pub fn prepare(simulation: Simulation) -> Path {
+// in place of what a resume would clear or write over, and copies of the rest of the live folder.
+pub fn prepare(simulation: Simulation, cleared: Selection) -> Path {
   store = simulation.store
   live = io.Folder.open_to_read(simulation.folder)
   candidate = io.Folder.open_to_read(store.path(:candidate))
   checkpoint = listing.everything.list(candidate)
-  rest = simulation.checkpoint_and_skipped().list_the_rest(live)
+  var rest = simulation.trial.skip.list_the_rest(live)
+  names = checkpoint.names()
+  rest.entries.retain(entry => not cleared.covers(entry.name) and not names.has(entry.name))
 
   // The trial saves a checkpoint of its own, and the live run needs room for its next.
   copying.check_room(store.folder, 3 * checkpoint.allocated(candidate) + rest.allocated(live))

@@ -15,7 +15,7 @@ fn disk() -> FakeDisk {
 with Fs, Disk, FileInfo, FileControl = disk(), Holes = FakeHoles {}
 
 test "a trial gets the candidate and the inputs, and not the live checkpoint or what's skipped" {
-  folder = prepare(merger())
+  folder = prepare(merger(), merger().checkpoint)
   expect io.walk(folder, _ => true).map(entry => entry.name).join(" ")
     == "params restart restart/0 snapshots"
   expect io.read_text("{folder}/restart/0") == "candidate"
@@ -23,7 +23,7 @@ test "a trial gets the candidate and the inputs, and not the live checkpoint or 
 }
 
 test "removing the scratch copy leaves what it links to" {
-  _ = prepare(merger())
+  _ = prepare(merger(), merger().checkpoint)
   merger().store.tidy()
   expect io.exists("/work/tables") and io.exists("/work/run/params")
 }

@@ -29,6 +29,7 @@ pub type Spare =
   | trash
   | output_log
   | record
+  | inventory
   | no_stop  // an empty file, from a run's start until the coordinator is told to stop
   | turn
 
@@ -45,6 +46,7 @@ pub fn Store.path(self, spare: Spare) -> Path {
     :trash => "{@folder}/trash"
     :output_log => "{@folder}/output.log"
     :record => "{@folder}/record.json"
+    :inventory => "{@folder}/inventory.json"
     :no_stop => "{@folder}/no-stop"
     :turn => "{@folder}/.lock"
   }
@@ -269,8 +271,9 @@ pub fn Store.reject(self) {
   }
 }
 
-// Replaces the live checkpoint with a copy of a proven one. It's safe to repeat after a crash.
-pub fn Store.restore(self, number: Size, live: io.Folder, checkpoint: Selection) {
+// Puts back every file of a proven checkpoint, and removes the others that `cleared` matches. It's
+// safe to repeat after a crash.
+pub fn Store.restore(self, number: Size, live: io.Folder, cleared: Selection) {
   claim before copying.copy_all(from, _, _) {
     any io.Folder.open_to_read(path) returned opened {
       path == @proven(number) and identical(opened, from)
@@ -285,21 +288,21 @@ pub fn Store.restore(self, number: Size, live: io.Folder, checkpoint: Selection)
 
   // A folder that stays may be a mount point, or have striping that the user chose.
   names = files.names()
-  for entry in reverse checkpoint.list(live).entries {
+  for entry in reverse cleared.list(live).entries {
     if not (entry.kind is :folder(_) and names.has(entry.name)) { live.remove_tree(entry.name) }
   }
 
+  remove_files(live, listing.nothing.list_along_with(files, live))
   copying.copy_all(proven, live, files)
 }
 
-// Clears the way for a start from the beginning. With no proven checkpoint, the live files may be
-// all that's left of the work, so they're kept. Returns where, if there were any.
-pub fn Store.move_out_unproven(self, live: io.Folder, checkpoint: Selection) -> Path? {
+// Keeps live files that may be all that's left of the work, and then removes those that `cleared`
+// matches. Returns where they're kept, if there were any.
+pub fn Store.move_out_unproven(self, live: io.Folder, files: Listing, cleared: Selection) -> Path? {
   claim before io.rename_new(_, to, _) {
     any number: Int { to == @unproven(number) }
   }
 
-  files = checkpoint.list(live)
   if not files.has_files() { return none }
 
   var number = 1
@@ -309,7 +312,7 @@ pub fn Store.move_out_unproven(self, live: io.Folder, checkpoint: Selection) -> 
   io.sync_tree(@path(:candidate))
   io.make_folders("{@folder}/unproven")
   io.rename_new(@path(:candidate), place)
-  remove_files(live, files)
+  remove_files(live, files.within(cleared))
   place
 }
 

@@ -90,12 +90,13 @@ test "a restore removes newer checkpoint files, and leaves the rest of the run" 
 test "unproven files are kept when there's nothing better" {
   for version in [1, 2] {
     save(version)
-    place = store.move_out_unproven(live(), checkpoint) else panic("there were files")
+    place = store.move_out_unproven(live(), checkpoint.list(live()), checkpoint)
+      else panic("there were files")
     expect version_in(place) == "{version}" and not checkpoint.list(live()).has_files()
   }
 
   expect version_in("store/unproven/1") == "1"
-  expect store.move_out_unproven(live(), checkpoint) is none
+  expect store.move_out_unproven(live(), checkpoint.list(live()), checkpoint) is none
 }
 
 const most_changes = 60

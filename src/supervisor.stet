@@ -456,9 +456,7 @@ fn Supervisor.is_stopping(self) -> Bool {
 }
 
 fn Supervisor.record_end(self, status: exec.StopResult) {
-  leftovers = Leftovers.unjudged(checkpoints.fingerprint_leftovers(@simulation)) catch _ {
-    Leftovers.unknown
-  }
+  leftovers = Leftovers.unjudged(checkpoints.take_stock(@simulation)) catch _ { Leftovers.unknown }
 
   // When the machine shuts down, the simulation may get its SIGTERM before the coordinator does.
   if not pause(500ms) { _ = @note(:shutting_down) }

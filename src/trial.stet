@@ -11,7 +11,7 @@ import unix { Machine, Process }
 import ./config { Simulation }
 import ./copying
 import ./fence { Fence }
-import ./listing
+import ./listing { Selection }
 import ./other_files { OtherFiles }
 import ./processes
 import ./saving { NotSaved }
@@ -20,8 +20,8 @@ import ./scratch
 pub type Verdict = passed | failed(LogLine) | too_slow | out_of_room | broke_down(LogLine)
 
 // It fails if no trial could be held, which says nothing about the candidate. `protected` has the
-// store and every simulation's folder.
-pub fn run(simulation: Simulation, protected: [Path]) -> Verdict {
+// store and every simulation's folder, and `cleared` is what a resume from it would clear.
+pub fn run(simulation: Simulation, protected: [Path], cleared: Selection) -> Verdict {
   claim if succeeds and result is :passed { exercise returned :passed }
   claim before exercise(_, _, folder) { last scratch.prepare returned copied and folder == copied }
 
@@ -39,7 +39,7 @@ pub fn run(simulation: Simulation, protected: [Path]) -> Verdict {
   }
 
   memory_limit = simulation.trial.memory_limit else half_of_memory()
-  folder = scratch.prepare(simulation)
+  folder = scratch.prepare(simulation, cleared)
   room = copying.room_in(folder) else 0
   limits = make_fence(simulation, protected, memory_limit)
   child = start(simulation, folder, limits)

@@ -35,7 +35,7 @@ fn pretend(script: Script, megabytes: Int = 1) {
 fn outcome(command: config.Words? = none) -> Text {
   var simulation = merger()
   simulation.trial.command = command
-  match run(simulation, ["/work/run", "/work/store"]) {
+  match run(simulation, ["/work/run", "/work/store"], simulation.checkpoint) {
     :passed => "passed"
     :failed(reason) => "{reason}"
     :too_slow => "too slow"
@@ -121,7 +121,7 @@ test "a memory limit that's meant as no limit is none" {
   pretend(Script {})
   var simulation = merger()
   (simulation.trial.command, simulation.trial.memory_limit) = (["check"], 999_999 << 40)
-  expect run(simulation, []) is :passed
+  expect run(simulation, [], simulation.checkpoint) is :passed
 }
 
 // Takes this share of a gigabyte's room in each second, until the trial is over.

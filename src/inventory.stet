@@ -1,0 +1,70 @@
+// The files that were in the live folder when the coordinator last left it, so that the user's own
+// can be told from them. It has them all, since she may edit `checkpoint` to match any.
+import error
+import io
+import json { Json }
+import system { FileTime }
+import ./listing { Entry, Listing, Selection }
+import ./store { Store }
+
+// `patterns` is what `checkpoint` was then.
+pub data Inventory { patterns: List<Text>, files: Map<Text, Stamp> }
+
+pub Inventory is Json { is_saved = true }
+
+pub type Stamp = file(size: Int, modified: FileTime) | link(target: Text)
+
+pub fn Inventory.new(checkpoint: Selection, found: Listing) -> Inventory {
+  var files = Map<Text, Stamp>()
+  for entry in found.entries {
+    match entry.kind {
+      :file(details) => files[entry.name] = :file(details.size, details.modified)
+      :link(target) => files[entry.name] = :link(target)
+      :folder(_) => {}
+    }
+  }
+
+  Inventory { patterns: checkpoint.patterns, files }
+}
+
+fn Inventory.has(self, entry: Entry) -> Bool {
+  match (entry.kind, @files.get(entry.name)) {
+    (:file(now), some(:file(size, modified))) => {
+      // A copy may keep a date only to the second. It sets that date, and a write doesn't.
+      is_copy = now.modified.seconds == modified.seconds and now.modified != now.changed
+      now.size == size and (now.modified == modified or is_copy)
+    }
+    (:link(now), some(:link(target))) => now == target
+    else => false
+  }
+}
+
+// What the user has done to the files that a start would try or replace.
+pub type Change = untouched | touched | put_her_own
+
+pub fn Inventory.compare(self, files: Listing, checkpoint: Selection) -> Change {
+  claim if result is :untouched {
+    every entry in files.entries { entry.kind is :folder(_) or @has(entry) }
+  }
+
+  // A file that she has only just added to `checkpoint` can't get the older ones a trial.
+  found = files.files()
+  both = checkpoint.shared_with(@patterns)
+  judged = if found.any(entry => both.covers(entry.name)) { both } else { copy checkpoint }
+  if found.any(entry => judged.covers(entry.name) and not @has(entry)) { return :put_her_own }
+
+  names = files.names()
+  is_any_gone = @files.any((name, _) => checkpoint.covers(name) and not names.has(name))
+  is_intact = files.entries.all(entry => entry.kind is :folder(_) or @has(entry))
+  if is_intact and not is_any_gone { :untouched } else { :touched }
+}
+
+// It's none before the first start, and in a store from an older build.
+pub fn load(store: Store) -> Inventory? {
+  saved = io.read(store.path(:inventory)) catch io.Error { reason: :missing, .. } { return none }
+  json.decode_saved<Inventory>(saved) catch e {
+    fail error.other("{store.path(:inventory)} is damaged: {e}")
+  }
+}
+
+pub fn Inventory.save(self, store: Store) { io.save(store.path(:inventory), json.encode(self)) }
