@@ -1,4 +1,5 @@
 import exec { FakeExec, FakeStreams, Script, Scripts }
+import file_details
 import net
 import system { FakeDisk }
 import unix { FakeMachine, FakeProcess, Process, ProcessControl, first_child_pid }
@@ -150,4 +151,67 @@ test "the user's own trial command is judged by its exit code" {
   code = each(0, 3)
   pretend(Script { steps: [:sleep(30s)], code })
   expect outcome(["check"]) == if code == 0 { "passed" } else { "it exited with 3" }
+}
+
+fn in_trial(name: Str) -> Path {
+  system.any_path("/work/store/merger/scratch/root/work/run/restart/{name}")
+}
+
+type Backup = copied | copied_to_a_new_name | copied_twice | linked | renamed
+
+fn Backup.make(self) {
+  io.remove(in_trial("0.bak"))
+  match self {
+    :copied => io.copy_file(in_trial("0"), in_trial("0.bak"))
+    :copied_to_a_new_name => io.save(in_trial("1"), "compressed")
+    :copied_twice => for name in ["0.bak", "0.old"] { io.copy_file(in_trial("0"), in_trial(name)) }
+    :linked => file_details.make_hard_link(in_trial("0"), in_trial("0.bak"))
+    :renamed => io.rename(in_trial("0"), in_trial("0.bak"))
+  }
+}
+
+// The first signal comes at 10s. An earlier resume's backup may be older than the save, or newer.
+fn outcome_of_loading(then: fn() fails io.Error) -> Text {
+  for name in each("0", "0.bak 0", "0 0.bak").words() {
+    _ = tasks.sleep(1s)
+    io.save("/work/store/merger/candidate/restart/{name}", "stars")
+  }
+
+  (backup, delay) = (each(Backup.all), each(1s, 10s, 20s))
+  tasks.race(
+    () => outcome(),
+    () => {
+      _ = tasks.sleep(delay)
+      backup.make()
+      _ = tasks.sleep(40s - delay)
+      then()
+    },
+  ).0
+}
+
+test "a restart that refuses its checkpoint fails, whatever backup it made first" {
+  pretend(Script { steps: [:sleep(40s)], ignores_signals: true, code: 7 })
+  expect outcome_of_loading(() => _ = tasks.sleep(1h))
+    == "it exited with 7 before it had saved again"
+}
+
+type Naming = in_place | anew | in_turn
+
+test "a restart that answers each signal passes, however it names its saves and backups" {
+  pretend(runs_on)
+  naming = each(Naming.all)
+  expect outcome_of_loading(() => {
+    var answered = 0
+    while tasks.sleep(1s) is :woke {
+      if Process.sent_signals.size == answered { continue }
+      answered = Process.sent_signals.size
+      number = match naming {
+        :in_place => 0
+        :anew => 10 + answered
+        :in_turn => answered % 2
+      }
+
+      io.save(in_trial("{number}"), "stars")
+    }
+  }) == "passed"
 }
