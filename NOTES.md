@@ -85,8 +85,9 @@
 - A resume doesn't rewind files that aren't part of the checkpoint, such as logs.
 - A checkpoint with a link that leads out of it is refused.
 - A checkpoint isn't copied or tried unless the store's disk would still have room for another save.
-- A trial restart has succeeded when it answers the save signal with a new checkpoint. Being alive isn't
-  enough. A trial command of her own is optional, and has to exit with 0.
+- A trial restart has succeeded when it answers the save signal by rewriting every checkpoint file, or else
+  answers two signals in turn, each with some new or changed one. Being alive isn't enough. A trial command
+  of her own is optional, and has to exit with 0.
 - A trial can't write /dev/shm unless she sets `trial.shared_memory`. By that she vouches that no run
   keeps a file there under a fixed name.
 - A trial is called off, with no verdict, once half of the room that it started with has gone, whoever

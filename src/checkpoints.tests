@@ -279,21 +279,23 @@ test "whichever of the coordinator's own calls fails, a good checkpoint isn't co
   Fs.files["/proc/{unix.first_child_pid}/status"] = status.into_bytes()
   var simulation = trying_by(none)
   (simulation.trial.run_time, simulation.quiet_time) = (1s, 20ms)
-  calls = each(0..=400)
+  calls = each(0..=600)
   Disk.failing_calls = [calls]
   (outcome, _) = tasks.race(
     () => vet(simulation, files, []),
     () => while tasks.sleep(50ms) is :woke {
       if Process.sent_signals.is_empty() { continue }
-      Fs.files["/work/store/merger/scratch/root/work/run/restart/1"] = "again".bytes
-      _ = tasks.sleep(24h)
+
+      // It names each save anew, so it's asked twice.
+      saves = Process.sent_signals.size
+      Fs.files["/work/store/merger/scratch/root/work/run/restart/{saves}"] = "again".bytes
     },
   )
 
   expect outcome is :proven | :untried
 
   // So none was left out.
-  if calls == 400 {
+  if calls == 600 {
     expect outcome == :proven and not Disk.failing_calls.is_empty()
   }
 }

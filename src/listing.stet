@@ -193,6 +193,15 @@ pub fn Listing.has_writes_since(self, earlier: Listing) -> Bool {
   @entries.any(entry => entry.kind is :file(_) and was.get(entry.name) != entry.kind)
 }
 
+// Whether there were files, and each has been written again. A new link to one doesn't count.
+pub fn Listing.has_rewritten_all(self, earlier: Listing) -> Bool {
+  kinds = Map.of(@entries, entry => (entry.name, entry.kind))
+  earlier.has_files() and earlier.entries.all(entry => {
+    :file(was) = entry.kind else return true
+    kinds.get(entry.name) is some(:file(now)) and now.modified != was.modified
+  })
+}
+
 // The files and links that are new or have changed.
 pub fn Listing.written_since(self, earlier: Listing) -> List<Text> {
   was = Map.of(earlier.entries, entry => (entry.name, entry.kind))

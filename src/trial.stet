@@ -193,7 +193,7 @@ fn exercise(child: ChildId, simulation: Simulation, folder: Path) -> Verdict {
   fence_path = fence_file(io.real_path(simulation.store.path(:scratch)))
   while processes.has_argument(Exec.pid(child), fence_path) and tasks.sleep(20ms) is :woke {}
 
-  var pause = trial.run_time
+  var pause = trial.run_time, has_answered = false
   loop {
     ending = tasks.limit_waits(pause, () => exec.wait_for_end(child))
     if ending is not :timed_out or tasks.is_canceled() {
@@ -206,7 +206,8 @@ fn exercise(child: ChildId, simulation: Simulation, folder: Path) -> Verdict {
     // This save is thrown away, and a restart that's still loading may open its log after the
     // signal.
     no_others = OtherFiles(watched, ignored: listing.everything)
-    _ = saving.request(
+    before = simulation.checkpoint.list(watched)
+    saved = saving.request(
       child,
       watched,
       simulation,
@@ -218,7 +219,9 @@ fn exercise(child: ChildId, simulation: Simulation, folder: Path) -> Verdict {
       continue
     }
 
-    return :passed
+    // A backup that's made while it loads looks like an answer, but leaves the original alone.
+    if has_answered or saved.files.has_rewritten_all(before) { return :passed }
+    has_answered = true
   }
 }
 
