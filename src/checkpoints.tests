@@ -438,3 +438,41 @@ test "if she only removes some of a crash's files, the rest are kept but not tri
   _ = prepare_start(matching(3), [])
   expect Exec.calls.size == 1 and is_kept("a", "torn")
 }
+
+// The copy may have the very place by the checkpoints that the original had before the link.
+test "a copy of my project never uses my checkpoints, whichever part of the store is a link" {
+  linked = each("/store", "/store/merger", "/store/merger/proven")
+  (target, other) = (each("/big", "/work/big", "/copy"), each("/copy", "/big/copy"))
+  has_run_since = each(false, true)
+  expect vet(merger(), save("mine"), []) == :proven
+  for top in [target, other] {
+    io.make_folders(system.any_path("{top}{listing.parent_of(linked)}"))
+  }
+
+  (real, link) = (system.any_path("{target}{linked}"), system.any_path("/work{linked}"))
+  io.rename(link, real)
+  file_details.make_symlink(real, link)
+  if has_run_since { expect next_start() == "sim --restart: mine" }
+
+  if other != target {
+    file_details.make_symlink(real, system.any_path("{other}{linked}"))
+  }
+
+  io.make_folders(system.any_path("{other}/run"))
+  stranger = with_folders("{other}/run", "{other}/store")
+  if not io.exists(stranger.store.path(:record)) {
+    io.copy_file(merger().store.path(:record), stranger.store.path(:record))
+  }
+
+  expect prepare_start(stranger, []) fails error.Error { .. }
+  expect next_start() == "sim --restart: mine"
+}
+
+test "a project can still be moved whole if a link in its store stays inside it" {
+  io.make_folders("/work/disk/deep/merger")
+  io.make_folders("/work/store")
+  file_details.make_symlink("../disk/deep/merger", "/work/store/merger")
+  expect vet(merger(), save("mine"), []) == :proven
+  io.rename("/work", "/moved")
+  expect prepare_start(with_folders("/moved/run", "/moved/store"), []) == merger().restart
+}
