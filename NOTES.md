@@ -23,6 +23,7 @@
 13. Without `hang_time`, my run is never taken for hung.
 14. Files that a crash or a stop left are never tried, even after an edit of `checkpoint` or a move that
     keeps their dates to the second.
+15. A copy of my project never uses or removes the original's checkpoints, until I say that it moved.
 
 ## Other rules
 - A file that was open at the save signal is the same one after a rename, and a new one that takes its

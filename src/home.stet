@@ -20,13 +20,24 @@ pub fn check(simulation: Simulation) -> Home {
 
   now = locate(simulation)
   was = record.load(simulation.store).home else return now
-  if was.path == now.path or was.from_store == now.from_store { return now }
+  if was.path == now.path { return now }
+  if was.from_store == now.from_store and not is_left_behind(was, now, simulation) { return now }
   if simulation.store.numbers().is_empty() { return now }
   advice: LogLine =
     "Choose a new name, or if the folder has moved, use `resume CONFIG NAME --moved`"
   fail error.other(
     "the checkpoints of {simulation.name} are from {was.path}, but its folder is {now.path}. {advice}"
   )
+}
+
+// Whether the old folder is still there, with a link to these very checkpoints. Its record doesn't
+// show a link that was made since it last ran. A folder that can't be looked at isn't hers.
+fn is_left_behind(was: Home, now: Home, simulation: Simulation) -> Bool {
+  proven = "{simulation.store.folder.display()}/proven"
+  theirs = system.any_path("{was.path}/{relative(proven, now.path)}")
+  (resolve(was.path) != now.path and io.is_same_file(theirs, system.any_path(proven))) catch _ {
+    false
+  }
 }
 
 // Checks the folder, and remembers where it is now, so that one move can follow another.
@@ -42,7 +53,10 @@ pub fn accept_move(simulation: Simulation) {
 
 fn locate(simulation: Simulation) -> Home {
   path = resolve(simulation.folder.display())
-  store = resolve(listing.parent_of(simulation.store.folder.display()))
+
+  // The store is where the checkpoints really are, since a copy of a link leads to the same ones.
+  proven = resolve("{simulation.store.folder.display()}/proven")
+  store = listing.parent_of(listing.parent_of(proven))
   Home { from_store: relative(path, store), path }
 }
 
