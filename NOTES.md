@@ -81,7 +81,11 @@
   no trial. After an edit, only the files that both settings match can earn one, unless there are none.
 - A start from the beginning clears what the last run's `checkpoint` and the new one both match. A file that
   only the new one matches stays, and is also copied to unproven/.
-- A fresh trial of an older checkpoint gets the files that a resume from it would leave.
+- An empty folder is taken for a later save's if `checkpoint` could match something in it, she didn't make
+  it, and it wasn't there when the checkpoint was set aside. Empty folders inside it go with it.
+- A folder that she makes between runs is hers too, unless `checkpoint` matches it or something in it by a
+  wildcard. The folders that an older build's store is found with are judged in the same way.
+- A fresh trial of an older checkpoint gets the files and folders that a resume from it would leave.
 - A resume waits for room to keep unproven files, since they may be weeks newer than the proven ones.
 - A resume doesn't rewind files that aren't part of the checkpoint, such as logs.
 - A checkpoint with a link that leads out of it is refused.

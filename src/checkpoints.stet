@@ -3,6 +3,7 @@ import error
 import io
 import ./config { Simulation, Words }
 import ./copying
+import ./folders
 import ./home
 import ./inventory { Change, Inventory }
 import ./listing { Listing, Selection }
@@ -55,7 +56,10 @@ fn try_files(simulation: Simulation, files: Listing, protected: [Path]) -> Outco
 
   home.settle(simulation)
   shelf = simulation.store
-  shelf.set_aside(io.Folder.open_to_read(simulation.folder), simulation.checkpoint, files)
+  live = io.Folder.open_to_read(simulation.folder)
+  unused = folders.unused(simulation, live)
+  shelf.set_aside(live, simulation.checkpoint, files)
+  copying.copy_all(live, io.Folder.open_to_edit(shelf.path(:candidate)), unused)
   match trial.run(simulation, protected, simulation.checkpoint) {
     :passed => {
       number = shelf.promote(simulation.keep, record.load(shelf).highest_number)
@@ -132,6 +136,7 @@ pub fn prepare_start(simulation: Simulation, protected: [Path]) -> Words {
 
   shelf.tidy()
   remember_setting(simulation)
+  hers = folders.settle(simulation)
   fate = treatment(simulation)
   if fate is :try_them { adopt(simulation, checkpoint.list(live), protected) }
 
@@ -142,13 +147,17 @@ pub fn prepare_start(simulation: Simulation, protected: [Path]) -> Words {
   }
 
   number = newest else {
+    folders.remove_empty(live, cleared, hers)
     _ = record.note(shelf, :left(:ours(take_stock(simulation))))
     say(simulation.name, "starting from the beginning")
     return simulation.start
   }
 
   _ = record.note(shelf, :left(:being_replaced))
-  shelf.restore(number, live, cleared) catch e {
+  {
+    shelf.restore(number, live, cleared)
+    folders.remove_empty(live, cleared, hers.union(files_of(shelf, number).names()))
+  } catch e {
     // Or each further try would keep the last one's partial copy.
     _ = record.note(shelf, :left(:ours(take_stock(simulation)))) catch _ {}
     fail e
@@ -233,7 +242,7 @@ pub fn at_stake(simulation: Simulation, number: Size?, live: io.Folder) -> Listi
 }
 
 // One that can't be read has none, and mustn't keep the user from going back past it.
-fn files_of(shelf: Store, number: Size?) -> Listing {
+pub fn files_of(shelf: Store, number: Size?) -> Listing {
   proven = shelf.proven(number else return Listing {})
   listing.everything.list(io.Folder.open_to_read(proven)) catch _ { Listing {} }
 }

@@ -63,7 +63,7 @@ test "it resumes from the newest checkpoint that passed" {
   crash_after_saving("torn")
   expect next_start() == "sim --restart: 22"
   expect io.list_names(merger().store.folder)
-    == ["inventory.json", "no-stop", "proven", "record.json", "rejected"]
+    == ["inventory.json", "no-stop", "own-folders.json", "proven", "record.json", "rejected"]
 }
 
 test "with nothing proven it starts over, and keeps what the crash left" {

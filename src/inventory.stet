@@ -8,7 +8,7 @@ import ./listing { Entry, Listing, Selection }
 import ./store { Store }
 
 // `patterns` is what `checkpoint` was then.
-pub data Inventory { patterns: List<Text>, files: Map<Text, Stamp> }
+pub data Inventory { patterns: List<Text>, files: Map<Text, Stamp>, folders: Set<Text> = Set() }
 
 pub Inventory is Json { is_saved = true }
 
@@ -24,7 +24,7 @@ pub fn Inventory.new(checkpoint: Selection, found: Listing) -> Inventory {
     }
   }
 
-  Inventory { patterns: checkpoint.patterns, files }
+  Inventory { patterns: checkpoint.patterns, files, folders: Set.of(found.folders()) }
 }
 
 fn Inventory.has(self, entry: Entry) -> Bool {

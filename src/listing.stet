@@ -58,6 +58,11 @@ pub fn Selection.covers(self, name: Str) -> Bool {
 // Whether it covers the name, or could cover something below it.
 fn Selection.reaches(self, name: Str) -> Bool { @has_pattern(pattern => agrees(pattern, name)) }
 
+// Whether a pattern is that name, or leads through it, with no wildcard.
+pub fn Selection.spells_out(self, name: Str) -> Bool {
+  @patterns.any(pattern => "{pattern}/".starts_with("{name}/"))
+}
+
 pub fn Selection.list(self, top: io.Folder) -> Listing {
   var listing = @list_with_the_way(top)
   listing.entries.retain(entry => @covers(entry.name))
@@ -75,7 +80,7 @@ pub fn Selection.list_along_with(self, others: Listing, top: io.Folder) -> Listi
 }
 
 // Also lists what's on the way to the selected names, such as "output".
-fn Selection.list_with_the_way(self, top: io.Folder) -> Listing {
+pub fn Selection.list_with_the_way(self, top: io.Folder) -> Listing {
   var listing = Listing {}
   listing.add_below(top, "", name => @reaches(name))
   listing
@@ -165,6 +170,10 @@ pub fn Listing.has_files(self) -> Bool { @entries.any(entry => entry.kind is not
 
 // Those that aren't folders.
 pub fn Listing.files(self) -> List<Entry> { @entries.filter(entry => entry.kind is not :folder(_)) }
+
+pub fn Listing.folders(self) -> List<Text> {
+  @entries.filter(entry => entry.kind is :folder(_)).map(entry => entry.name)
+}
 
 pub fn Listing.within(self, selection: Selection) -> Listing {
   Listing { entries: @entries.filter(entry => selection.covers(entry.name)) }

@@ -6,6 +6,7 @@ import tasks
 import ./checkpoints
 import ./config { Simulation }
 import ./copying
+import ./folders
 import ./home
 import ./record { Leftovers, Rewinder }
 import ./report { say }
@@ -53,6 +54,8 @@ pub fn by_hand(simulation: Simulation, choice: Int) {
     io.Folder.open_or_create,
     io.Folder.open_to_edit,
     io.Folder.remove,
+    io.Folder.remove_folder_if_empty,
+    io.Folder.remove_tree,
     io.Folder.sync_all,
     copying.copy_entry,
   ]
@@ -179,6 +182,7 @@ fn go_back(simulation: Simulation, number: Size, rewinder: Rewinder) {
   }
 
   shelf = simulation.store
+  _ = folders.settle(simulation)  // This needs the inventory as the last run left it.
   newest = shelf.newest()
   is_precious = checkpoints.treatment(simulation) is not :replace_them or newest is none
   leftovers: Leftovers = if is_precious {
@@ -210,6 +214,9 @@ fn clear_folder(simulation: Simulation, number: Size) {
     } else {
       _ = shelf.move_out_unproven(live, files, cleared)
     }
+
+    restored = checkpoints.files_of(shelf, number).names()
+    folders.remove_empty(live, cleared, folders.settle(simulation), restored)
   } catch e {
     _ = record.note(shelf, :left(:unjudged(checkpoints.take_stock(simulation)))) catch _ {}
     fail e

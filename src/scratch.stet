@@ -3,6 +3,7 @@ import io
 import system
 import ./config { Simulation }
 import ./copying
+import ./folders
 import ./listing { Selection }
 
 // Fills the store's scratch folder, and returns where the trial should run. That has the candidate
@@ -32,6 +33,7 @@ pub fn prepare(simulation: Simulation, cleared: Selection) -> Path {
     } {}
   }
 
+  folders.remove_empty(copy_of_live, cleared, folders.settle(simulation).union(names))
   system.any_path("{mirror.name}{live_path}")
 }
 

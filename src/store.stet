@@ -30,6 +30,7 @@ pub type Spare =
   | output_log
   | record
   | inventory
+  | own_folders
   | no_stop  // an empty file, from a run's start until the coordinator is told to stop
   | turn
 
@@ -47,6 +48,7 @@ pub fn Store.path(self, spare: Spare) -> Path {
     :output_log => "{@folder}/output.log"
     :record => "{@folder}/record.json"
     :inventory => "{@folder}/inventory.json"
+    :own_folders => "{@folder}/own-folders.json"
     :no_stop => "{@folder}/no-stop"
     :turn => "{@folder}/.lock"
   }

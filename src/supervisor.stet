@@ -117,6 +117,7 @@ pub fn Supervisor.run(self) {
     io.Folder.open_to_edit,
     io.Folder.make_folders,
     io.Folder.remove,
+    io.Folder.remove_folder_if_empty,
     io.Folder.remove_tree,
     io.Folder.sync_all,
     copying.copy_entry,
