@@ -609,3 +609,101 @@ test "a run that always hangs is rewound twice and then held" {
   _ = supervise_watched(3m, () => {}, Simulation { ..watched(5s), rewind_after: 2 })
   expect resumes() == "4 4 3 3 2 2" and is_held_for_crashing() and hangs() == 6
 }
+
+fn costs() -> List<Int> {
+  record.load(merger().store).history.save_costs.map(cost => Int(cost))
+}
+
+const rank_status = "/proc/77/status"
+
+// The rank is the run's child, or an orphan that its tracker has adopted.
+fn suspend_a_rank(parent: Int, from: Duration, length: Duration) {
+  _ = tasks.sleep(from)
+  masks = "SigBlk: {0.hex(16)}\nSigCgt: {0.hex(16)}"
+  Fs.files[rank_status] = "State:\tT (stopped)\nPPid: {parent}\n{masks}\n".into_bytes()
+  _ = tasks.sleep(length)
+  io.remove("/proc/77/status")
+}
+
+// It takes that much of the time while it isn't suspended.
+fn work_for(length: Duration) {
+  var left = length
+  while left > 0s and tasks.sleep(1s) is :woke {
+    if not Fs.files.has(rank_status) { left -= 1s }
+  }
+}
+
+// Its one save comes at 1m, and is silent for longer than hang_time before it writes two files.
+// save_timeout is 2m.
+test "a suspension makes no crash, no cost and no torn checkpoint, whenever it comes" {
+  set_time_limit(120s)
+  pretend()
+  (from, length) = (each(10s, 55s, 70s, 112s, 150s), each(20s, 3m))
+  (parent, hang_time) = each((unix.first_child_pid, some(40s)), (1, some(40s)), (1, none))
+  simulation = Simulation { ..merger(), hang_time, save_timeout: 2m }
+  _ = tasks.all(
+    () => tasks.cancel_when(
+      () => supervise_watched(length + 160s, () => {
+        work_for(50s)
+        save_stars()
+        work_for(3s)
+        io.save(live("restart/1"), "gas")
+      }, simulation),
+      () => while not tasks.is_canceled() {
+        work_for(10s)
+        is_saving = not Process.sent_signals.is_empty() and not io.exists(live("restart/1"))
+        if not is_saving and not tasks.is_canceled() {
+          Fs.files["/work/store/merger/output.log"].push('.')
+        }
+      },
+    ),
+    () => suspend_a_rank(parent, from, length),
+  )
+
+  expect crashes() == 0 and starts() == 1
+  expect io.list_names("{merger().store.proven(1)}/restart") == ["0", "1"]
+
+  // The stop's last save gets no answer.
+  has_met = from < 2m and from + length > 1m
+  expect costs().size == if has_met { 1 } else { 2 }
+}
+
+// hang_time is 100s, so it looks for signs of life every 5s.
+test "a silent run has its whole hang_time after it's continued, and no more" {
+  pretend()
+  (from, length) = (each(1s, 51s, 99s), each(1s, 10m))
+  var simulation = watched(100s)
+  simulation.policy.shortest_interval = 1h.ms()
+  _ = tasks.all(
+    () => supervise_watched(from + length + 110s, () => {}, simulation),
+    () => {
+      suspend_a_rank(unix.first_child_pid, from, length)
+      _ = tasks.sleep(99s)
+      expect Exec.signals.is_empty()
+      _ = tasks.sleep(7s)
+      expect Exec.signals.has(:term)
+    },
+  )
+}
+
+test "a stranger's suspension doesn't hide a hang" {
+  pretend()
+  _ = tasks.all(
+    () => supervise_watched(50s, () => {}, watched(40s)),
+    () => suspend_a_rank(2, 1s, 1m),
+  )
+  expect hangs() == 1
+}
+
+test "a run that stays suspended can still be stopped" {
+  pretend()
+  _ = tasks.all(
+    () => supervise(2m, () => {}),
+    () => {
+      suspend_a_rank(unix.first_child_pid, 30s, 22m)
+      expect has_logged("merger: stopped")
+    },
+  )
+
+  expect crashes() == 0 and costs().is_empty()
+}
