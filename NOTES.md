@@ -24,6 +24,7 @@
 14. Files that a crash or a stop left are never tried, even after an edit of `checkpoint` or a move that
     keeps their dates to the second.
 15. A copy of my project never uses or removes the original's checkpoints, until I say that it moved.
+16. Suspending my run never counts as a crash.
 
 ## Other rules
 - A file that was open at the save signal is the same one after a rename, and a new one that takes its
@@ -39,7 +40,10 @@
 - A bash script with an EXIT trap is passed over if anything below it handles the signal, even mpirun.
   Otherwise it's signalled, since it may be what does the saving.
 - A save that runs out of time costs all of `save_timeout`, even if it wrote nothing, since a slow save
-  may write only at its end.
+  may write only at its end. One that met a suspension costs nothing, and if it finishes it's tried as usual.
+- A process that a debugger has stopped is suspended. A SIGCONT to the coordinator is taken for the end of a
+  suspension of every run, since it can't have seen what they did meanwhile.
+- Time that's spent suspended still counts as running time, and toward a trial's `time_limit`.
 - After two crashes with no save since, the interval is halved, after three it's a third, and so on until
   there's a save. It's never below the shortest interval.
 - After a failed save or trial, the next comes after the shortest interval. That doubles with each

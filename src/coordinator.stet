@@ -11,6 +11,7 @@ import ./record
 import ./report { say }
 import ./shutdown { Shutdown }
 import ./supervisor { Supervisor }
+import ./suspension
 
 fn lock_file(setup: Config) -> Path { "{setup.store}/.lock" }
 
@@ -62,11 +63,15 @@ pub fn run(setup: Config) {
     Supervisor { simulation, protected, lock: shared_lock.id() }
   })
 
-  with Shutdown = shutdown.Flag {} {
-    sockets.receive_signals([:int, :term, :hup], signals => {
-      tasks.cancel_when(() => supervise_all(supervisors), () => watch_for_the_end(setup, signals))
-    })
-  }
+  sockets.receive_signals([:cont], continues => {
+    with Shutdown = shutdown.Flag {},
+        suspension.Tally = suspension.TallyState {},
+        suspension.Coordinator = suspension.Listener { signals: continues } {
+      sockets.receive_signals([:int, :term, :hup], signals => {
+        tasks.cancel_when(() => supervise_all(supervisors), () => watch_for_the_end(setup, signals))
+      })
+    }
+  })
 }
 
 // One that has finished can be resumed for as long as others are running.

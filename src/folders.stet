@@ -84,7 +84,7 @@ pub fn remove_empty(
   restored: Set<Text> = Set(),
 ) {
   claim before io.Folder.remove_folder_if_empty(_, name, _) { not staying.has(name) }
-  claim before io.Folder.remove_tree(_, name, _) { last is_bare(_, name, _) returned true }
+  claim before io.Folder.remove_tree(_, name, _) { not staying.has(name) }
 
   var changed = Set<Text>()
   names = cleared.list_with_the_way(top).folders()

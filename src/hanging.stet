@@ -8,12 +8,14 @@ import ./copying
 import ./listing { Listing }
 import ./report { say }
 import ./shutdown { tick }
+import ./suspension
 
 // Returns true once the run has hung, or false if it's canceled. Its time starts at this call.
 pub fn wait_for_hang(
   simulation: Simulation,
   hang_time: Duration,
   should_compute: fn() -> Bool,
+  child: Int,
 ) -> Bool {
   // The last look found just what another did, a whole `hang_time` earlier.
   claim if result {
@@ -32,11 +34,18 @@ pub fn wait_for_hang(
       }
   }
 
+  // Nor was the run seen to be suspended.
+  claim if result {
+    last Watch.look returned latest
+      and last suspension.Watch.last_seen returned seen
+      and (seen is none or (seen is some(then) and latest.began - then >= hang_time))
+  }
+
   period = max(hang_time / 20, 10ms)
-  var watch = Watch {}
+  var watch = Watch {}, suspensions = suspension.Watch(child)
   first = watch.look(simulation)
   var seen = first.signs, quiet_since = first.ended
-  while tasks.sleep(period) is :woke {
+  while sleep_watching(period, edit suspensions) {
     invariant any Watch.look returned earlier {
       earlier.signs == seen and earlier.ended <= quiet_since
     }
@@ -47,15 +56,27 @@ pub fn wait_for_hang(
 
     // The look that decides has to come after a save, which may write only at its end.
     while Clock.monotonic() - quiet_since >= hang_time and not should_compute() {
-      if tasks.sleep(tick) is not :woke { return false }
+      if not sleep_watching(tick, edit suspensions) { return false }
     }
 
     latest = watch.look(simulation)
     if latest.signs is none or latest.signs != seen {
       (seen, quiet_since) = (latest.signs, max(quiet_since, latest.ended))
     } else if latest.began - quiet_since >= hang_time and should_compute() {
-      return true
+      then = suspensions.last_seen() else return true
+      if latest.began - then >= hang_time { return true }
     }
+  }
+
+  false
+}
+
+// A suspension leaves no trace, so it's looked for each second. Returns false if it's canceled.
+fn sleep_watching(length: Duration, edit suspensions: suspension.Watch) -> Bool {
+  end = Clock.monotonic() + length
+  while tasks.sleep(min(end - Clock.monotonic(), 1s)) is :woke {
+    _ = suspensions.last_seen()
+    if Clock.monotonic() >= end { return true }
   }
 
   false

@@ -25,7 +25,7 @@ fn second_of_hang(
   began = Clock.monotonic()
   tasks.all(run, () => {
     has_hung = tasks.limit_waits(10m, () => {
-      wait_for_hang(merger(), 1m, () => should_compute(Clock.monotonic() - began))
+      wait_for_hang(merger(), 1m, () => should_compute(Clock.monotonic() - began), 10)
     })
 
     if has_hung { some((Clock.monotonic() - began) / 1s) } else { none }

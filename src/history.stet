@@ -27,6 +27,10 @@ pub fn History.with_save(self, cost: Millis) -> History {
   History { ..copy self, save_costs, crashes_since_save: 0 }
 }
 
+pub fn History.with_unmeasured_save(self) -> History {
+  History { ..copy self, crashes_since_save: 0 }
+}
+
 pub fn History.with_running_time(self, time: Millis) -> History {
   History { ..copy self, current_life: @current_life + time }
 }

@@ -11,6 +11,7 @@ data Status {
   parent: Int,
   caught: u64,  // a bit for each signal
   blocked: u64,
+  is_suspended: Bool,
   memory: i128,  // the bytes that it has in RAM, apart from cached files
 }
 
@@ -28,14 +29,14 @@ fn parse_status(pid: Int, text: Str) -> Status? {
   // A process that's exiting has no lines for memory.
   kilobytes = ["RssAnon", "RssShmem"].sum(name => i128((fields.get(name) else "").to_int() else 0))
   parent = try (try fields.get("PPid")).to_int()
-  Status { pid, parent, caught, blocked, memory: kilobytes * 1024 }
+  is_suspended = (fields.get("State") else "").get(0) is some('T' | 't')
+  Status { pid, parent, caught, blocked, is_suspended, memory: kilobytes * 1024 }
 }
 
+fn status_of(pid: Int) -> Status? { parse_status(pid, read_detail(pid, "status")) }
+
 fn all_processes() -> List<Status> {
-  io.list_names("/proc").filter_map(name => {
-    pid = try name.to_int()
-    parse_status(pid, read_detail(pid, "status"))
-  })
+  io.list_names("/proc").filter_map(name => status_of(try name.to_int()))
 }
 
 // Goes down from `root`, but not below a process for which `is_last` holds.
@@ -104,11 +105,34 @@ pub fn signal_if_handled(root: Int, signal: SignalKind) -> Bool {
 }
 
 // A child that's started as a tree has a parent of its own, which adopts its orphans.
-pub fn memory_in_use(child: Int) -> i128 {
-  processes = all_processes()
-  tracker = processes.first_where(process => process.pid == child)?.parent else return 0
+fn family_of(processes: [Status], child: Int) -> List<Status> {
+  tracker = processes.first_where(process => process.pid == child)?.parent else return []
   roots = processes.filter(process => process.parent == tracker)
-  roots.sum(root => descend(processes, root.pid, _ => false).sum(process => process.memory))
+  roots.flat_map(root => descend(processes, root.pid, _ => false))
+}
+
+pub fn memory_in_use(child: Int) -> i128 {
+  family_of(all_processes(), child).sum(process => process.memory)
+}
+
+// A child's processes, to be looked at often. It skips the machine's others, which may be
+// thousands, once it has found each outside twice. Once isn't enough, as its parent may be exiting.
+pub type Family { child: Int, suspects: Set<Int> = Set(), strangers: Set<Int> = Set() }
+
+pub fn Family.new(child: Int) -> Family { Family { child } }
+
+pub fn Family.has_suspended_process(edit self) -> Bool {
+  pids = (io.list_names("/proc") catch _ { return false }).filter_map(name => name.to_int())
+  @strangers = @strangers.intersection(Set.of(pids))
+  processes = pids.filter(pid => not @strangers.has(pid)).filter_map(pid => status_of(pid))
+  members = family_of(processes, @child)
+  if members.is_empty() { return false }
+
+  inside = Set.of(members.map(process => process.pid))
+  outside = Set.of(processes.map(process => process.pid)).difference(inside)
+  @strangers.add_all(outside.intersection(@suspects))
+  @suspects = outside
+  members.any(process => process.is_suspended)
 }
 
 pub fn start(command: Command, options: exec.Start) -> exec.Child {

@@ -85,3 +85,12 @@ test "an absurd figure for memory doesn't overflow" {
   Fs.files["/proc/20/status"] = status.into_bytes()
   expect memory_in_use(20) > Int.max_value()
 }
+
+test "a process that was missed while its parent exited isn't taken for a stranger" {
+  masks = "SigBlk: {0.hex(16)}\nSigCgt: {0.hex(16)}"
+  var family = Family(10)
+  for (parent, is_found) in [(13, false), (9, true), (9, true), (9, true)] {
+    Fs.files["/proc/14/status"] = "State:\tT (stopped)\nPPid: {parent}\n{masks}\n".into_bytes()
+    expect family.has_suspended_process() == is_found
+  }
+}

@@ -61,6 +61,7 @@ pub const killed_by_saves =
 
 pub type Event =
   | saved(cost: Millis)
+  | saved_unmeasured
   | ran_for(Millis)
   | left(Leftovers)
   | starting(from: Size?)
@@ -173,6 +174,7 @@ pub fn Record.after(self, event: Event) -> Record {
   var next = copy self
   match event {
     :saved(cost) => next.history = @history.with_save(cost)
+    :saved_unmeasured => next.history = @history.with_unmeasured_save()
     :ran_for(time) => next.history = @history.with_running_time(time)
     :left(leftovers) => next.leftovers = leftovers
     :starting(from) => {

@@ -7,10 +7,16 @@ import ./listing { Listing, Selection }
 import ./other_files { OtherFiles }
 import ./processes
 
-// `cost` runs from the signal to the last sign of writing.
+// `cost` runs from the signal to the last sign of writing, less any time that it was suspended.
 pub data Saved { files: Listing, cost: Duration }
 
-pub type NotSaved = not_listening | ended | wrote_nothing | still_open(Text) | still_changing
+pub type NotSaved =
+  | not_listening
+  | ended
+  | wrote_nothing
+  | still_open(Text)
+  | still_changing
+  | still_suspended
 
 pub NotSaved is Shown {
   fn text(self) -> LogLine {
@@ -20,17 +26,19 @@ pub NotSaved is Shown {
       :wrote_nothing => "it wrote no checkpoint file in time"
       :still_open(name) => "it still had {name} open for writing when the time ran out"
       :still_changing => "it was still writing when the time ran out"
+      :still_suspended => "it was still suspended when the time ran out"
     }
   }
 }
 
 // A slow save may write nothing until its end, so it looks just like one that will never come.
 pub table is_timeout(reason: NotSaved) -> Bool {
-  :wrote_nothing or :still_open(_) or :still_changing => true
-  :not_listening or :ended                            => false
+  :wrote_nothing or :still_open(_) or :still_changing or :still_suspended => true
+  :not_listening or :ended => false
 }
 
-// `folder` is the simulation's own, or a trial's copy of it.
+// `folder` is the simulation's own, or a trial's copy of it. `was_suspended` is about the time
+// since it was last called, and is told how long ago the signal was.
 pub fn request(
   child: ChildId,
   folder: io.Folder,
@@ -38,6 +46,7 @@ pub fn request(
   others: OtherFiles,
   timeout: Duration,
   when_sent: fn(),
+  was_suspended: fn(Duration) -> Bool fails NotSaved,
 ) -> Saved {
   claim if succeeds { result.cost <= max(timeout, 0s) }
   claim if succeeds {
@@ -61,6 +70,7 @@ pub fn request(
     others,
     patience,
     () => Exec.has_ended(child),
+    was_suspended,
   )
 }
 
@@ -77,6 +87,7 @@ fn wait_for_writing(
   others: OtherFiles,
   patience: Patience,
   has_ended: fn() -> Bool,
+  was_suspended: fn(Duration) -> Bool fails NotSaved,
 ) -> Saved {
   claim if succeeds {
     last activity_in(_, before, _, files) returned none and files == result.files
@@ -89,20 +100,28 @@ fn wait_for_writing(
   claim if succeeds { last OtherFiles.newly_open returned none }
 
   var seen = copy before, cost = 0s, seemed_over = false, was_held = false
+  var paused = 0s, looked_at = patience.began
   loop {
+    invariant paused >= 0s
+
     files = checkpoint.list(folder)
     activity = activity_in(folder, before, seen, files)
 
     // Files that stop changing because their writer died aren't finished.
     if has_ended() { fail NotSaved.ended }
-    elapsed = Clock.monotonic() - patience.began
+
+    // Nor are those of a writer that's suspended, so that time doesn't count.
+    now = Clock.monotonic()
+    if was_suspended(now - patience.began) and now > looked_at { paused += now - looked_at }
+    looked_at = now
+    elapsed = now - patience.began - paused
     if activity is not none { cost = elapsed }
     quiet_for = elapsed - cost
     is_quiet = activity is none and quiet_for >= patience.quiet_time
     if is_quiet and seemed_over { return Saved { files, cost } }
 
     // Looking this often measures the cost to within about 5%.
-    period = (elapsed / 20).clamp(10ms, 1s)
+    period = ((now - patience.began) / 20).clamp(10ms, 1s)
 
     // The other files may be many, so they're only searched when the wait is about to end.
     is_late = elapsed >= patience.timeout

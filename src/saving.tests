@@ -20,6 +20,7 @@ fn watch(life: Duration, write: concurrent fn() fails io.Error) -> Saved {
       others,
       patience,
       () => Clock.monotonic() > death,
+      _ => false,
     ),
     write,
   ).0

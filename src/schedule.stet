@@ -8,7 +8,11 @@ pub type Outcome =
   | too_slow   // it ran out of time, as the next one probably would
   | cut_short  // the run ended, which says nothing about its saves
 
-pub data Attempt { outcome: Outcome, cost: Millis? }
+pub data Attempt {
+  outcome: Outcome,
+  cost: Millis?,
+  is_unmeasured: Bool = false,  // it was saved, but met a suspension
+}
 
 pub data Schedule {
   history: History = History {},
@@ -20,7 +24,10 @@ pub data Schedule {
 pub fn Schedule.after(self, attempt: Attempt) -> Schedule {
   if attempt.outcome is :cut_short { return copy self }
   Schedule {
-    history: if attempt.cost is some(cost) { @history.with_save(cost) } else { copy @history },
+    history: match attempt.cost {
+      some(cost) => @history.with_save(cost)
+      none => if attempt.is_unmeasured { @history.with_unmeasured_save() } else { copy @history }
+    },
     failures: if attempt.outcome is :proven { 0 } else { @failures + 1 },
     is_retry: attempt.outcome is :failed | :untried,
     is_unjudged: attempt.outcome is not :proven | :failed,

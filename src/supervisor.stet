@@ -19,6 +19,7 @@ import ./rewinding
 import ./saving { NotSaved }
 import ./schedule { Attempt, Outcome, Schedule }
 import ./shutdown { Shutdown, pause, tick }
+import ./suspension
 import ./trial
 
 pub data Supervisor {
@@ -318,13 +319,23 @@ fn Supervisor.wait_for_cue(
 fn Supervisor.checkpoint(self, child: ChildId, edit warned: Set<Text>) -> (Attempt, MonotonicTime) {
   // A save that runs out of time costs at least as much as any that doesn't.
   claim every Supervisor.save(_, _, _) returned saved {
-    result.0.cost == saved.cost.ms() and saved.cost <= max(@simulation.save_timeout, 0s)
+    saved.cost <= max(@simulation.save_timeout, 0s)
+      and if last suspension.Watch.has_seen_one returned false { result.0.cost == saved.cost.ms() }
   }
 
   claim every Supervisor.save(_, _, _) failed e {
     if e is NotSaved(:wrote_nothing | :still_open(_) | :still_changing) {
-      result.0.outcome is :too_slow and result.0.cost == @simulation.save_timeout.ms()
+      result.0.outcome is :too_slow
+        and if last suspension.Watch.has_seen_one returned false {
+          result.0.cost == @simulation.save_timeout.ms()
+        }
     }
+  }
+
+  // One that met a suspension has no cost.
+  claim if result.0.cost is not none { last suspension.Watch.has_seen_one returned false }
+  claim before record.note(_, event) {
+    if event is :saved(_) { last suspension.Watch.has_seen_one returned false }
   }
 
   claim before checkpoints.vet(_, files, _) {
@@ -333,12 +344,17 @@ fn Supervisor.checkpoint(self, child: ChildId, edit warned: Set<Text>) -> (Attem
 
   claim if trial.run returned :too_slow { result.0.outcome is :too_slow }
 
-  saved = @save(child, edit warned) catch e {
+  var suspensions = suspension.Watch(Exec.pid(child))
+  saved = @save(child, edit warned, edit suspensions) catch e {
     _ = Activity.change(:saving, :computing)
     @say("no checkpoint: {e}")
     if not (e is NotSaved(reason) and saving.is_timeout(reason)) {
       outcome: Outcome = if Exec.has_ended(child) { :cut_short } else { :untried }
       return (Attempt { outcome, cost: none }, Clock.monotonic())
+    }
+
+    if suspensions.has_seen_one() {
+      return (Attempt { outcome: :too_slow, cost: none }, Clock.monotonic())
     }
 
     // It cost at least this much. Without that, the costliest saves would seem to be free.
@@ -348,19 +364,32 @@ fn Supervisor.checkpoint(self, child: ChildId, edit warned: Set<Text>) -> (Attem
   }
 
   _ = Activity.change(:saving, :computing)
-  cost = saved.cost.ms()
-  @say("saved in {span(cost)}")
-  _ = @note(:saved(cost))
+  (length, is_unmeasured) = (saved.cost.ms(), suspensions.has_seen_one())
+  remark: LogLine = if is_unmeasured {
+    ", which is left out of the cost, as it was suspended"
+  } else {
+    ""
+  }
+
+  @say("saved in {span(length)}{remark}")
+  _ = @note(if is_unmeasured { :saved_unmeasured } else { :saved(length) })
   saved_at = Clock.monotonic()
-  (Attempt { outcome: checkpoints.vet(@simulation, saved.files, @protected), cost }, saved_at)
+  outcome = checkpoints.vet(@simulation, saved.files, @protected)
+  (Attempt { outcome, cost: if is_unmeasured { none } else { length }, is_unmeasured }, saved_at)
 }
 
-fn Supervisor.save(self, child: ChildId, edit warned: Set<Text>) -> saving.Saved {
+fn Supervisor.save(
+  self,
+  child: ChildId,
+  edit warned: Set<Text>,
+  edit suspensions: suspension.Watch,
+) -> saving.Saved {
   claim if succeeds { last saving.request returned saved and saved == result }
 
   folder = io.Folder.open_to_read(@simulation.folder)
   others = OtherFiles(folder, @simulation.checkpoint_and_skipped())
   timeout = @simulation.save_timeout
+  var has_said = false
   saved = saving.request(
     child,
     folder,
@@ -368,6 +397,17 @@ fn Supervisor.save(self, child: ChildId, edit warned: Set<Text>) -> saving.Saved
     others,
     timeout,
     () => SaveSignal.set(:saving),
+    waited => {
+      if not suspensions.look() { return false }
+      if not replace(edit has_said, true) { @say("its save waits for as long as it's suspended") }
+
+      // A stop can't wait for ever.
+      if waited >= timeout and (Shutdown.is_requested() or @is_stopping()) {
+        fail NotSaved.still_suspended
+      }
+
+      true
+    },
   ) catch e {
     if SaveSignal.get() is :saving and not Exec.has_ended(child) { SaveSignal.set(:save_over) }
 
@@ -407,7 +447,12 @@ fn Supervisor.end_if_hung(self, child: ChildId) {
   }
 
   while @simulation.hang_time is some(hang_time)
-      and hanging.wait_for_hang(@simulation, hang_time, () => @should_compute(child)) {
+      and hanging.wait_for_hang(
+        @simulation,
+        hang_time,
+        () => @should_compute(child),
+        Exec.pid(child),
+      ) {
     if not Activity.change(:computing, :hung(hang_time)) { continue }
     _ = exec.stop(child, :term, stop_grace)
     break

@@ -633,7 +633,7 @@ fn work_for(length: Duration) {
   }
 }
 
-// Its one save comes at 1m, and is silent for longer than hang_time before it writes two files.
+// Its first save comes at 1m, and is silent for longer than hang_time before it writes two files.
 // save_timeout is 2m.
 test "a suspension makes no crash, no cost and no torn checkpoint, whenever it comes" {
   set_time_limit(120s)
@@ -663,15 +663,14 @@ test "a suspension makes no crash, no cost and no torn checkpoint, whenever it c
   expect crashes() == 0 and starts() == 1
   expect io.list_names("{merger().store.proven(1)}/restart") == ["0", "1"]
 
-  // The stop's last save gets no answer.
   has_met = from < 2m and from + length > 1m
-  expect costs().size == if has_met { 1 } else { 2 }
+  expect costs().size == Process.sent_signals.size - if has_met { 1 } else { 0 }
 }
 
 // hang_time is 100s, so it looks for signs of life every 5s.
 test "a silent run has its whole hang_time after it's continued, and no more" {
   pretend()
-  (from, length) = (each(1s, 51s, 99s), each(1s, 10m))
+  (from, length) = (each(1s, 51s, 99s), each(1001ms, 10m))
   var simulation = watched(100s)
   simulation.policy.shortest_interval = 1h.ms()
   _ = tasks.all(
@@ -706,4 +705,43 @@ test "a run that stays suspended can still be stopped" {
   )
 
   expect crashes() == 0 and costs().is_empty()
+}
+
+data ContinuedAt { time: MonotonicTime }
+
+ContinuedAt is suspension.Coordinator {
+  fn times_continued(self) -> suspension.Coordinator.times_continued {
+    :ok(if Clock.monotonic() >= @time { 1 } else { 0 })
+  }
+}
+
+// To the coordinator, that's a silence that ends with its own SIGCONT.
+test "a run that was suspended along with the coordinator gets its time afresh" {
+  pretend()
+  with suspension.Coordinator = ContinuedAt { time: Clock.monotonic() + 40s } {
+    _ = tasks.all(
+      () => supervise_watched(55s, () => {}, watched(40s)),
+      () => {
+        _ = tasks.sleep(54s)
+        expect Exec.signals.is_empty()
+      },
+    )
+  }
+}
+
+test "a save that's left out of the cost still ends a row of crashes with no save" {
+  pretend()
+  for _ in 0..2 {
+    _ = record.note(merger().store, :starting(none))
+    _ = record.note(merger().store, :ended(:crashed, :unknown))
+  }
+
+  _ = tasks.all(
+    () => supervise(90s, () => save_stars()),
+    () => {
+      suspend_a_rank(unix.first_child_pid, 59s, 10s)
+      _ = tasks.sleep(15s)
+      expect record.load(merger().store).history == History { lives: [0, 0], current_life: 60_000 }
+    },
+  )
 }

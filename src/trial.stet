@@ -214,6 +214,7 @@ fn exercise(child: ChildId, simulation: Simulation, folder: Path) -> Verdict {
       no_others,
       trial.time_limit,
       () => {},
+      _ => false,
     ) catch NotSaved(reason) {
       if saving.is_timeout(reason) { return :too_slow }
       continue
