@@ -1,9 +1,7 @@
 # Notes
 
 ## Open questions
-- **Should a run be computing during a save that it was asked for?** It's taken not to be, since a slow
-  save may write only at its end, and ending it would lose the checkpoint. So a deadlock that meets a save
-  is only caught when `save_timeout` is up. The save's silence does count then, so the run gets no more time.
+None.
 
 ## Rules that must always hold
 1. I'm only ever resumed from the newest checkpoint that passed a trial and isn't withdrawn.
@@ -25,6 +23,7 @@
     keeps their dates to the second.
 15. A copy of my project never uses or removes the original's checkpoints, until I say that it moved.
 16. Suspending my run never counts as a crash.
+17. My run isn't computing during a save that it was asked for, so it's never taken for hung then.
 
 ## Other rules
 - A file that was open at the save signal is the same one after a rename, and a new one that takes its
@@ -63,6 +62,9 @@
   her. SIGKILL is a crash. A code that catches a plain `kill` is judged by its exit code.
 - A run should be computing from its start until a stop is asked for, except during a save that it was
   asked for. That includes the time while its checkpoint is copied and tried.
+- A deadlock that meets a save is only caught when `save_timeout` is up. The save's silence does count then,
+  so the run gets no more time. Any save that ran out of time since its last sign of life is then left out
+  of the cost, and of the count of crashes since a save, as if it had never been asked for.
 - Once a run has been taken for hung, nothing takes that back. A stop while it's being ended gets no last
   save, and the hang still counts as a crash, but the run isn't restarted.
 - Making, renaming or removing anything in the folder is a sign of life, whoever does it. What's in a

@@ -83,8 +83,8 @@ fn sleep_watching(length: Duration, edit suspensions: suspension.Watch) -> Bool 
 }
 
 // Each sign of life changes these.
-data Signs {
-  output: Stat,
+pub type Signs {
+  output: Stat?,
   files: Listing,
   folders: List<FileTime?>,  // when each last changed, which shows a file that came and went
 }
@@ -123,14 +123,23 @@ fn Watch.read_signs(edit self, simulation: Simulation) -> Signs {
 
   sources = @sources else panic("they've been opened")
   copying.check_room(simulation.store.folder, room_to_print)
-  files = listing.nothing.list_the_readable_rest(sources.folder)
-  var folders: List<FileTime?> = [last_change(sources.folder, "")]
-  for entry in files.entries {
-    if entry.kind is :folder(_) { folders.push(last_change(sources.folder, entry.name)) }
-  }
+  (files, folders) = contents_of(sources.folder)
 
   // The output comes last, since a large folder takes a while.
   Signs { output: sources.output.stat(), files, folders }
+}
+
+// Two of these are equal if there's been no sign of life between them.
+pub fn signs_now(simulation: Simulation) -> Signs {
+  (files, folders) = contents_of(io.Folder.open_to_read(simulation.folder))
+  Signs { output: io.stat(simulation.store.path(:output_log)), files, folders }
+}
+
+fn contents_of(top: io.Folder) -> (Listing, List<FileTime?>) {
+  files = listing.nothing.list_the_readable_rest(top)
+  var folders: List<FileTime?> = [last_change(top, "")]
+  for name in files.folders() { folders.push(last_change(top, name)) }
+  (files, folders)
 }
 
 fn last_change(top: io.Folder, name: Str) -> FileTime? {

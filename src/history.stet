@@ -31,6 +31,11 @@ pub fn History.with_unmeasured_save(self) -> History {
   History { ..copy self, crashes_since_save: 0 }
 }
 
+// As if there had been no save since `earlier`, which is from the same run.
+pub fn History.with_saves_of(self, earlier: History) -> History {
+  History { ..copy earlier, lives: @lives, current_life: @current_life }
+}
+
 pub fn History.with_running_time(self, time: Millis) -> History {
   History { ..copy self, current_life: @current_life + time }
 }

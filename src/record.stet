@@ -62,6 +62,7 @@ pub const killed_by_saves =
 pub type Event =
   | saved(cost: Millis)
   | saved_unmeasured
+  | took_back_saves(since: History)
   | ran_for(Millis)
   | left(Leftovers)
   | starting(from: Size?)
@@ -175,6 +176,7 @@ pub fn Record.after(self, event: Event) -> Record {
   match event {
     :saved(cost) => next.history = @history.with_save(cost)
     :saved_unmeasured => next.history = @history.with_unmeasured_save()
+    :took_back_saves(since) => next.history = @history.with_saves_of(since)
     :ran_for(time) => next.history = @history.with_running_time(time)
     :left(leftovers) => next.leftovers = leftovers
     :starting(from) => {

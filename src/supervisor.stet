@@ -10,7 +10,7 @@ import ./checkpoints
 import ./config { Simulation, Words }
 import ./copying
 import ./hanging
-import ./history { History }
+import ./history { History, Millis }
 import ./other_files { OtherFiles }
 import ./processes
 import ./record { Ending, Event, Leftovers, Signalled }
@@ -60,6 +60,18 @@ fn ActivityState.change(edit self, from: Doing, to: Doing) -> Bool {
   @doing = to
   true
 }
+
+// A save that runs out of time may turn out to have met a deadlock.
+shared port Timeouts = TimeoutState { get, set }
+
+// The first of them since the last sign of life: what the run had shown, and the history before it.
+data Timeout { signs: hanging.Signs, before: History }
+
+data TimeoutState { first: Timeout? = none }
+
+fn TimeoutState.get(self) -> Timeout? { @first }
+
+fn TimeoutState.set(edit self, take first: Timeout) { @first = first }
 
 pub fn Supervisor.run(self) {
   // The live run is only asked to save on cue.
@@ -199,7 +211,9 @@ fn Supervisor.run_once(self, edit plan: Schedule, edit warned: Set<Text>) -> Boo
   child = @start(command)
   plan.history = record.note(@simulation.store, :starting(from)).history
   @say("running as process {Exec.pid(child)}")
-  (has_proven, _) = with SaveSignal = SignalState {}, Activity = ActivityState {} {
+  (has_proven, _) = with SaveSignal = SignalState {},
+      Activity = ActivityState {},
+      Timeouts = TimeoutState {} {
     tasks.all(
       () => @keep_checkpointing(child.id(), edit plan, edit warned),
       () => tasks.cancel_when(() => @keep_time(child.id()), () => @end_if_hung(child.id())),
@@ -346,21 +360,27 @@ fn Supervisor.checkpoint(self, child: ChildId, edit warned: Set<Text>) -> (Attem
 
   var suspensions = suspension.Watch(Exec.pid(child))
   saved = @save(child, edit warned, edit suspensions) catch e {
-    _ = Activity.change(:saving, :computing)
     @say("no checkpoint: {e}")
-    if not (e is NotSaved(reason) and saving.is_timeout(reason)) {
-      outcome: Outcome = if Exec.has_ended(child) { :cut_short } else { :untried }
-      return (Attempt { outcome, cost: none }, Clock.monotonic())
+    is_timeout = e is NotSaved(reason) and saving.is_timeout(reason)
+    var cost: Millis? = none
+    if is_timeout and not suspensions.has_seen_one() {
+      // It cost at least this much. Without that, the costliest saves would seem to be free.
+      cost = @simulation.save_timeout.ms()
+      @remember_timeout() catch failure { @say("a hang can't take that cost back: {failure}") }
+      _ = @note(:saved(@simulation.save_timeout.ms()))
     }
 
-    if suspensions.has_seen_one() {
-      return (Attempt { outcome: :too_slow, cost: none }, Clock.monotonic())
+    // Only now can it be taken for hung, which may take that cost back.
+    _ = Activity.change(:saving, :computing)
+    outcome: Outcome = if is_timeout {
+      :too_slow
+    } else if Exec.has_ended(child) {
+      :cut_short
+    } else {
+      :untried
     }
 
-    // It cost at least this much. Without that, the costliest saves would seem to be free.
-    cost = @simulation.save_timeout.ms()
-    _ = @note(:saved(cost))
-    return (Attempt { outcome: :too_slow, cost }, Clock.monotonic())
+    return (Attempt { outcome, cost }, Clock.monotonic())
   }
 
   _ = Activity.change(:saving, :computing)
@@ -376,6 +396,14 @@ fn Supervisor.checkpoint(self, child: ChildId, edit warned: Set<Text>) -> (Attem
   saved_at = Clock.monotonic()
   outcome = checkpoints.vet(@simulation, saved.files, @protected)
   (Attempt { outcome, cost: if is_unmeasured { none } else { length }, is_unmeasured }, saved_at)
+}
+
+// Comes before the save's cost is recorded.
+fn Supervisor.remember_timeout(self) {
+  if @simulation.hang_time is none { return }
+  signs = hanging.signs_now(@simulation)
+  if Timeouts.get()?.signs == signs { return }
+  Timeouts.set(Timeout { signs, before: record.load(@simulation.store).history })
 }
 
 fn Supervisor.save(
@@ -454,11 +482,18 @@ fn Supervisor.end_if_hung(self, child: ChildId) {
         Exec.pid(child),
       ) {
     if not Activity.change(:computing, :hung(hang_time)) { continue }
+    @take_back_timeouts() catch e { @say("couldn't take its last saves out of the cost: {e}") }
     _ = exec.stop(child, :term, stop_grace)
     break
   }
 
   _ = tasks.sleep(forever)
+}
+
+fn Supervisor.take_back_timeouts(self) {
+  first = Timeouts.get() else return
+  if hanging.signs_now(@simulation) != first.signs { return }
+  _ = record.note(@simulation.store, :took_back_saves(first.before))
 }
 
 // A record that can't be read may hold a request to stop.

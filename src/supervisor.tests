@@ -752,7 +752,7 @@ test "a hang takes back just the saves that ran out of time since the last sign 
   set_time_limit(120s)
   pretend()
   for cost in [1, 2, 3, 4, 5] { _ = record.note(merger().store, :saved(cost)) }
-  var simulation = Simulation { ..watched(each(65s, 8m)), save_timeout: 10s }
+  var simulation = Simulation { ..watched(each(75s, 8m)), save_timeout: 10s }
   simulation.policy.assumed_life = 1
   (last_sign, expected) =
     each((0s, "[1, 2, 3, 4, 5]"), (69s, "[1, 2, 3, 4, 5]"), (71s, "[2, 3, 4, 5, 10000]"))
@@ -770,17 +770,19 @@ test "a hang takes back just the saves that ran out of time since the last sign 
 
 test "a run that deadlocks at every save never has its saves spread out" {
   pretend()
+  var simulation = watched(4m)
+  simulation.policy.shortest_interval = 1s.ms()
   _ = record.note(merger().store, :saved(4s.ms()))
   _ = tasks.all(
-    () => supervise_watched(1h, () => {}, watched(4m)),
+    () => supervise_watched(1h, () => {}, simulation),
     () => {
-      var interval = record.load(merger().store).history.interval(merger().policy)
+      var interval = record.load(merger().store).history.interval(simulation.policy)
       for count in 1..=3 {
         while hangs() < count and tasks.sleep(1s) is :woke {}
         history = record.load(merger().store).history
         expect costs() == [4000] and history.crashes_since_save == count
-        expect history.interval(merger().policy) < interval
-        interval = history.interval(merger().policy)
+        expect history.interval(simulation.policy) < interval
+        interval = history.interval(simulation.policy)
       }
     },
   )
