@@ -1,7 +1,10 @@
 # Notes
 
 ## Open questions
-None.
+- **If she adds or changes just one of a crash's checkpoint files, should the rest be tried with it?** They
+  are, since her file has to get its trial, and may need them. But rule 14 says that they never are.
+- **Should a save wait for a suspended process that has no part in it?** It does, since the coordinator can't
+  tell, and half a save looks finished. So a run that leaves a helper stopped gets no checkpoints.
 
 ## Rules that must always hold
 1. I'm only ever resumed from the newest checkpoint that passed a trial and isn't withdrawn.
@@ -83,8 +86,8 @@ None.
   (it or its trial ran out of time, or no trial could be held), if the coordinator didn't see the run or a
   restore end, or if she has changed them in a way that earns no trial. With nothing proven, the
   simulation starts from the beginning.
-- If she adds or changes one checkpoint file, they're all hers, and are tried together. Removing some earns
-  no trial. After an edit, only the files that both settings match can earn one, unless there are none.
+- Removing some of a crash's files earns the rest no trial. After an edit, only a change to a file that both
+  settings match earns one, unless the folder has no such file.
 - A start from the beginning clears what the last run's `checkpoint` and the new one both match. A file that
   only the new one matches stays, and is also copied to unproven/.
 - An empty folder is taken for a later save's if `checkpoint` could match something in it, she didn't make

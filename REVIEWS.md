@@ -1,4 +1,6 @@
 # Reviews
+Bugs 1, 2 and 5 to 8 have since been fixed, as have the cost of a deadlock that meets a save and the hang
+that a suspension made. Bugs 3, 4 and 9 to 12 are open.
 
 ## 2027-01-06, at ebb779d
 Tried on the built program, with shell and Python simulations:
