@@ -1,32 +1,27 @@
 # Notes
 
-## Open questions
-- **If she adds or changes just one of a crash's checkpoint files, should the rest be tried with it?** They
-  are, since her file has to get its trial, and may need them. But rule 14 says that they never are.
-- **Should a save wait for a suspended process that has no part in it?** It does, since the coordinator can't
-  tell, and half a save looks finished. So a run that leaves a helper stopped gets no checkpoints.
-
 ## Rules that must always hold
 1. I'm only ever resumed from the newest checkpoint that passed a trial and isn't withdrawn.
 2. My last proven checkpoint stays until a newer one has passed and is safely on disk, wherever the
    coordinator crashes. A rewind only withdraws it once the chosen one is proven.
 3. A trial never disturbs my live run's files.
-4. What's set aside is the whole checkpoint, after the writing has finished, with its holes intact.
+4. What's set aside is the whole checkpoint, after the writing has finished, with its holes intact. So a
+   save waits for any suspended process of its run.
 5. Costlier saves never bring my saves closer together, and a crash never spreads them out.
 6. Stopping a simulation on purpose never counts as a crash.
 7. A log that I keep open all along never stops my saves.
-8. Until I say that it moved, another folder's run never uses or removes my checkpoints.
+8. Until I say that it moved, another folder's run never uses or removes my checkpoints, even if it's in a
+   copy of my project.
 9. The coordinator's own failure never condemns a checkpoint.
 10. Going back never destroys a checkpoint. Wherever it's cut short, my next start is from the one
     chosen or from where it would have been before, never from a third.
 11. Going back never gets a number used twice, even after I empty withdrawn/.
-12. My run is never taken for hung if it has shown a sign of life within `hang_time`.
-13. Without `hang_time`, my run is never taken for hung.
+12. My run is never taken for hung without `hang_time`, within `hang_time` of a sign of life, or during a
+    save that it was asked for.
+13. Suspending my run never counts as a crash.
 14. Files that a crash or a stop left are never tried, even after an edit of `checkpoint` or a move that
-    keeps their dates to the second.
-15. A copy of my project never uses or removes the original's checkpoints, until I say that it moved.
-16. Suspending my run never counts as a crash.
-17. My run isn't computing during a save that it was asked for, so it's never taken for hung then.
+    keeps their dates to the second. But if I add or change one of a crash's checkpoint files, the set is
+    mine and gets its trial.
 
 ## Other rules
 - A file that was open at the save signal is the same one after a rename, and a new one that takes its
