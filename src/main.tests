@@ -19,8 +19,10 @@ test "the toy ends with the same stars after a restart" with scenarios {
   })
 }
 
-const config_file = `{"simulations": [{"name": "a", "folder": "a", "start": ["sim"],`
-  + ` "restart": ["sim", "-r"], "signal": "USR1", "checkpoint": ["restart"]}]}`
+const simulation_a = `{"name": "a", "folder": "a", "start": ["sim"], "restart": ["sim", "-r"],`
+  + ` "signal": "USR1", "checkpoint": ["restart"]}`
+
+const config_file = `{"simulations": [` + simulation_a + `]}`
 
 const record_file = `{"history": {"save_costs": [75000], "lives": [600000]}, "crashes": 1}`
 
@@ -43,6 +45,37 @@ test "the status gives the evidence, and follows stop and resume" with scenarios
     expect run_command("status sims.json").stdout.starts_with("a: on hold\n")
     expect run_command("resume sims.json a").exit_code == 0
     expect run_command("status sims.json").stdout.starts_with("a: not running\n")
+  })
+}
+
+test "each simulation has a status of its own, and a stop changes only that one" with scenarios {
+  with_config(() => {
+    other = simulation_a.replace(`"a"`, `"b"`)
+    write_file("sims.json", `{"simulations": [` + "{simulation_a}, {other}" + "]}")
+    write_file("checkpoints/a/no-stop", "")
+    write_file(
+      "checkpoints/a/record.json",
+      `{"history": {"save_costs": [10000, 30000], "lives": [3600000, 7200000], "current_life": 0,`
+        + ` "crashes_since_save": 2}, "crashes": 2, "phase": "running", "leftovers": "unknown"}`,
+    )
+
+    before = """
+      a: went down with the coordinator
+        newest proven  none
+        cost of a save 20s
+        crashes        2, and one is expected every 9h0m0s
+        interval       9m29s
+      b: not running
+        newest proven  none
+        cost of a save not measured yet
+        crashes        0, and one is expected every 24h0m0s
+        interval       1m0s
+      """
+    expect run_command("status sims.json") == CommandResult { stdout: "{before}\n" }
+    expect run_command("stop sims.json b") == CommandResult {}
+    expect run_command("stop sims.json c").exit_code == 1
+    after = before.replace("b: not running", "b: on hold")
+    expect run_command("status sims.json") == CommandResult { stdout: "{after}\n" }
   })
 }
 
