@@ -57,6 +57,7 @@ fn try_files(simulation: Simulation, files: Listing, protected: [Path]) -> Outco
   home.settle(simulation)
   shelf = simulation.store
   live = io.Folder.open_to_read(simulation.folder)
+  folders.remember_hers(simulation)
   unused = folders.unused(simulation, live)
   shelf.set_aside(live, simulation.checkpoint, files)
   copying.copy_all(live, io.Folder.open_to_edit(shelf.path(:candidate)), unused)
@@ -95,6 +96,7 @@ pub fn try_again(simulation: Simulation, number: Size, protected: [Path]) -> Ver
     return :failed("it has no files")
   }
 
+  folders.remember_hers(simulation)
   verdict = trial.run(simulation, protected, cleared_for(simulation, number))
   if verdict is :failed(reason) { reject(simulation, reason) }
   verdict
@@ -136,7 +138,7 @@ pub fn prepare_start(simulation: Simulation, protected: [Path]) -> Words {
 
   shelf.tidy()
   remember_setting(simulation)
-  hers = folders.settle(simulation)
+  folders.remember_hers(simulation)
   fate = treatment(simulation)
   if fate is :try_them { adopt(simulation, checkpoint.list(live), protected) }
 
@@ -147,7 +149,7 @@ pub fn prepare_start(simulation: Simulation, protected: [Path]) -> Words {
   }
 
   number = newest else {
-    folders.remove_empty(live, cleared, hers)
+    folders.remove_empty(live, cleared, folders.hers(shelf))
     _ = record.note(shelf, :left(:ours(take_stock(simulation))))
     say(simulation.name, "starting from the beginning")
     return simulation.start
@@ -156,7 +158,7 @@ pub fn prepare_start(simulation: Simulation, protected: [Path]) -> Words {
   _ = record.note(shelf, :left(:being_replaced))
   {
     shelf.restore(number, live, cleared)
-    folders.remove_empty(live, cleared, hers.union(files_of(shelf, number).names()))
+    folders.remove_empty(live, cleared, folders.hers(shelf).union(files_of(shelf, number).names()))
   } catch e {
     // Or each further try would keep the last one's partial copy.
     _ = record.note(shelf, :left(:ours(take_stock(simulation)))) catch _ {}

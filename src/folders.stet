@@ -13,31 +13,35 @@ pub data OwnFolders { names: Set<Text> }
 
 pub OwnFolders is Json { is_saved = true }
 
-// Returns the folders that the user made, and remembers them for when a run has made others.
-pub fn settle(simulation: Simulation) -> Set<Text> {
+// The folders that the user made, as of the last `remember_hers`.
+pub fn hers(store: Store) -> Set<Text> { load(store) else Set() }
+
+// Works out which folders the user made, and saves that for when a run has made others. It goes by
+// the inventory as the last run left it, so it has to come before another is taken.
+pub fn remember_hers(simulation: Simulation) {
   (shelf, checkpoint) = (simulation.store, simulation.checkpoint)
   (saved, leftovers) = (load(shelf), record.load(shelf).leftovers)
-  if saved is some(names) and leftovers is :unknown | :being_replaced { return copy names }
+
+  // With no inventory of what a run has made, its folders couldn't be told from new ones of hers.
+  if saved is not none and leftovers is :unknown | :being_replaced { return }
 
   found = listing.nothing.list_the_readable_rest(io.Folder.open_to_read(simulation.folder))
   is_first_start = saved is none and leftovers is :finished_work and shelf.numbers().is_empty()
   (left, in_use) = (inventory.load(shelf), holding(found.within(checkpoint)))
-  var hers = Set<Text>()
+  var names = Set<Text>()
   for name in found.folders() {
     // One that has turned up between runs may have come with a save, as may an older build's.
     is_new = left?.folders.has(name) != true
     looks_like_a_save =
       (checkpoint.covers(name) or in_use.has(name)) and not checkpoint.spells_out(name)
     if is_first_start or saved?.has(name) == true or (is_new and not looks_like_a_save) {
-      hers.add(name)
+      names.add(name)
     }
   }
 
-  if saved != hers {
-    io.save(shelf.path(:own_folders), json.encode(OwnFolders { names: hers }))
+  if saved != names {
+    io.save(shelf.path(:own_folders), json.encode(OwnFolders { names }))
   }
-
-  hers
 }
 
 fn load(store: Store) -> Set<Text>? {
@@ -64,12 +68,12 @@ fn holding(files: Listing) -> Set<Text> {
 // The simulation's own folders that `checkpoint` could match something in, but doesn't. They're set
 // aside with a save, so that a resume from it doesn't take them for a later one's.
 pub fn unused(simulation: Simulation, live: io.Folder) -> Listing {
-  (checkpoint, hers) = (simulation.checkpoint, settle(simulation))
+  (checkpoint, own) = (simulation.checkpoint, hers(simulation.store))
   var found = checkpoint.list_with_the_way(live)
   in_use = holding(found.within(checkpoint))
   found.entries.retain(entry => {
     entry.kind is :folder(_)
-      and not (checkpoint.covers(entry.name) or in_use.has(entry.name) or hers.has(entry.name))
+      and not (checkpoint.covers(entry.name) or in_use.has(entry.name) or own.has(entry.name))
   })
 
   found

@@ -182,7 +182,7 @@ fn go_back(simulation: Simulation, number: Size, rewinder: Rewinder) {
   }
 
   shelf = simulation.store
-  _ = folders.settle(simulation)  // This needs the inventory as the last run left it.
+  folders.remember_hers(simulation)
   newest = shelf.newest()
   is_precious = checkpoints.treatment(simulation) is not :replace_them or newest is none
   leftovers: Leftovers = if is_precious {
@@ -216,7 +216,7 @@ fn clear_folder(simulation: Simulation, number: Size) {
     }
 
     restored = checkpoints.files_of(shelf, number).names()
-    folders.remove_empty(live, cleared, folders.settle(simulation), restored)
+    folders.remove_empty(live, cleared, folders.hers(shelf), restored)
   } catch e {
     _ = record.note(shelf, :left(:unjudged(checkpoints.take_stock(simulation)))) catch _ {}
     fail e

@@ -33,7 +33,7 @@ pub fn prepare(simulation: Simulation, cleared: Selection) -> Path {
     } {}
   }
 
-  folders.remove_empty(copy_of_live, cleared, folders.settle(simulation).union(names))
+  folders.remove_empty(copy_of_live, cleared, folders.hers(store).union(names))
   system.any_path("{mirror.name}{live_path}")
 }
 
