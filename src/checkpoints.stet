@@ -5,9 +5,9 @@ import ./config { Simulation, Words }
 import ./copying
 import ./folders
 import ./home
-import ./inventory { Change, Inventory }
+import ./inventory
 import ./listing { Listing, Selection }
-import ./record { Leftovers, Setting, Treatment }
+import ./record { Setting, Treatment }
 import ./report { say }
 import ./schedule { Outcome }
 import ./store { Store }
@@ -150,7 +150,7 @@ pub fn prepare_start(simulation: Simulation, protected: [Path]) -> Words {
 
   number = newest else {
     folders.remove_empty(live, cleared, folders.hers(shelf))
-    _ = record.note(shelf, :left(:ours(take_stock(simulation))))
+    _ = record.note(shelf, :left(inventory.take_stock(simulation)))
     say(simulation.name, "starting from the beginning")
     return simulation.start
   }
@@ -161,11 +161,11 @@ pub fn prepare_start(simulation: Simulation, protected: [Path]) -> Words {
     folders.remove_empty(live, cleared, folders.hers(shelf).union(files_of(shelf, number).names()))
   } catch e {
     // Or each further try would keep the last one's partial copy.
-    _ = record.note(shelf, :left(:ours(take_stock(simulation)))) catch _ {}
+    _ = record.note(shelf, :left(inventory.take_stock(simulation))) catch _ {}
     fail e
   }
 
-  _ = record.note(shelf, :left(:ours(take_stock(simulation))))
+  _ = record.note(shelf, :left(inventory.take_stock(simulation)))
   say(simulation.name, "resuming from checkpoint {number}")
   simulation.restart
 }
@@ -191,24 +191,6 @@ pub fn cleared_for(simulation: Simulation, number: Size?) -> Selection {
   simulation.checkpoint.shared_with(earlier else simulation.checkpoint.patterns)
 }
 
-// Saves the inventory of what a run or a start has left in the live folder, and returns the
-// fingerprint of the checkpoint's files. They're synced first, or a power cut could change them,
-// and they would then be taken for the user's.
-pub fn take_stock(simulation: Simulation) -> Text {
-  live = io.Folder.open_to_edit(simulation.folder)
-  files = simulation.checkpoint.list(live)
-  var names = Set<Text>()
-  for entry in files.entries {
-    if entry.kind is not :link(_) { names.add(entry.name) }
-    names.add(listing.parent_of(entry.name))
-  }
-
-  live.sync_all(names.keys())
-  found = listing.nothing.list_the_readable_rest(live)
-  Inventory(simulation.checkpoint, found).save(simulation.store)
-  files.fingerprint()
-}
-
 // The user may have run the simulation by hand, so what's in the live folder can be precious.
 fn adopt(simulation: Simulation, files: Listing, protected: [Path]) {
   say(simulation.name, "trying the checkpoint that's already in its folder")
@@ -225,17 +207,11 @@ pub fn treatment(simulation: Simulation) -> Treatment {
   if not files.has_files() or files.fingerprint() == proven.fingerprint() { return :replace_them }
 
   known = record.load(simulation.store)
-  fate = known.treatment(change_to(files, simulation, known.leftovers))
+  fate = known.treatment(
+    inventory.of(known.leftovers, simulation, files).compare(files, simulation.checkpoint)
+  )
   is_any_matched = files.within(simulation.checkpoint).has_files()
   if fate is :try_them and not is_any_matched { :keep_them } else { fate }
-}
-
-fn change_to(files: Listing, simulation: Simulation, leftovers: Leftovers) -> Change {
-  checkpoint = simulation.checkpoint
-  if inventory.load(simulation.store) is some(left) { return left.compare(files, checkpoint) }
-  (:ours(fingerprint) | :unjudged(fingerprint)) = leftovers else return :put_her_own
-  if files.fingerprint() == fingerprint { return :untouched }
-  if files.within(checkpoint).fingerprint() == fingerprint { :touched } else { :put_her_own }
 }
 
 // The live files that `checkpoint` matches, and any others that a resume from that one writes over.

@@ -45,7 +45,7 @@ fn note(event: record.Event) { _ = record.note(merger().store, event) }
 fn crash_after_saving(contents: Str) {
   note(:starting(none))
   _ = save(contents)
-  note(:ended(:crashed, :ours(take_stock(merger()))))
+  note(:ended(:crashed, inventory.take_stock(merger())))
 }
 
 // The command, and the checkpoint that it would find.
@@ -338,7 +338,7 @@ fn run_until(end: End, simulation: Simulation, proves_one: Bool) {
   _ = tasks.sleep(1s)
   write_parts(parts, "torn")
   if end is :power_cut { return note(:ended(:with_the_coordinator, :unknown)) }
-  note(:ended(:crashed, :unjudged(take_stock(simulation))))
+  note(:ended(:crashed, inventory.take_stock(simulation, is_judged: false)))
   if end is :crash { note(:judged) }
 }
 
@@ -433,6 +433,24 @@ test "an older build's crash gets no trial, though it left no inventory" {
   expect not io.exists("/work/store/merger/unproven")
 }
 
+// She might remove one that's said to be damaged.
+test "a crash's files are still told from hers if the inventory is lost" {
+  run_until(each(End.crash, :crash_before_a_verdict), matching(3), proves_one: true)
+  io.remove(merger().store.path(:inventory))
+  is_hers = each(false, true)
+  if is_hers { write_parts(["a"], "hers") }
+  _ = prepare_start(matching(3), [])
+  expect part_holds("a") == if is_hers { "hers" } else { "good" }
+}
+
+test "with no inventory, a file that she has dropped from `checkpoint` is kept but not tried" {
+  run_until(:crash, matching(3), proves_one: true)
+  run_until(:crash, matching(1), proves_one: false)
+  io.remove(merger().store.path(:inventory))
+  _ = prepare_start(matching(1), [])
+  expect Exec.calls.size == 1 and part_holds("a") == "good" and is_kept("b", "torn")
+}
+
 test "if she only removes some of a crash's files, the rest are kept but not tried" {
   run_until(:crash, matching(3), proves_one: true)
   io.remove("/work/run/b")
@@ -510,7 +528,7 @@ fn run_steps(simulation: Simulation, saves: Int, torn: Str, end: End) {
 
   make_live(torn)
   if end is :power_cut { return note(:ended(:with_the_coordinator, :unknown)) }
-  note(:ended(:crashed, :unjudged(take_stock(simulation))))
+  note(:ended(:crashed, inventory.take_stock(simulation, is_judged: false)))
   if end is :crash { note(:judged) }
 }
 
@@ -559,7 +577,7 @@ test "an empty folder stays if no save made it" {
   make_live("logs/ step1/plots/ step1/data/restart")
   files = simulation.checkpoint.list(io.Folder.open_to_read("/work/run"))
   expect vet(simulation, files, []) == :proven
-  note(:ended(:crashed, :ours(take_stock(simulation))))
+  note(:ended(:crashed, inventory.take_stock(simulation)))
   expect folders_after(each(Way.all), simulation) == "hers logs step1 step1/data step1/plots"
 }
 

@@ -4,7 +4,9 @@ import error
 import io
 import json { Json }
 import system { FileTime }
+import ./config { Simulation }
 import ./listing { Entry, Listing, Selection }
+import ./record { Leftovers }
 import ./store { Store }
 
 // `patterns` is what `checkpoint` was then.
@@ -14,7 +16,7 @@ pub Inventory is Json { is_saved = true }
 
 pub type Stamp = file(size: Int, modified: FileTime) | link(target: Text)
 
-pub fn Inventory.new(checkpoint: Selection, found: Listing) -> Inventory {
+fn Inventory.new(checkpoint: Selection, found: Listing) -> Inventory {
   var files = Map<Text, Stamp>()
   for entry in found.entries {
     match entry.kind {
@@ -59,7 +61,7 @@ pub fn Inventory.compare(self, files: Listing, checkpoint: Selection) -> Change 
   if is_intact and not is_any_gone { :untouched } else { :touched }
 }
 
-// It's none before the first start, and in a store from an older build.
+// It's none before the first start, in a store from an older build, and if she has removed it.
 pub fn load(store: Store) -> Inventory? {
   saved = io.read(store.path(:inventory)) catch io.Error { reason: :missing, .. } { return none }
   json.decode_saved<Inventory>(saved) catch e {
@@ -67,4 +69,38 @@ pub fn load(store: Store) -> Inventory? {
   }
 }
 
-pub fn Inventory.save(self, store: Store) { io.save(store.path(:inventory), json.encode(self)) }
+// Saves the inventory of what a run or a start has left in the live folder, and returns the
+// record's entry for it. Unless `is_judged`, that may be a good save that got no verdict.
+pub fn take_stock(simulation: Simulation, is_judged: Bool = true) -> Leftovers {
+  live = io.Folder.open_to_edit(simulation.folder)
+  files = simulation.checkpoint.list(live)
+  sync(live, files)
+  found = Inventory(simulation.checkpoint, listing.nothing.list_the_readable_rest(live))
+  io.save(simulation.store.path(:inventory), json.encode(found))
+  if is_judged { :ours(files.fingerprint()) } else { :unjudged(files.fingerprint()) }
+}
+
+// Or a power cut could change them, and they would then be taken for the user's.
+fn sync(live: io.Folder, files: Listing) {
+  var names = Set<Text>()
+  for entry in files.entries {
+    if entry.kind is not :link(_) { names.add(entry.name) }
+    names.add(listing.parent_of(entry.name))
+  }
+
+  live.sync_all(names.keys())
+}
+
+// The inventory that the record's entry stands for. If the store has none, the entry's fingerprint
+// shows whether the live `files` are still the ones that were left, and it's made again from those.
+pub fn of(leftovers: Leftovers, simulation: Simulation, files: Listing) -> Inventory {
+  if load(simulation.store) is some(saved) { return saved }
+  checkpoint = simulation.checkpoint
+  if leftovers is :ours(fingerprint) | :unjudged(fingerprint) {
+    if files.fingerprint() == fingerprint { return Inventory(checkpoint, files) }
+    matched = files.within(checkpoint)
+    if matched.fingerprint() == fingerprint { return Inventory(checkpoint, matched) }
+  }
+
+  Inventory(checkpoint, Listing {})
+}

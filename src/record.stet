@@ -36,8 +36,8 @@ pub type Phase = idle | running | stopping
 // Why it isn't to be started until the user says so.
 pub type Hold = stopped | finished | blocked(reason: Text)
 
-// What's known about the checkpoint files in the live folder. The inventory says which were left,
-// and a fingerprint stands in for it if there's none.
+// What's known about the checkpoint files in the live folder. The inventory says which were left.
+// A fingerprint is only there for inventory.stet to recover a missing one by.
 pub type Leftovers =
   | finished_work                // they're the user's, or those of a run that went to its end
   | ours(fingerprint: Text)      // a stop, a crash or a restore left files like these

@@ -8,6 +8,7 @@ import ./config { Simulation }
 import ./copying
 import ./folders
 import ./home
+import ./inventory
 import ./record { Leftovers, Rewinder }
 import ./report { say }
 import ./shutdown { Shutdown, tick }
@@ -185,11 +186,7 @@ fn go_back(simulation: Simulation, number: Size, rewinder: Rewinder) {
   folders.remember_hers(simulation)
   newest = shelf.newest()
   is_precious = checkpoints.treatment(simulation) is not :replace_them or newest is none
-  leftovers: Leftovers = if is_precious {
-    :unknown
-  } else {
-    :ours(checkpoints.take_stock(simulation))
-  }
+  leftovers: Leftovers = if is_precious { :unknown } else { inventory.take_stock(simulation) }
 
   // A copy of the newest would look like the user's own as soon as that was withdrawn.
   if not is_precious { _ = record.note(shelf, :left(leftovers)) }
@@ -218,9 +215,9 @@ fn clear_folder(simulation: Simulation, number: Size) {
     restored = checkpoints.files_of(shelf, number).names()
     folders.remove_empty(live, cleared, folders.hers(shelf), restored)
   } catch e {
-    _ = record.note(shelf, :left(:unjudged(checkpoints.take_stock(simulation)))) catch _ {}
+    _ = record.note(shelf, :left(inventory.take_stock(simulation, is_judged: false))) catch _ {}
     fail e
   }
 
-  _ = record.note(shelf, :left(:ours(checkpoints.take_stock(simulation))))
+  _ = record.note(shelf, :left(inventory.take_stock(simulation)))
 }

@@ -103,10 +103,9 @@ fn prove_four_and_leave(left: Left) {
     save("last")
   }
 
-  fingerprint = checkpoints.take_stock(merger())
+  leftovers = inventory.take_stock(merger(), is_judged: left is not :with_no_verdict)
   match left {
-    :nothing | :by_a_crash | :by_the_user => note(:ended(:crashed, :ours(fingerprint)))
-    :with_no_verdict => note(:ended(:crashed, :unjudged(fingerprint)))
+    :nothing | :by_a_crash | :by_the_user | :with_no_verdict => note(:ended(:crashed, leftovers))
     :copy_of_the_newest | :by_a_finished_run => note(:ended(:finished, :unknown))
     :by_a_power_cut => {}
   }
@@ -194,7 +193,7 @@ test "wherever a rewind is cut short, nothing is lost, and no third checkpoint i
 
 fn crash_from_the_newest() {
   note(:starting(merger().store.newest()))
-  note(:ended(:crashed, :ours(checkpoints.take_stock(merger()))))
+  note(:ended(:crashed, inventory.take_stock(merger())))
 }
 
 fn run_unattended() {

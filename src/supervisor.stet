@@ -11,6 +11,7 @@ import ./config { Simulation, Words }
 import ./copying
 import ./hanging
 import ./history { History, Millis }
+import ./inventory
 import ./other_files { OtherFiles }
 import ./processes
 import ./record { Ending, Event, Leftovers, Signalled }
@@ -537,7 +538,7 @@ fn Supervisor.is_stopping(self) -> Bool {
 }
 
 fn Supervisor.record_end(self, status: exec.StopResult) {
-  leftovers = Leftovers.unjudged(checkpoints.take_stock(@simulation)) catch _ { Leftovers.unknown }
+  leftovers = inventory.take_stock(@simulation, is_judged: false) catch _ { Leftovers.unknown }
 
   // When the machine shuts down, the simulation may get its SIGTERM before the coordinator does.
   if not pause(500ms) { _ = @note(:shutting_down) }
