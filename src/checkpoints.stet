@@ -7,10 +7,11 @@ import ./folders
 import ./home
 import ./inventory
 import ./listing { Listing, Selection }
-import ./record { Setting, Treatment }
+import ./record { Setting }
 import ./report { say }
 import ./schedule { Outcome }
 import ./store { Store }
+import ./treatment
 import ./trial { Verdict }
 
 // Sets these live files aside, and keeps them as proven if a trial passes.
@@ -139,13 +140,13 @@ pub fn prepare_start(simulation: Simulation, protected: [Path]) -> Words {
   shelf.tidy()
   remember_setting(simulation)
   folders.remember_hers(simulation)
-  fate = treatment(simulation)
+  fate = treatment.at_next_start(simulation)
   if fate is :try_them { adopt(simulation, checkpoint.list(live), protected) }
 
   newest = shelf.newest()
   cleared = cleared_for(simulation, newest)
   if fate is :keep_them or newest is none {
-    move_out(simulation, live, at_stake(simulation, newest, live), cleared)
+    move_out(simulation, live, treatment.at_stake(simulation, shelf.files_of(newest)), cleared)
   }
 
   number = newest else {
@@ -158,7 +159,7 @@ pub fn prepare_start(simulation: Simulation, protected: [Path]) -> Words {
   _ = record.note(shelf, :left(:being_replaced))
   {
     shelf.restore(number, live, cleared)
-    folders.remove_empty(live, cleared, folders.hers(shelf).union(files_of(shelf, number).names()))
+    folders.remove_empty(live, cleared, folders.hers(shelf).union(shelf.files_of(number).names()))
   } catch e {
     // Or each further try would keep the last one's partial copy.
     _ = record.note(shelf, :left(inventory.take_stock(simulation))) catch _ {}
@@ -198,31 +199,6 @@ fn adopt(simulation: Simulation, files: Listing, protected: [Path]) {
   fail Unusable {
     reason: "the checkpoint in its folder couldn't be proven, so mend the trial or move the files",
   }
-}
-
-// What the next start would do with the live files.
-pub fn treatment(simulation: Simulation) -> Treatment {
-  proven = files_of(simulation.store, simulation.store.newest())
-  files = simulation.checkpoint.list_along_with(proven, io.Folder.open_to_read(simulation.folder))
-  if not files.has_files() or files.fingerprint() == proven.fingerprint() { return :replace_them }
-
-  known = record.load(simulation.store)
-  fate = known.treatment(
-    inventory.of(known.leftovers, simulation, files).compare(files, simulation.checkpoint)
-  )
-  is_any_matched = files.within(simulation.checkpoint).has_files()
-  if fate is :try_them and not is_any_matched { :keep_them } else { fate }
-}
-
-// The live files that `checkpoint` matches, and any others that a resume from that one writes over.
-pub fn at_stake(simulation: Simulation, number: Size?, live: io.Folder) -> Listing {
-  simulation.checkpoint.list_along_with(files_of(simulation.store, number), live)
-}
-
-// One that can't be read has none, and mustn't keep the user from going back past it.
-pub fn files_of(shelf: Store, number: Size?) -> Listing {
-  proven = shelf.proven(number else return Listing {})
-  listing.everything.list(io.Folder.open_to_read(proven)) catch _ { Listing {} }
 }
 
 fn move_out(simulation: Simulation, live: io.Folder, files: Listing, cleared: Selection) {

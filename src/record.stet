@@ -5,7 +5,6 @@ import io
 import json { Json }
 import unix { SignalKind }
 import ./history { History, Millis }
-import ./inventory { Change }
 import ./store { Store }
 
 pub data Record {
@@ -258,22 +257,6 @@ pub fn Record.remedy(self, rewind_after: RowLength, newest: Size) -> Remedy {
 
   if @resumed_from != newest or @crash_row < rewind_after { return :carry_on }
   if @unattended_rewinds < 2 { :search } else { :hold }
-}
-
-// What to do, before a start, with live checkpoint files that aren't the newest proven ones.
-pub type Treatment = try_them | keep_them | replace_them
-
-// Files that a dying run may have torn never get a trial, since one might pass by luck.
-pub fn Record.treatment(self, change: Change) -> Treatment {
-  // Nothing is thrown away but the very files that the coordinator saw a run or a restore leave.
-  claim if result is :replace_them { @leftovers is :ours(_) and change is :untouched }
-  claim if result is :try_them { @leftovers is :finished_work or change is :put_her_own }
-
-  match (@leftovers, change) {
-    (:finished_work, _) | (:ours(_) | :unjudged(_), :put_her_own) => :try_them
-    (:ours(_), :untouched) => :replace_them
-    else => :keep_them
-  }
 }
 
 fn decode(store: Store, saved: [u8]?) -> Record {

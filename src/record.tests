@@ -1,5 +1,7 @@
 import system { FakeDisk }
 import tasks
+import ./inventory { Change }
+import ./treatment { Treatment }
 
 with Fs, Disk, FileInfo, FileControl = FakeDisk.new()
 
@@ -52,6 +54,10 @@ test "a run that exits with 0 because it was stopped hasn't finished" {
 test "a plain kill is deliberate, and the kernel's is a crash" {
   expect ending_of(each(:killed(15), :killed(2), :killed(1), :exited(143))) == :deliberate
   expect ending_of(each(:killed(9), :killed(11), :exited(1), :exited(137))) == :crashed
+}
+
+fn Record.treatment(self, change: Change) -> Treatment {
+  treatment.decide(@leftovers, :files(change, true))
 }
 
 test "only files that no dying run left behind get a trial" {

@@ -13,6 +13,7 @@ import ./record { Leftovers, Rewinder }
 import ./report { say }
 import ./shutdown { Shutdown, tick }
 import ./store { Store }
+import ./treatment
 import ./trial { Verdict }
 
 // Fails unless the simulation has this checkpoint. It changes nothing.
@@ -114,7 +115,7 @@ const keeps_crashing = "it keeps crashing after being rewound"
 
 // The user has put them there since the crash. They'll be the newest, or else it'll be held.
 fn has_files_to_try(simulation: Simulation) -> Bool {
-  checkpoints.treatment(simulation) is :try_them
+  treatment.at_next_start(simulation) is :try_them
 }
 
 // Rewinds to the first older checkpoint that passes a fresh trial, if any does, and returns it.
@@ -185,7 +186,7 @@ fn go_back(simulation: Simulation, number: Size, rewinder: Rewinder) {
   shelf = simulation.store
   folders.remember_hers(simulation)
   newest = shelf.newest()
-  is_precious = checkpoints.treatment(simulation) is not :replace_them or newest is none
+  is_precious = treatment.at_next_start(simulation) is not :replace_them or newest is none
   leftovers: Leftovers = if is_precious { :unknown } else { inventory.take_stock(simulation) }
 
   // A copy of the newest would look like the user's own as soon as that was withdrawn.
@@ -200,7 +201,7 @@ fn go_back(simulation: Simulation, number: Size, rewinder: Rewinder) {
 fn clear_folder(simulation: Simulation, number: Size) {
   shelf = simulation.store
   live = io.Folder.open_to_edit(simulation.folder)
-  (files, known) = (checkpoints.at_stake(simulation, number, live), record.load(shelf))
+  (files, known) = (treatment.at_stake(simulation, shelf.files_of(number)), record.load(shelf))
   cleared = checkpoints.cleared_for(simulation, number)
 
   // If this is interrupted, the files that remain mustn't be taken for the user's.
@@ -212,7 +213,7 @@ fn clear_folder(simulation: Simulation, number: Size) {
       _ = shelf.move_out_unproven(live, files, cleared)
     }
 
-    restored = checkpoints.files_of(shelf, number).names()
+    restored = shelf.files_of(number).names()
     folders.remove_empty(live, cleared, folders.hers(shelf), restored)
   } catch e {
     _ = record.note(shelf, :left(inventory.take_stock(simulation, is_judged: false))) catch _ {}

@@ -133,6 +133,13 @@ pub fn Store.newest(self) -> Size? {
   @proven_numbers().max()
 }
 
+// A proven checkpoint that can't be read has none, and mustn't keep the user from going back past
+// it.
+pub fn Store.files_of(self, number: Size?) -> Listing {
+  proven = @proven(number else return Listing {})
+  listing.everything.list(io.Folder.open_to_read(proven)) catch _ { Listing {} }
+}
+
 // Copies `files` to be the candidate, provided that they're still the whole checkpoint afterward.
 pub fn Store.set_aside(self, live: io.Folder, checkpoint: Selection, files: Listing) {
   claim if succeeds { last Selection.list returned after and after == files }
