@@ -5,8 +5,11 @@ import net
 import system { FakeDisk }
 import tasks
 import unix { FakeMachine, FakeProcess, Machine, Process, ProcessControl }
+import ./config { Words }
 import ./fakes { FakeHoles }
 import ./holes { Holes }
+import ./inventory
+import ./live_folder { Unusable, prepare_start }
 import ./rewinding
 
 fn disk() -> FakeDisk {

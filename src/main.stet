@@ -8,6 +8,7 @@ import ./confinement { Confinement }
 import ./coordinator
 import ./fence
 import ./home
+import ./live_folder
 import ./record
 import ./rewinding
 import ./status
@@ -20,7 +21,7 @@ import ./trial
 claim never uses store.Store.promote except [checkpoints.try_files]
 claim never uses store.Store.publish except [store.Store.promote]
 claim never uses store.Store.retire except [store.Store.promote]
-claim never uses store.Store.restore except [checkpoints.prepare_start]
+claim never uses store.Store.restore except [live_folder.prepare_start]
 claim never uses store.Store.rewind except [rewinding.by_hand, rewinding.unattended]
 
 claim never uses home.accept_move except [resume]

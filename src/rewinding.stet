@@ -9,6 +9,7 @@ import ./copying
 import ./folders
 import ./home
 import ./inventory
+import ./live_folder
 import ./record { Leftovers, Rewinder }
 import ./report { say }
 import ./shutdown { Shutdown, tick }
@@ -64,7 +65,7 @@ pub fn by_hand(simulation: Simulation, choice: Int) {
 
   number = check_choice(simulation, choice)
   go_back(simulation, number, :user)
-  clear_folder(simulation, number) catch e {
+  live_folder.clear_after_rewind(simulation, number) catch e {
     fail error.other(
       "it's rewound, but the checkpoint files in its folder stay there until the next start: {e}"
     )
@@ -194,31 +195,4 @@ fn go_back(simulation: Simulation, number: Size, rewinder: Rewinder) {
   _ = record.note(shelf, :rewinding(newest))
   shelf.rewind(number)
   _ = record.note(shelf, :rewound(rewinder, leftovers))
-}
-
-// Keeps or removes the live checkpoint files, as the next start would. If they stayed until then,
-// the user might write over them, or add others that they'd be tried along with.
-fn clear_folder(simulation: Simulation, number: Size) {
-  shelf = simulation.store
-  live = io.Folder.open_to_edit(simulation.folder)
-  (files, known) = (treatment.at_stake(simulation, shelf.files_of(number)), record.load(shelf))
-  cleared = checkpoints.cleared_for(simulation, number)
-
-  // If this is interrupted, the files that remain mustn't be taken for the user's.
-  _ = record.note(shelf, :left(:unknown))
-  {
-    if known.leftovers is :ours(_) {
-      store.remove_files(live, files.within(cleared))
-    } else {
-      _ = shelf.move_out_unproven(live, files, cleared)
-    }
-
-    restored = shelf.files_of(number).names()
-    folders.remove_empty(live, cleared, folders.hers(shelf), restored)
-  } catch e {
-    _ = record.note(shelf, :left(inventory.take_stock(simulation, is_judged: false))) catch _ {}
-    fail e
-  }
-
-  _ = record.note(shelf, :left(inventory.take_stock(simulation)))
 }

@@ -46,7 +46,7 @@ fn prove_checkpoints(numbers: [Int]) {
 
 // The checkpoint that a restart would find.
 fn next_start() -> Text {
-  expect checkpoints.prepare_start(merger(), []) == merger().restart
+  expect live_folder.prepare_start(merger(), []) == merger().restart
   io.read_text("/work/run/restart")
 }
 
@@ -263,7 +263,7 @@ test "files that she has put in the folder get their trial in place of a search"
 }
 
 test "a file that she adds to `checkpoint` stays, and gets no trial, before or after a rewind" {
-  _ = checkpoints.prepare_start(merger(), [])
+  _ = live_folder.prepare_start(merger(), [])
   prove_checkpoints([1, 2])
   save("torn")
   io.save("/work/run/rng", "the run's")
@@ -271,6 +271,6 @@ test "a file that she adds to `checkpoint` stays, and gets no trial, before or a
   var edited = merger()
   edited.checkpoint.patterns.push("rng")
   by_hand(if each(false, true) { edited } else { merger() }, 1)
-  expect checkpoints.prepare_start(edited, []) == merger().restart and Exec.calls.size == 2
+  expect live_folder.prepare_start(edited, []) == merger().restart and Exec.calls.size == 2
   expect io.read_text("/work/run/restart") == "1" and io.read_text("/work/run/rng") == "the run's"
 }

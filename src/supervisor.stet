@@ -12,6 +12,7 @@ import ./copying
 import ./hanging
 import ./history { History, Millis }
 import ./inventory
+import ./live_folder
 import ./other_files { OtherFiles }
 import ./processes
 import ./record { Ending, Event, Leftovers, Signalled }
@@ -193,14 +194,14 @@ fn Supervisor.is_held(self) -> Bool {
 // Starts the simulation, and returns when it has ended, with whether a new checkpoint was proven.
 fn Supervisor.run_once(self, edit plan: Schedule, edit warned: Set<Text>) -> Bool {
   claim before Supervisor.start(_, words) {
-    last checkpoints.prepare_start returned prepared and words == prepared
+    last live_folder.prepare_start returned prepared and words == prepared
   }
 
   rewinding.unattended(@simulation, @protected)
   if Shutdown.is_requested() or @is_held() { return true }
-  command = checkpoints.prepare_start(
+  command = live_folder.prepare_start(
     @simulation, @protected,
-  ) catch checkpoints.Unusable { reason } {
+  ) catch live_folder.Unusable { reason } {
     _ = record.note(@simulation.store, :held(:blocked(reason)))
     @say("on hold: {system.unquoted_line(reason)}")
     return true

@@ -219,7 +219,7 @@ test "a stop's last save isn't thrown away because there was no room to try it" 
     () => if tasks.sleep(30s) is :woke { _ = record.note(merger().store, :held(:stopped)) },
   )
 
-  _ = checkpoints.prepare_start(merger(), [])
+  _ = live_folder.prepare_start(merger(), [])
   expect io.read_text("/work/run/restart/0") == "weeks old" and has_kept_the_last_save()
 }
 
