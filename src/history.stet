@@ -27,8 +27,14 @@ pub fn History.with_save(self, cost: Millis) -> History {
   History { ..copy self, save_costs, crashes_since_save: 0 }
 }
 
-pub fn History.with_unmeasured_save(self) -> History {
-  History { ..copy self, crashes_since_save: 0 }
+// A save that met a suspension is still a save, but its length says nothing.
+pub type Cost = measured(Millis) | unmeasured
+
+pub fn History.with_cost(self, cost: Cost) -> History {
+  match cost {
+    :measured(length) => @with_save(length)
+    :unmeasured => History { ..copy self, crashes_since_save: 0 }
+  }
 }
 
 // As if there had been no save since `earlier`, which is from the same run.

@@ -4,7 +4,7 @@ import exec
 import io
 import json { Json }
 import unix { SignalKind }
-import ./history { History, Millis }
+import ./history { Cost, History, Millis }
 import ./store { Store }
 
 pub data Record {
@@ -59,8 +59,7 @@ pub const killed_by_saves =
   "the save signal killed it twice in a row, so have it ignore that signal until it can save"
 
 pub type Event =
-  | saved(cost: Millis)
-  | saved_unmeasured
+  | saved(Cost)
   | took_back_saves(since: History)
   | ran_for(Millis)
   | left(Leftovers)
@@ -173,8 +172,7 @@ pub fn Record.after(self, event: Event) -> Record {
 
   var next = copy self
   match event {
-    :saved(cost) => next.history = @history.with_save(cost)
-    :saved_unmeasured => next.history = @history.with_unmeasured_save()
+    :saved(cost) => next.history = @history.with_cost(cost)
     :took_back_saves(since) => next.history = @history.with_saves_of(since)
     :ran_for(time) => next.history = @history.with_running_time(time)
     :left(leftovers) => next.leftovers = leftovers

@@ -32,7 +32,7 @@ test "on a full disk, a run that's found dead has crashed exactly if nobody aske
   _ = replay([:starting(none)])
   if each(false, true) { _ = replay([:shutting_down, crash, :starting(none)]) }  // An earlier stop
   Fs.free_bytes = 0
-  events: List<Event> = [:ran_for(5), :saved(9), :shutting_down, crash]
+  events: List<Event> = [:ran_for(5), :saved(:measured(9)), :shutting_down, crash]
   happened = [events[each(0..3)], events[each(0..4)]]
   for event in happened {
     _ = note(merger, event) catch _ { Record {} }
@@ -78,7 +78,7 @@ test "a run's files are kept until it's known that a trial judged its last save"
 
 test "events that arrive at once are all kept" {
   _ = note(merger, :starting(none))
-  events: List<Event> = [:ran_for(1), :saved(9), :held(:stopped), :ran_for(2)]
+  events: List<Event> = [:ran_for(1), :saved(:measured(9)), :held(:stopped), :ran_for(2)]
   record = simulate(only: [], () => {
     _ = tasks.map(events, event => note(merger, event))
     load(merger)

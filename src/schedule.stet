@@ -1,5 +1,5 @@
 // How long to wait before the next save, given the evidence and how the latest saves turned out.
-import ./history { History, Millis, Policy }
+import ./history { Cost, History, Policy }
 
 pub type Outcome =
   | proven
@@ -8,11 +8,8 @@ pub type Outcome =
   | too_slow   // it ran out of time, as the next one probably would
   | cut_short  // the run ended, which says nothing about its saves
 
-pub data Attempt {
-  outcome: Outcome,
-  cost: Millis?,
-  is_unmeasured: Bool = false,  // it was saved, but met a suspension
-}
+// `cost` is none if it doesn't count as a save.
+pub data Attempt { outcome: Outcome, cost: Cost? }
 
 pub data Schedule {
   history: History = History {},
@@ -24,10 +21,7 @@ pub data Schedule {
 pub fn Schedule.after(self, attempt: Attempt) -> Schedule {
   if attempt.outcome is :cut_short { return copy self }
   Schedule {
-    history: match attempt.cost {
-      some(cost) => @history.with_save(cost)
-      none => if attempt.is_unmeasured { @history.with_unmeasured_save() } else { copy @history }
-    },
+    history: if attempt.cost is some(cost) { @history.with_cost(cost) } else { copy @history },
     failures: if attempt.outcome is :proven { 0 } else { @failures + 1 },
     is_retry: attempt.outcome is :failed | :untried,
     is_unjudged: attempt.outcome is not :proven | :failed,
@@ -38,7 +32,7 @@ pub fn Schedule.after(self, attempt: Attempt) -> Schedule {
 pub spec fn Schedule.reflects(self, attempt: Attempt) -> Bool {
   attempt.outcome is :cut_short
     or (@is_retry == (attempt.outcome is :failed | :untried)
-      and (attempt.cost is none or @history.save_costs.last() == attempt.cost))
+      and if attempt.cost is some(:measured(length)) { @history.save_costs.last() == length })
 }
 
 // A failed checkpoint leaves work at risk, so the next try comes soon.
@@ -68,18 +62,17 @@ pub proof fn a_costlier_save_never_brings_the_next_one_closer(
   costly: Attempt,
   policy: Policy,
 ) {
-  require cheap.cost is some(low) and costly.cost is some(high) and low <= high
+  require cheap.cost is some(:measured(low))
+    and costly.cost is some(:measured(high))
+    and low <= high
   require costly.outcome == cheap.outcome or costly.outcome is :too_slow
   require cheap.outcome is not :cut_short
   require schedule.failures < 1 << 56
   claim schedule.after(cheap).wait(policy) <= schedule.after(costly).wait(policy)
 
-  history.a_costlier_save_never_shortens_the_interval(
-    schedule.history,
-    cheap.cost else 0,
-    costly.cost else 0,
-    policy,
-  )
+  if cheap.cost is some(:measured(less)) and costly.cost is some(:measured(more)) {
+    history.a_costlier_save_never_shortens_the_interval(schedule.history, less, more, policy)
+  }
 }
 
 pub proof fn a_crash_never_puts_off_the_next_save(schedule: Schedule, policy: Policy) {

@@ -4,7 +4,7 @@ const policy = Policy { assumed_life: 24h.ms(), shortest_interval: 1m.ms() }
 fn minutes_after(outcomes: [Outcome]) -> Int {
   var schedule = Schedule {}
   for outcome in outcomes {
-    schedule = schedule.after(Attempt { outcome, cost: 75s.ms() })
+    schedule = schedule.after(Attempt { outcome, cost: :measured(75s.ms()) })
   }
 
   schedule.wait(policy) / 60_000

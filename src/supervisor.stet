@@ -10,7 +10,7 @@ import ./checkpoints
 import ./config { Simulation, Words }
 import ./copying
 import ./hanging
-import ./history { History, Millis }
+import ./history { Cost, History }
 import ./inventory
 import ./live_folder
 import ./other_files { OtherFiles }
@@ -336,22 +336,24 @@ fn Supervisor.checkpoint(self, child: ChildId, edit warned: Set<Text>) -> (Attem
   // A save that runs out of time costs at least as much as any that doesn't.
   claim every Supervisor.save(_, _, _) returned saved {
     saved.cost <= max(@simulation.save_timeout, 0s)
-      and if last suspension.Watch.has_seen_one returned false { result.0.cost == saved.cost.ms() }
+      and if last suspension.Watch.has_seen_one returned false {
+        result.0.cost == :measured(saved.cost.ms())
+      }
   }
 
   claim every Supervisor.save(_, _, _) failed e {
     if e is NotSaved(:wrote_nothing | :still_open(_) | :still_changing) {
       result.0.outcome is :too_slow
         and if last suspension.Watch.has_seen_one returned false {
-          result.0.cost == @simulation.save_timeout.ms()
+          result.0.cost == :measured(@simulation.save_timeout.ms())
         }
     }
   }
 
   // One that met a suspension has no cost.
-  claim if result.0.cost is not none { last suspension.Watch.has_seen_one returned false }
+  claim if result.0.cost is some(:measured(_)) { last suspension.Watch.has_seen_one returned false }
   claim before record.note(_, event) {
-    if event is :saved(_) { last suspension.Watch.has_seen_one returned false }
+    if event is :saved(:measured(_)) { last suspension.Watch.has_seen_one returned false }
   }
 
   claim before checkpoints.vet(_, files, _) {
@@ -361,43 +363,57 @@ fn Supervisor.checkpoint(self, child: ChildId, edit warned: Set<Text>) -> (Attem
   claim if trial.run returned :too_slow { result.0.outcome is :too_slow }
 
   var suspensions = suspension.Watch(Exec.pid(child))
-  saved = @save(child, edit warned, edit suspensions) catch e {
+  answer = Answer.saved(@save(child, edit warned, edit suspensions)) catch e {
     @say("no checkpoint: {e}")
-    is_timeout = e is NotSaved(reason) and saving.is_timeout(reason)
-    var cost: Millis? = none
-    if is_timeout and not suspensions.has_seen_one() {
-      // It cost at least this much. Without that, the costliest saves would seem to be free.
-      cost = @simulation.save_timeout.ms()
-      @remember_timeout() catch failure { @say("a hang can't take that cost back: {failure}") }
-      _ = @note(:saved(@simulation.save_timeout.ms()))
-    }
-
-    // Only now can it be taken for hung, which may take that cost back.
-    _ = Activity.change(:saving, :computing)
-    outcome: Outcome = if is_timeout {
-      :too_slow
-    } else if Exec.has_ended(child) {
-      :cut_short
+    if e is NotSaved(reason) and saving.is_timeout(reason) {
+      Answer.timed_out
     } else {
-      :untried
+      Answer.no_save
+    }
+  }
+
+  cost = answer.cost(@simulation.save_timeout, suspensions.has_seen_one())
+  if cost is some(counted) { @record_cost(answer, counted) }
+
+  // Only now can it be taken for hung, which may take that cost back.
+  _ = Activity.change(:saving, :computing)
+  saved_at = Clock.monotonic()
+  outcome: Outcome = match answer {
+    :saved(saved) => checkpoints.vet(@simulation, saved.files, @protected)
+    :timed_out => :too_slow
+    :no_save => if Exec.has_ended(child) { :cut_short } else { :untried }
+  }
+
+  (Attempt { outcome, cost }, saved_at)
+}
+
+// How a run answered its save signal.
+type Answer = saved(saving.Saved) | timed_out | no_save
+
+fn Answer.cost(self, save_timeout: Duration, met_a_suspension: Bool) -> Cost? {
+  match self {
+    :saved(saved) => if met_a_suspension { :unmeasured } else { :measured(saved.cost.ms()) }
+
+    // It cost at least this much. Without that, the costliest saves would seem to be free.
+    :timed_out => if met_a_suspension { none } else { :measured(save_timeout.ms()) }
+    :no_save => none
+  }
+}
+
+fn Supervisor.record_cost(self, answer: Answer, cost: Cost) {
+  if answer is :saved(saved) {
+    remark: LogLine = if cost is :unmeasured {
+      ", which is left out of the cost, as it was suspended"
+    } else {
+      ""
     }
 
-    return (Attempt { outcome, cost }, Clock.monotonic())
-  }
-
-  _ = Activity.change(:saving, :computing)
-  (length, is_unmeasured) = (saved.cost.ms(), suspensions.has_seen_one())
-  remark: LogLine = if is_unmeasured {
-    ", which is left out of the cost, as it was suspended"
+    @say("saved in {span(saved.cost.ms())}{remark}")
   } else {
-    ""
+    @remember_timeout() catch e { @say("a hang can't take that cost back: {e}") }
   }
 
-  @say("saved in {span(length)}{remark}")
-  _ = @note(if is_unmeasured { :saved_unmeasured } else { :saved(length) })
-  saved_at = Clock.monotonic()
-  outcome = checkpoints.vet(@simulation, saved.files, @protected)
-  (Attempt { outcome, cost: if is_unmeasured { none } else { length }, is_unmeasured }, saved_at)
+  _ = @note(:saved(cost))
 }
 
 // Comes before the save's cost is recorded.

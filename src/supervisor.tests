@@ -115,7 +115,7 @@ test "crashes pull the saves closer" {
 
 // Young's formula gives 11 minutes for these saves and crashes.
 test "a run that's always killed before its interval is over still gets a checkpoint" {
-  _ = record.note(merger().store, :saved(6m.ms()))
+  _ = record.note(merger().store, :saved(:measured(6m.ms())))
   _ = minutes_of_saves(6m, 10m, 3h)
   expect merger().store.newest() is not none
 }
@@ -751,7 +751,7 @@ test "a save that's left out of the cost still ends a row of crashes with no sav
 test "a hang takes back just the saves that ran out of time since the last sign of life" {
   set_time_limit(120s)
   pretend()
-  for cost in [1, 2, 3, 4, 5] { _ = record.note(merger().store, :saved(cost)) }
+  for cost in [1, 2, 3, 4, 5] { _ = record.note(merger().store, :saved(:measured(cost))) }
   var simulation = Simulation { ..watched(each(75s, 8m)), save_timeout: 10s }
   simulation.policy.assumed_life = 1
   (last_sign, expected) =
@@ -772,7 +772,7 @@ test "a run that deadlocks at every save never has its saves spread out" {
   pretend()
   var simulation = watched(4m)
   simulation.policy.shortest_interval = 1s.ms()
-  _ = record.note(merger().store, :saved(4s.ms()))
+  _ = record.note(merger().store, :saved(:measured(4s.ms())))
   _ = tasks.all(
     () => supervise_watched(1h, () => {}, simulation),
     () => {
