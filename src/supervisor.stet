@@ -1,21 +1,21 @@
 // Keeps one simulation running and checkpointed. No failure of the coordinator's own work, such as
 // a full disk, may end the run, so those are logged and tried again.
-import exec { ChildId, Exec }
+import exec { Exec }
 import io
 import net
 import system
 import tasks
-import time
 import ./checkpoints
 import ./config { Simulation, Words }
 import ./copying
+import ./endings
 import ./hanging
 import ./history { Cost, History }
-import ./inventory
 import ./live_folder
+import ./live_run { Activity, ActivityState, Run, stop_grace }
 import ./other_files { OtherFiles }
 import ./processes
-import ./record { Ending, Event, Leftovers, Signalled }
+import ./record
 import ./report { first_few, say, span }
 import ./rewinding
 import ./saving { NotSaved }
@@ -30,38 +30,7 @@ pub data Supervisor {
   lock: net.ConnId,       // the coordinator's lock on the store
 }
 
-// The most running time that goes unrecorded if the coordinator crashes.
-const heartbeat = 30s
-
 const longest_restart_delay = 5m
-
-// How long a simulation has between SIGTERM and SIGKILL.
-const stop_grace = 30s
-
-// The task that asks for a run's saves tells the one that records how it ends.
-shared port SaveSignal = SignalState { set, get }
-
-data SignalState { signalled: Signalled = :not_yet }
-
-fn SignalState.set(edit self, signalled: Signalled) { @signalled = signalled }
-
-fn SignalState.get(self) -> Signalled { @signalled }
-
-// A run that's saving isn't taken for hung, and one that has been isn't asked to save.
-shared port Activity = ActivityState { get, change }
-
-type Doing = computing | saving | hung(silence: Duration)
-
-data ActivityState { doing: Doing = :computing }
-
-fn ActivityState.get(self) -> Doing { @doing }
-
-// Returns false if it was doing something else.
-fn ActivityState.change(edit self, from: Doing, to: Doing) -> Bool {
-  if @doing != from { return false }
-  @doing = to
-  true
-}
 
 // A save that runs out of time may turn out to have met a deadlock.
 shared port Timeouts = TimeoutState { get, set }
@@ -77,16 +46,12 @@ fn TimeoutState.set(edit self, take first: Timeout) { @first = first }
 
 pub fn Supervisor.run(self) {
   // The live run is only asked to save on cue.
-  claim never uses processes.signal_if_handled except [Supervisor.save, trial.run]
-  claim never uses Supervisor.save except [Supervisor.checkpoint]
-  claim never uses Supervisor.checkpoint except [Supervisor.keep_checkpointing]
+  claim never uses processes.signal_if_handled except [save, trial.run]
+  claim never uses save except [checkpoint]
+  claim never uses checkpoint except [keep_checkpointing]
 
   // It's only ended for a stop, or because it has hung.
-  claim never uses exec.stop except [
-    Supervisor.keep_checkpointing,
-    Supervisor.end_if_hung,
-    trial.run,
-  ]
+  claim never uses exec.stop except [keep_checkpointing, end_if_hung, trial.run]
 
   // A proven checkpoint is only ever touched to retire it, once a newer one is safe, or to withdraw
   // it.
@@ -169,15 +134,6 @@ pub fn Supervisor.run(self) {
 
 fn Supervisor.say(self, message: LogLine) { say(@simulation.name, message) }
 
-fn Supervisor.note(self, event: Event) -> Bool {
-  _ = record.note(@simulation.store, event) catch e {
-    @say("couldn't update its record: {e}")
-    return false
-  }
-
-  true
-}
-
 fn Supervisor.is_held(self) -> Bool {
   known = record.load(@simulation.store)
   if known.phase is :running {
@@ -213,17 +169,16 @@ fn Supervisor.run_once(self, edit plan: Schedule, edit warned: Set<Text>) -> Boo
   child = @start(command)
   plan.history = record.note(@simulation.store, :starting(from)).history
   @say("running as process {Exec.pid(child)}")
-  (has_proven, _) = with SaveSignal = SignalState {},
-      Activity = ActivityState {},
-      Timeouts = TimeoutState {} {
+  current = Run { simulation: @simulation, protected: @protected, child: child.id() }
+  (has_proven, _) = with Activity = ActivityState {}, Timeouts = TimeoutState {} {
     tasks.all(
-      () => @keep_checkpointing(child.id(), edit plan, edit warned),
-      () => tasks.cancel_when(() => @keep_time(child.id()), () => @end_if_hung(child.id())),
+      () => keep_checkpointing(current, edit plan, edit warned),
+      () => tasks.cancel_when(() => endings.keep_time(current), () => end_if_hung(current)),
     )
   }
 
   // Until this is recorded, a resume keeps a copy of the files that it replaces.
-  if not plan.is_unjudged { _ = @note(:judged) }
+  if not plan.is_unjudged { _ = current.note(:judged) }
   has_proven
 }
 
@@ -244,42 +199,35 @@ fn Supervisor.start(self, command: Words) -> exec.Child {
 type Cue = save | stop | ended
 
 // Returns when the run has ended, with whether any of its checkpoints was proven.
-fn Supervisor.keep_checkpointing(
-  self,
-  child: ChildId,
-  edit plan: Schedule,
-  edit warned: Set<Text>,
-) -> Bool {
+fn keep_checkpointing(run: Run, edit plan: Schedule, edit warned: Set<Text>) -> Bool {
   // Each save has a cue of its own.
-  claim before Supervisor.checkpoint(_, _, _) {
-    last Supervisor.wait_for_cue returned cue
+  claim before checkpoint(_, _) {
+    last wait_for_cue returned cue
       and cue is not :ended
-      and Supervisor.wait_for_cue.calls.size == Supervisor.checkpoint.calls.size + 1
+      and wait_for_cue.calls.size == checkpoint.calls.size + 1
   }
 
   // This never takes a run for hung.
   claim before Activity.change(_, to) { to is not :hung(_) }
   claim before exec.stop(_, signal, _) {
-    if signal is :term { last Supervisor.wait_for_cue returned :stop }
+    if signal is :term { last wait_for_cue returned :stop }
   }
 
   // The next wait starts from the end of that save, and allows for how it went.
-  claim before Supervisor.wait_for_cue(_, _, used, since) {
-    if last Supervisor.checkpoint returned (attempt, saved_at) {
-      since == saved_at and used.reflects(attempt)
-    }
+  claim before wait_for_cue(_, used, since) {
+    if last checkpoint returned (attempt, saved_at) { since == saved_at and used.reflects(attempt) }
   }
 
   var last_save = Clock.monotonic(), has_proven = false
   loop {
-    cue = @wait_for_cue(child, edit plan, last_save)
+    cue = wait_for_cue(run, edit plan, last_save)
     if cue is :ended or not Activity.change(:computing, :saving) { break }
-    if cue is :stop { @say("saving once more before it stops") }
-    (attempt, saved_at) = @checkpoint(child, edit warned)
+    if cue is :stop { run.say("saving once more before it stops") }
+    (attempt, saved_at) = checkpoint(run, edit warned)
     (plan, last_save) = (plan.after(attempt), saved_at)
     if attempt.outcome is :proven { has_proven = true }
     if cue is :stop {
-      _ = exec.stop(child, :term, stop_grace)
+      _ = exec.stop(run.child, :term, stop_grace)
       break
     }
   }
@@ -287,15 +235,10 @@ fn Supervisor.keep_checkpointing(
   has_proven
 }
 
-fn Supervisor.wait_for_cue(
-  self,
-  child: ChildId,
-  edit plan: Schedule,
-  last_save: MonotonicTime,
-) -> Cue {
+fn wait_for_cue(run: Run, edit plan: Schedule, last_save: MonotonicTime) -> Cue {
   claim if result is :save {
     last Clock.monotonic returned now
-      and now >= last_save + Duration.from_ms(plan.wait(@simulation.policy))
+      and now >= last_save + Duration.from_ms(plan.wait(run.simulation.policy))
   }
 
   claim if result is :stop {
@@ -308,12 +251,12 @@ fn Supervisor.wait_for_cue(
   claim plan.is_retry == old plan.is_retry and plan.failures == old plan.failures
 
   var is_announced = false
-  while not Exec.has_ended(child) {
+  while not Exec.has_ended(run.child) {
     if Shutdown.is_requested() { return :stop }
 
     // If the record can't be read, the evidence that was read last still stands. The plan's own
     // costs are never older than the record's, which a full disk holds back.
-    if (record.load(@simulation.store) catch _ { none }) is some(known) {
+    if (record.load(run.simulation.store) catch _ { none }) is some(known) {
       if known.phase is :stopping { return :stop }
       plan.history = History {
         ..plan.history,
@@ -322,9 +265,9 @@ fn Supervisor.wait_for_cue(
       }
     }
 
-    left = last_save + Duration.from_ms(plan.wait(@simulation.policy)) - Clock.monotonic()
+    left = last_save + Duration.from_ms(plan.wait(run.simulation.policy)) - Clock.monotonic()
     if left <= 0s { return :save }
-    if not replace(edit is_announced, true) { @say("next save in {span(left.ms())}") }
+    if not replace(edit is_announced, true) { run.say("next save in {span(left.ms())}") }
     _ = tasks.sleep(min(left, tick))
   }
 
@@ -332,20 +275,20 @@ fn Supervisor.wait_for_cue(
 }
 
 // Asks for a save and tries it. Returns how that went, and when the save was over.
-fn Supervisor.checkpoint(self, child: ChildId, edit warned: Set<Text>) -> (Attempt, MonotonicTime) {
+fn checkpoint(run: Run, edit warned: Set<Text>) -> (Attempt, MonotonicTime) {
   // A save that runs out of time costs at least as much as any that doesn't.
-  claim every Supervisor.save(_, _, _) returned saved {
-    saved.cost <= max(@simulation.save_timeout, 0s)
+  claim every save(_, _) returned saved {
+    saved.cost <= max(run.simulation.save_timeout, 0s)
       and if last suspension.Watch.has_seen_one returned false {
         result.0.cost == :measured(saved.cost.ms())
       }
   }
 
-  claim every Supervisor.save(_, _, _) failed e {
+  claim every save(_, _) failed e {
     if e is NotSaved(:wrote_nothing | :still_open(_) | :still_changing) {
       result.0.outcome is :too_slow
         and if last suspension.Watch.has_seen_one returned false {
-          result.0.cost == :measured(@simulation.save_timeout.ms())
+          result.0.cost == :measured(run.simulation.save_timeout.ms())
         }
     }
   }
@@ -356,15 +299,13 @@ fn Supervisor.checkpoint(self, child: ChildId, edit warned: Set<Text>) -> (Attem
     if event is :saved(:measured(_)) { last suspension.Watch.has_seen_one returned false }
   }
 
-  claim before checkpoints.vet(_, files, _) {
-    last Supervisor.save returned saved and files == saved.files
-  }
+  claim before checkpoints.vet(_, files, _) { last save returned saved and files == saved.files }
 
   claim if trial.run returned :too_slow { result.0.outcome is :too_slow }
 
-  var suspensions = suspension.Watch(Exec.pid(child))
-  answer = Answer.saved(@save(child, edit warned, edit suspensions)) catch e {
-    @say("no checkpoint: {e}")
+  var suspensions = suspension.Watch(Exec.pid(run.child))
+  answer = Answer.saved(save(run, edit warned, edit suspensions)) catch e {
+    run.say("no checkpoint: {e}")
     if e is NotSaved(reason) and saving.is_timeout(reason) {
       Answer.timed_out
     } else {
@@ -372,16 +313,16 @@ fn Supervisor.checkpoint(self, child: ChildId, edit warned: Set<Text>) -> (Attem
     }
   }
 
-  cost = answer.cost(@simulation.save_timeout, suspensions.has_seen_one())
-  if cost is some(counted) { @record_cost(answer, counted) }
+  cost = answer.cost(run.simulation.save_timeout, suspensions.has_seen_one())
+  if cost is some(counted) { record_cost(run, answer, counted) }
 
   // Only now can it be taken for hung, which may take that cost back.
   _ = Activity.change(:saving, :computing)
   saved_at = Clock.monotonic()
   outcome: Outcome = match answer {
-    :saved(saved) => checkpoints.vet(@simulation, saved.files, @protected)
+    :saved(saved) => checkpoints.vet(run.simulation, saved.files, run.protected)
     :timed_out => :too_slow
-    :no_save => if Exec.has_ended(child) { :cut_short } else { :untried }
+    :no_save => if Exec.has_ended(run.child) { :cut_short } else { :untried }
   }
 
   (Attempt { outcome, cost }, saved_at)
@@ -400,7 +341,7 @@ fn Answer.cost(self, save_timeout: Duration, met_a_suspension: Bool) -> Cost? {
   }
 }
 
-fn Supervisor.record_cost(self, answer: Answer, cost: Cost) {
+fn record_cost(run: Run, answer: Answer, cost: Cost) {
   if answer is :saved(saved) {
     remark: LogLine = if cost is :unmeasured {
       ", which is left out of the cost, as it was suspended"
@@ -408,183 +349,122 @@ fn Supervisor.record_cost(self, answer: Answer, cost: Cost) {
       ""
     }
 
-    @say("saved in {span(saved.cost.ms())}{remark}")
+    run.say("saved in {span(saved.cost.ms())}{remark}")
   } else {
-    @remember_timeout() catch e { @say("a hang can't take that cost back: {e}") }
+    remember_timeout(run) catch e { run.say("a hang can't take that cost back: {e}") }
   }
 
-  _ = @note(:saved(cost))
+  _ = run.note(:saved(cost))
 }
 
 // Comes before the save's cost is recorded.
-fn Supervisor.remember_timeout(self) {
-  if @simulation.hang_time is none { return }
-  signs = hanging.signs_now(@simulation)
+fn remember_timeout(run: Run) {
+  if run.simulation.hang_time is none { return }
+  signs = hanging.signs_now(run.simulation)
   if Timeouts.get()?.signs == signs { return }
-  Timeouts.set(Timeout { signs, before: record.load(@simulation.store).history })
+  Timeouts.set(Timeout { signs, before: record.load(run.simulation.store).history })
 }
 
-fn Supervisor.save(
-  self,
-  child: ChildId,
-  edit warned: Set<Text>,
-  edit suspensions: suspension.Watch,
-) -> saving.Saved {
+fn save(run: Run, edit warned: Set<Text>, edit suspensions: suspension.Watch) -> saving.Saved {
   claim if succeeds { last saving.request returned saved and saved == result }
 
-  folder = io.Folder.open_to_read(@simulation.folder)
-  others = OtherFiles(folder, @simulation.checkpoint_and_skipped())
-  timeout = @simulation.save_timeout
+  folder = io.Folder.open_to_read(run.simulation.folder)
+  others = OtherFiles(folder, run.simulation.checkpoint_and_skipped())
+  timeout = run.simulation.save_timeout
   var has_said = false
   saved = saving.request(
-    child,
+    run.child,
     folder,
-    @simulation,
+    run.simulation,
     others,
     timeout,
-    () => SaveSignal.set(:saving),
+    () => Activity.set_signalled(:saving),
     waited => {
       if not suspensions.look() { return false }
-      if not replace(edit has_said, true) { @say("its save waits for as long as it's suspended") }
+      if not replace(edit has_said, true) {
+        run.say("its save waits for as long as it's suspended")
+      }
 
       // A stop can't wait for ever.
-      if waited >= timeout and (Shutdown.is_requested() or @is_stopping()) {
+      if waited >= timeout and (Shutdown.is_requested() or run.is_stopping()) {
         fail NotSaved.still_suspended
       }
 
       true
     },
   ) catch e {
-    if SaveSignal.get() is :saving and not Exec.has_ended(child) { SaveSignal.set(:save_over) }
+    if Activity.signalled() is :saving and not Exec.has_ended(run.child) {
+      Activity.set_signalled(:save_over)
+    }
 
     // That's how a save looks if `checkpoint` matches none of it.
-    if e is NotSaved(reason) and saving.is_timeout(reason) { @warn(others, folder, edit warned) }
+    if e is NotSaved(reason) and saving.is_timeout(reason) {
+      warn(run, others, folder, edit warned)
+    }
+
     fail e
   }
 
-  SaveSignal.set(:save_over)
-  @warn(others, folder, edit warned)
+  Activity.set_signalled(:save_over)
+  warn(run, others, folder, edit warned)
   saved
 }
 
 // A file that's been left out of the checkpoint can't be told from a log, so this only warns.
-fn Supervisor.warn(self, others: OtherFiles, folder: io.Folder, edit warned: Set<Text>) {
-  written = others.written(folder) catch e { return @say("couldn't look for other files: {e}") }
+fn warn(run: Run, others: OtherFiles, folder: io.Folder, edit warned: Set<Text>) {
+  written = others.written(folder) catch e { return run.say("couldn't look for other files: {e}") }
   names = written.filter(name => not warned.has(name))
   if names.is_empty() { return }
   warned.extend(names)
   advice: LogLine =
     "Add what a restart needs to `checkpoint`, and what it can do without to `trial.skip`"
-  @say("a resume won't put back {first_few(names)}, which changed during the save. {advice}")
+  run.say("a resume won't put back {first_few(names)}, which changed during the save. {advice}")
 }
 
 // Returns only when it's canceled.
-fn Supervisor.end_if_hung(self, child: ChildId) {
-  claim if @simulation.hang_time is none { Activity.change never called and exec.stop never called }
+fn end_if_hung(run: Run) {
+  claim if run.simulation.hang_time is none {
+    Activity.change never called and exec.stop never called
+  }
+
   claim before Activity.change(from, _) {
     from is :computing
       and last hanging.wait_for_hang(watched, limit, _) returned true
-      and watched == @simulation
-      and limit == @simulation.hang_time
+      and watched == run.simulation
+      and limit == run.simulation.hang_time
   }
 
   claim before exec.stop(ended, signal, grace) {
-    last Activity.change returned true and ended == child and signal is :term and grace == 30s
+    last Activity.change returned true and ended == run.child and signal is :term and grace == 30s
   }
 
-  while @simulation.hang_time is some(hang_time)
+  while run.simulation.hang_time is some(hang_time)
       and hanging.wait_for_hang(
-        @simulation,
+        run.simulation,
         hang_time,
-        () => @should_compute(child),
-        Exec.pid(child),
+        () => should_compute(run),
+        Exec.pid(run.child),
       ) {
     if not Activity.change(:computing, :hung(hang_time)) { continue }
-    @take_back_timeouts() catch e { @say("couldn't take its last saves out of the cost: {e}") }
-    _ = exec.stop(child, :term, stop_grace)
+    take_back_timeouts(run) catch e { run.say("couldn't take its last saves out of the cost: {e}") }
+    _ = exec.stop(run.child, :term, stop_grace)
     break
   }
 
   _ = tasks.sleep(forever)
 }
 
-fn Supervisor.take_back_timeouts(self) {
+fn take_back_timeouts(run: Run) {
   first = Timeouts.get() else return
-  if hanging.signs_now(@simulation) != first.signs { return }
-  _ = record.note(@simulation.store, :took_back_saves(first.before))
+  if hanging.signs_now(run.simulation) != first.signs { return }
+  _ = record.note(run.simulation.store, :took_back_saves(first.before))
 }
 
 // A record that can't be read may hold a request to stop.
-fn Supervisor.should_compute(self, child: ChildId) -> Bool {
-  known = record.load(@simulation.store) catch _ { return false }
+fn should_compute(run: Run) -> Bool {
+  known = record.load(run.simulation.store) catch _ { return false }
   known.phase is :running
     and not Shutdown.is_requested()
-    and Activity.get() is :computing
-    and not Exec.has_ended(child)
-}
-
-// Records the running time, and how the run ends. It's a task of its own, so that a long copy or
-// trial doesn't hold that up.
-fn Supervisor.keep_time(self, child: ChildId) {
-  // It only records a hang that another task has found.
-  claim never uses Activity.change
-  claim before record.note(_, event) {
-    if event is :ended(:hung, _) { last Activity.get returned :hung(_) }
-  }
-
-  var recorded_until = Clock.monotonic(), is_shutdown_recorded = false
-  loop {
-    status = tasks.limit_waits(tick, () => exec.wait_for_end(child))
-    now = Clock.monotonic()
-    if status is not :timed_out or now - recorded_until >= heartbeat {
-      _ = @note(:ran_for((now - recorded_until).ms()))
-      recorded_until = now
-    }
-
-    // The coordinator may be killed during the last save, and that mustn't count as a crash.
-    if Shutdown.is_requested() and not is_shutdown_recorded {
-      is_shutdown_recorded = @note(:shutting_down) or @is_stopping()
-    }
-
-    if status is not :timed_out { return @record_end(status) }
-  }
-}
-
-fn Supervisor.is_stopping(self) -> Bool {
-  (record.load(@simulation.store).phase is :stopping) catch _ { false }
-}
-
-fn Supervisor.record_end(self, status: exec.StopResult) {
-  leftovers = inventory.take_stock(@simulation, is_judged: false) catch _ { Leftovers.unknown }
-
-  // When the machine shuts down, the simulation may get its SIGTERM before the coordinator does.
-  if not pause(500ms) { _ = @note(:shutting_down) }
-
-  doing = Activity.get()
-  ending: Ending = if doing is :hung(_) {
-    :hung
-  } else {
-    record.ending_given(status, @simulation.signal, SaveSignal.get())
-  }
-
-  was_asked = @is_stopping()
-  while not @note(:ended(ending, leftovers)) and pause(5s) {}
-  if doing is :hung(silence) {
-    length = system.unquoted_line(time.format_duration(silence))
-    return @say("crashed: it hung, with no sign of life for {length}")
-  }
-
-  @say(match ending {
-    _ if was_asked => "stopped"
-    :finished => "finished"
-    :deliberate => "on hold: it {processes.describe(status)}, which looks deliberate"
-    :of_save_signal(_) if @is_blocked() => "on hold: {system.unquoted_line(record.killed_by_saves)}"
-    :of_save_signal(false) => "it {processes.describe(status)} during a save"
-    :crashed | :hung | :with_the_coordinator | :of_save_signal(true) =>
-      "crashed: it {processes.describe(status)}"
-  })
-}
-
-fn Supervisor.is_blocked(self) -> Bool {
-  (record.load(@simulation.store).hold is some(:blocked(_))) catch _ { false }
+    and Activity.doing() is :computing
+    and not Exec.has_ended(run.child)
 }
