@@ -1,4 +1,5 @@
-// Watches a live run for signs of life. This polls, for the same reasons that watching a save does.
+// Ends a run that has hung. This polls, for the same reasons that watching a save does.
+import exec { Exec }
 import file_details
 import io
 import system { FileTime, Stat }
@@ -6,12 +7,52 @@ import tasks
 import ./config { Simulation }
 import ./copying
 import ./listing { Listing }
+import ./live_run { Activity, Run, stop_grace }
+import ./record
 import ./report { say }
-import ./shutdown { tick }
+import ./shutdown { Shutdown, tick }
 import ./suspension
+import ./timeouts
+
+// Returns only when it's canceled.
+pub fn end_if_hung(run: Run) {
+  claim if run.simulation.hang_time is none {
+    Activity.change never called and exec.stop never called
+  }
+
+  claim before Activity.change(from, _) {
+    from is :computing
+      and last wait_for_hang(watched, limit, _) returned true
+      and watched == run.simulation
+      and limit == run.simulation.hang_time
+  }
+
+  claim before exec.stop(ended, signal, grace) {
+    last Activity.change returned true and ended == run.child and signal is :term and grace == 30s
+  }
+
+  while run.simulation.hang_time is some(hang_time)
+      and wait_for_hang(run.simulation, hang_time, () => should_compute(run), Exec.pid(run.child)) {
+    if not Activity.change(:computing, :hung(hang_time)) { continue }
+    timeouts.take_back(run)
+    _ = exec.stop(run.child, :term, stop_grace)
+    break
+  }
+
+  _ = tasks.sleep(forever)
+}
+
+// A record that can't be read may hold a request to stop.
+fn should_compute(run: Run) -> Bool {
+  known = record.load(run.simulation.store) catch _ { return false }
+  known.phase is :running
+    and not Shutdown.is_requested()
+    and Activity.doing() is :computing
+    and not Exec.has_ended(run.child)
+}
 
 // Returns true once the run has hung, or false if it's canceled. Its time starts at this call.
-pub fn wait_for_hang(
+fn wait_for_hang(
   simulation: Simulation,
   hang_time: Duration,
   should_compute: fn() -> Bool,

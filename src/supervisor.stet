@@ -22,6 +22,7 @@ import ./saving { NotSaved }
 import ./schedule { Attempt, Outcome, Schedule }
 import ./shutdown { Shutdown, pause, tick }
 import ./suspension
+import ./timeouts { Timeouts }
 import ./trial
 
 pub data Supervisor {
@@ -32,18 +33,6 @@ pub data Supervisor {
 
 const longest_restart_delay = 5m
 
-// A save that runs out of time may turn out to have met a deadlock.
-shared port Timeouts = TimeoutState { get, set }
-
-// The first of them since the last sign of life: what the run had shown, and the history before it.
-data Timeout { signs: hanging.Signs, before: History }
-
-data TimeoutState { first: Timeout? = none }
-
-fn TimeoutState.get(self) -> Timeout? { @first }
-
-fn TimeoutState.set(edit self, take first: Timeout) { @first = first }
-
 pub fn Supervisor.run(self) {
   // The live run is only asked to save on cue.
   claim never uses processes.signal_if_handled except [save, trial.run]
@@ -51,7 +40,7 @@ pub fn Supervisor.run(self) {
   claim never uses checkpoint except [keep_checkpointing]
 
   // It's only ended for a stop, or because it has hung.
-  claim never uses exec.stop except [keep_checkpointing, end_if_hung, trial.run]
+  claim never uses exec.stop except [keep_checkpointing, hanging.end_if_hung, trial.run]
 
   // A proven checkpoint is only ever touched to retire it, once a newer one is safe, or to withdraw
   // it.
@@ -170,10 +159,10 @@ fn Supervisor.run_once(self, edit plan: Schedule, edit warned: Set<Text>) -> Boo
   plan.history = record.note(@simulation.store, :starting(from)).history
   @say("running as process {Exec.pid(child)}")
   current = Run { simulation: @simulation, protected: @protected, child: child.id() }
-  (has_proven, _) = with Activity = ActivityState {}, Timeouts = TimeoutState {} {
+  (has_proven, _) = with Activity = ActivityState {}, Timeouts = timeouts.Memory {} {
     tasks.all(
       () => keep_checkpointing(current, edit plan, edit warned),
-      () => tasks.cancel_when(() => endings.keep_time(current), () => end_if_hung(current)),
+      () => tasks.cancel_when(() => endings.keep_time(current), () => hanging.end_if_hung(current)),
     )
   }
 
@@ -351,18 +340,10 @@ fn record_cost(run: Run, answer: Answer, cost: Cost) {
 
     run.say("saved in {span(saved.cost.ms())}{remark}")
   } else {
-    remember_timeout(run) catch e { run.say("a hang can't take that cost back: {e}") }
+    timeouts.remember(run)
   }
 
   _ = run.note(:saved(cost))
-}
-
-// Comes before the save's cost is recorded.
-fn remember_timeout(run: Run) {
-  if run.simulation.hang_time is none { return }
-  signs = hanging.signs_now(run.simulation)
-  if Timeouts.get()?.signs == signs { return }
-  Timeouts.set(Timeout { signs, before: record.load(run.simulation.store).history })
 }
 
 fn save(run: Run, edit warned: Set<Text>, edit suspensions: suspension.Watch) -> saving.Saved {
@@ -419,52 +400,4 @@ fn warn(run: Run, others: OtherFiles, folder: io.Folder, edit warned: Set<Text>)
   advice: LogLine =
     "Add what a restart needs to `checkpoint`, and what it can do without to `trial.skip`"
   run.say("a resume won't put back {first_few(names)}, which changed during the save. {advice}")
-}
-
-// Returns only when it's canceled.
-fn end_if_hung(run: Run) {
-  claim if run.simulation.hang_time is none {
-    Activity.change never called and exec.stop never called
-  }
-
-  claim before Activity.change(from, _) {
-    from is :computing
-      and last hanging.wait_for_hang(watched, limit, _) returned true
-      and watched == run.simulation
-      and limit == run.simulation.hang_time
-  }
-
-  claim before exec.stop(ended, signal, grace) {
-    last Activity.change returned true and ended == run.child and signal is :term and grace == 30s
-  }
-
-  while run.simulation.hang_time is some(hang_time)
-      and hanging.wait_for_hang(
-        run.simulation,
-        hang_time,
-        () => should_compute(run),
-        Exec.pid(run.child),
-      ) {
-    if not Activity.change(:computing, :hung(hang_time)) { continue }
-    take_back_timeouts(run) catch e { run.say("couldn't take its last saves out of the cost: {e}") }
-    _ = exec.stop(run.child, :term, stop_grace)
-    break
-  }
-
-  _ = tasks.sleep(forever)
-}
-
-fn take_back_timeouts(run: Run) {
-  first = Timeouts.get() else return
-  if hanging.signs_now(run.simulation) != first.signs { return }
-  _ = record.note(run.simulation.store, :took_back_saves(first.before))
-}
-
-// A record that can't be read may hold a request to stop.
-fn should_compute(run: Run) -> Bool {
-  known = record.load(run.simulation.store) catch _ { return false }
-  known.phase is :running
-    and not Shutdown.is_requested()
-    and Activity.doing() is :computing
-    and not Exec.has_ended(run.child)
 }
