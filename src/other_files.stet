@@ -2,6 +2,7 @@
 import file_details
 import io
 import ./listing { Listing, Selection }
+import ./report { first_few, say }
 
 // What they were like at a save signal.
 pub type OtherFiles { ignored: Selection, files: Listing, already_open: Set<Identity> }
@@ -21,9 +22,22 @@ pub fn OtherFiles.newly_open(self, folder: io.Folder) -> Text? {
   files.first_where(file => not @already_open.has(file.1))?.0
 }
 
-// Those that were created or changed since the signal and are still there, in order of name.
-pub fn OtherFiles.written(self, folder: io.Folder) -> List<Text> {
-  @ignored.list_the_readable_rest(folder).written_since(@files).sorted()
+// Warns of those that were written since the signal and are still there, once for each. A file
+// that's been left out of the checkpoint can't be told from a log, so that's all that can be done.
+pub fn OtherFiles.warn(self, simulation_name: Str, folder: io.Folder, edit warned: Set<Text>) {
+  now = @ignored.list_the_readable_rest(folder) catch e {
+    return say(simulation_name, "couldn't look for other files: {e}")
+  }
+
+  names = now.written_since(@files).sorted().filter(name => not warned.has(name))
+  if names.is_empty() { return }
+  warned.extend(names)
+  advice: LogLine =
+    "Add what a restart needs to `checkpoint`, and what it can do without to `trial.skip`"
+  say(
+    simulation_name,
+    "a resume won't put back {first_few(names)}, which changed during the save. {advice}",
+  )
 }
 
 fn open_files(folder: io.Folder, files: Listing) -> List<(Text, Identity)> {

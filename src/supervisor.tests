@@ -5,8 +5,10 @@ import sim
 import system { FakeDisk, FakeLog }
 import unix { FakeMachine, FakeProcess, Machine, Process, ProcessControl }
 import ./fakes { FakeHoles }
+import ./history { History }
 import ./holes { Holes }
 import ./listing
+import ./suspension
 
 fn disk() -> FakeDisk {
   var fake = FakeDisk.new()
