@@ -1,3 +1,5 @@
+import file_details
+import io
 import sim
 import system { FakeDisk, FakeLog }
 import ./fakes { merger }

@@ -94,7 +94,7 @@ fn wait_for_writing(
   }
 
   claim if succeeds {
-    last Clock.monotonic returned now and now - patience.began - result.cost >= patience.quiet_time
+    any Clock.monotonic returned now { now - patience.began - result.cost >= patience.quiet_time }
   }
 
   claim if succeeds { last OtherFiles.newly_open returned none }

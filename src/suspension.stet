@@ -37,7 +37,6 @@ pub type Watch {
   family: Family,
   times_continued: Coordinator.times_continued,
   was_suspended: Bool = false,
-  has_seen: Bool = false,
   seen_at: MonotonicTime? = none,
 }
 
@@ -55,14 +54,11 @@ pub fn Watch.look(edit self) -> Bool {
   times = Coordinator.times_continued()
   is_suspended = replace(edit @times_continued, times) != times or is_stopped
   has_been = replace(edit @was_suspended, is_suspended) or is_suspended
-  if has_been { @has_seen = true }
+  if has_been { @seen_at = Clock.monotonic() }
   has_been
 }
 
-pub fn Watch.has_seen_one(self) -> Bool { @has_seen }
+// The time of the latest look that found it to have been suspended.
+pub fn Watch.last_seen(self) -> MonotonicTime? { @seen_at }
 
-// Looks, and returns the latest time that this has found it to have been suspended.
-pub fn Watch.last_seen(edit self) -> MonotonicTime? {
-  if @look() { @seen_at = Clock.monotonic() }
-  @seen_at
-}
+pub fn Watch.has_seen_one(self) -> Bool { @seen_at is not none }

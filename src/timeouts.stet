@@ -1,9 +1,9 @@
 // A save that runs out of time counts as a costly one, but it may have met a deadlock. So if the
 // run is taken for hung, those since its last sign of life are taken back out of the cost.
-import ./hanging { Signs }
 import ./history { History }
 import ./live_run { Run }
 import ./record
+import ./signs { Signs }
 
 // The task that asks for a run's saves tells the one that ends it if it hangs.
 pub shared port Timeouts = Memory { first, start_afresh }
@@ -22,9 +22,12 @@ fn Memory.start_afresh(edit self, take timeout: Timeout) { @timeout = timeout }
 pub fn remember(run: Run) {
   if run.simulation.hang_time is none { return }
   {
-    signs = hanging.signs_now(run.simulation)
-    if Timeouts.first()?.signs == signs { return }
-    Timeouts.start_afresh(Timeout { signs, before: record.load(run.simulation.store).history })
+    shown = signs.now(run.simulation)
+    if Timeouts.first()?.signs == shown { return }
+    Timeouts.start_afresh(Timeout {
+      signs: shown,
+      before: record.load(run.simulation.store).history,
+    })
   } catch e {
     run.say("a hang can't take that cost back: {e}")
   }
@@ -34,7 +37,7 @@ pub fn remember(run: Run) {
 pub fn take_back(run: Run) {
   first = Timeouts.first() else return
   {
-    if hanging.signs_now(run.simulation) != first.signs { return }
+    if signs.now(run.simulation) != first.signs { return }
     _ = record.note(run.simulation.store, :took_back_saves(first.before))
   } catch e {
     run.say("couldn't take its last saves out of the cost: {e}")
