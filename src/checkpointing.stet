@@ -177,46 +177,39 @@ fn record_cost(run: Run, answer: Answer, cost: Cost) {
 }
 
 fn save(run: Run, edit warned: Set<Text>, edit suspensions: suspension.Watch) -> saving.Saved {
-  claim if succeeds { last saving.request returned saved and saved == result }
+  claim if succeeds { last saving.Request.wait returned saved and saved == result }
+  claim before saving.Request.wait(request, _, watched) {
+    last saving.request returned sent and identical(sent, request) and watched is not none
+  }
 
-  folder = io.Folder.open_to_read(run.simulation.folder)
-  others = OtherFiles(folder, run.simulation.checkpoint_and_skipped())
-  timeout = run.simulation.save_timeout
+  simulation = run.simulation
+  folder = io.Folder.open_to_read(simulation.folder)
+  others = OtherFiles(folder, simulation.checkpoint_and_skipped())
+  request = saving.request(run.child, folder, simulation)
+  Activity.set_signalled(:saving)
   var has_said = false
-  saved = saving.request(
-    run.child,
-    folder,
-    run.simulation,
-    others,
-    timeout,
-    () => Activity.set_signalled(:saving),
-    waited => {
-      if not suspensions.look() { return false }
-      if not replace(edit has_said, true) {
-        run.say("its save waits for as long as it's suspended")
-      }
+  saved = request.wait(simulation.save_timeout, others, waited => {
+    if not suspensions.look() { return false }
+    if not replace(edit has_said, true) { run.say("its save waits for as long as it's suspended") }
 
-      // A stop can't wait for ever.
-      if waited >= timeout and (Shutdown.is_requested() or run.is_stopping()) {
-        fail NotSaved.still_suspended
-      }
-
-      true
-    },
-  ) catch e {
-    if Activity.signalled() is :saving and not Exec.has_ended(run.child) {
-      Activity.set_signalled(:save_over)
+    // A stop can't wait for ever.
+    if waited >= simulation.save_timeout and (Shutdown.is_requested() or run.is_stopping()) {
+      fail NotSaved.still_suspended
     }
+
+    true
+  }) catch e {
+    if not Exec.has_ended(run.child) { Activity.set_signalled(:save_over) }
 
     // That's how a save looks if `checkpoint` matches none of it.
     if e is NotSaved(reason) and saving.is_timeout(reason) {
-      others.warn(run.simulation.name, folder, edit warned)
+      others.warn(simulation.name, folder, edit warned)
     }
 
     fail e
   }
 
   Activity.set_signalled(:save_over)
-  others.warn(run.simulation.name, folder, edit warned)
+  others.warn(simulation.name, folder, edit warned)
   saved
 }

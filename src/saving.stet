@@ -37,101 +37,93 @@ pub table is_timeout(reason: NotSaved) -> Bool {
   :not_listening or :ended => false
 }
 
-// `folder` is the simulation's own, or a trial's copy of it. `was_suspended` is about the time
-// since it was last called, and is told how long ago the signal was.
-pub fn request(
+// A save that a child has been sent the signal for.
+pub type Request {
   child: ChildId,
-  folder: io.Folder,
-  simulation: Simulation,
-  others: OtherFiles,
-  timeout: Duration,
-  when_sent: fn(),
-  was_suspended: fn(Duration) -> Bool fails NotSaved,
-) -> Saved {
-  claim if succeeds { result.cost <= max(timeout, 0s) }
+  folder: read io.Folder,
+  checkpoint: Selection,
+  pub readonly before: Listing,  // the checkpoint's files, just before the signal
+  began: MonotonicTime,
+  quiet_time: Duration,
+}
+
+// `folder` is the simulation's own, or a trial's copy of it.
+pub fn request(child: ChildId, folder: io.Folder, simulation: Simulation) -> Request {
   claim if succeeds {
-    any wait_for_writing(_, _, _, watched, used, _) returned saved {
-      saved == result and identical(watched, others) and used.quiet_time == simulation.quiet_time
-    }
+    result.child == child
+      and identical(result.folder, folder)
+      and result.quiet_time == simulation.quiet_time
   }
 
-  before = simulation.checkpoint.list(folder)
+  checkpoint = simulation.checkpoint
+  before = checkpoint.list(folder)
   began = Clock.monotonic()
   if not processes.signal_if_handled(Exec.pid(child), simulation.signal) {
     fail NotSaved.not_listening
   }
 
-  when_sent()
-  patience = Patience { began, quiet_time: simulation.quiet_time, timeout }
-  wait_for_writing(
-    folder,
-    simulation.checkpoint,
-    before,
-    others,
-    patience,
-    () => Exec.has_ended(child),
-    was_suspended,
-  )
+  Request { child, folder, checkpoint, before, began, quiet_time: simulation.quiet_time }
 }
 
-data Patience { began: MonotonicTime, quiet_time: Duration, timeout: Duration }
+// A trial's save is thrown away, so only the checkpoint's own files hold it up. A restart that's
+// still loading may open its log after the signal.
+pub fn Request.wait_in_trial(self, timeout: Duration) -> Saved { @wait(timeout, none, _ => false) }
 
 // The writing has finished once something has been written, then for `quiet_time` none of the
 // checkpoint has changed or been open for writing, and no other file is newly open. This polls,
 // because inotify misses what other nodes write to a cluster's disk, and what's written through a
-// mapping.
-fn wait_for_writing(
-  folder: io.Folder,
-  checkpoint: Selection,
-  before: Listing,
-  others: OtherFiles,
-  patience: Patience,
-  has_ended: fn() -> Bool,
+// mapping. `was_suspended` is about the time since it was last called, and is told how long ago the
+// signal was.
+pub fn Request.wait(
+  self,
+  timeout: Duration,
+  others: OtherFiles?,
   was_suspended: fn(Duration) -> Bool fails NotSaved,
 ) -> Saved {
+  claim if succeeds { result.cost <= max(timeout, 0s) }
   claim if succeeds {
-    last activity_in(_, before, _, files) returned none and files == result.files
+    last activity_in(_, @before, _, files) returned none and files == result.files
   }
 
   claim if succeeds {
-    any Clock.monotonic returned now { now - patience.began - result.cost >= patience.quiet_time }
+    any Clock.monotonic returned now { now - @began - result.cost >= @quiet_time }
   }
 
-  claim if succeeds { last OtherFiles.newly_open returned none }
+  claim if succeeds and others is not none { last OtherFiles.newly_open returned none }
 
-  var seen = copy before, cost = 0s, seemed_over = false, was_held = false
-  var paused = 0s, looked_at = patience.began
+  var seen = copy @before, cost = 0s, seemed_over = false, was_held = false
+  var paused = 0s, looked_at = @began
   loop {
     invariant paused >= 0s
 
-    files = checkpoint.list(folder)
-    activity = activity_in(folder, before, seen, files)
+    files = @checkpoint.list(@folder)
+    activity = activity_in(@folder, @before, seen, files)
 
     // Files that stop changing because their writer died aren't finished.
-    if has_ended() { fail NotSaved.ended }
+    if Exec.has_ended(@child) { fail NotSaved.ended }
 
     // Nor are those of a writer that's suspended, so that time doesn't count.
     now = Clock.monotonic()
-    if was_suspended(now - patience.began) and now > looked_at { paused += now - looked_at }
+    if was_suspended(now - @began) and now > looked_at { paused += now - looked_at }
     looked_at = now
-    elapsed = now - patience.began - paused
+    elapsed = now - @began - paused
     if activity is not none { cost = elapsed }
     quiet_for = elapsed - cost
-    is_quiet = activity is none and quiet_for >= patience.quiet_time
+    is_quiet = activity is none and quiet_for >= @quiet_time
     if is_quiet and seemed_over { return Saved { files, cost } }
 
     // Looking this often measures the cost to within about 5%.
-    period = ((now - patience.began) / 20).clamp(10ms, 1s)
+    period = ((now - @began) / 20).clamp(10ms, 1s)
 
     // The other files may be many, so they're only searched when the wait is about to end.
-    is_late = elapsed >= patience.timeout
-    is_ending = is_late or (activity is none and quiet_for + period >= patience.quiet_time)
-    holder = if is_ending { others.newly_open(folder) } else { none }
+    is_late = elapsed >= timeout
+    is_ending = is_late or (activity is none and quiet_for + period >= @quiet_time)
+    holder = if is_ending and others is some(beside) { beside.newly_open(@folder) } else { none }
     seemed_over = is_quiet and holder is none
     if is_late and not seemed_over { fail reason_for_timeout(activity, holder) }
     if holder is not none {
       // That adds to the cost, but starts no new quiet time.
-      cost = max(cost, elapsed - max(patience.quiet_time, 0s))
+      cost = max(cost, elapsed - max(@quiet_time, 0s))
       was_held = true
     }
 

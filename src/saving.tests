@@ -1,29 +1,26 @@
+import exec { FakeExec, FakeStreams, Script, Scripts }
 import file_details
+import net
 import sim
 import system { FakeDisk }
+import unix
 
-with Fs, Disk, FileInfo, FileControl = FakeDisk.new()
+with Fs, Disk, FileInfo, FileControl = FakeDisk.new(),
+  Exec, Scripts = FakeExec.new(),
+  Net = FakeStreams.new(),
+  unix.Children = exec.FakeChildren.new()
 
 // Watches a simulation that does what `write` does, and dies after `life`.
 fn watch(life: Duration, write: concurrent fn() fails io.Error) -> Saved {
   sim.set_max_delay(0ms)
   io.save("old.chk", "from an earlier save")
   (folder, checkpoint) = (io.Folder.open_to_read("."), Selection { patterns: ["*.chk"] })
-  (before, death) = (checkpoint.list(folder), Clock.monotonic() + life)
+  Exec.register("sim", Script { steps: [:sleep(life)] })
+  child = processes.start(exec.any_program("sim", []), exec.Start {})
   others = OtherFiles(folder, checkpoint)
-  patience = Patience { began: Clock.monotonic(), quiet_time: 5s, timeout: 10m }
-  tasks.all(
-    () => wait_for_writing(
-      folder,
-      checkpoint,
-      before,
-      others,
-      patience,
-      () => Clock.monotonic() > death,
-      _ => false,
-    ),
-    write,
-  ).0
+  (before, began) = (checkpoint.list(folder), Clock.monotonic())
+  asked = Request { child: child.id(), folder, checkpoint, before, began, quiet_time: 5s }
+  tasks.all(() => asked.wait(10m, others, _ => false), write).0
 }
 
 fn pause(time: Duration) { _ = tasks.sleep(time) }

@@ -12,7 +12,6 @@ import ./config { Simulation }
 import ./copying
 import ./fence { Fence }
 import ./listing { Selection }
-import ./other_files { OtherFiles }
 import ./processes
 import ./saving { NotSaved }
 import ./scratch
@@ -166,7 +165,7 @@ fn wait_for_breach(
 fn exercise(child: ChildId, simulation: Simulation, folder: Path) -> Verdict {
   claim if succeeds and result is :passed {
     if simulation.trial.command is none {
-      saving.request returned _
+      saving.Request.wait returned _
     } else {
       exec.wait_for_end returned :exited(0)
     }
@@ -177,10 +176,14 @@ fn exercise(child: ChildId, simulation: Simulation, folder: Path) -> Verdict {
   }
 
   // It's the trial's own save that counts, and not one that the live run makes meanwhile.
-  claim before saving.request(asked, watched, _, _, _, _) {
+  claim before saving.request(asked, watched, _) {
     asked == child and any io.Folder.open_to_read(path) returned opened {
       path == folder and identical(opened, watched)
     }
+  }
+
+  claim before saving.Request.wait(request, _, _) {
+    last saving.request returned sent and identical(sent, request)
   }
 
   trial = simulation.trial
@@ -202,26 +205,16 @@ fn exercise(child: ChildId, simulation: Simulation, folder: Path) -> Verdict {
 
     pause = 200ms
     watched = io.Folder.open_to_read(folder)
-
-    // This save is thrown away, and a restart that's still loading may open its log after the
-    // signal.
-    no_others = OtherFiles(watched, ignored: listing.everything)
-    before = simulation.checkpoint.list(watched)
-    saved = saving.request(
-      child,
-      watched,
-      simulation,
-      no_others,
-      trial.time_limit,
-      () => {},
-      _ => false,
-    ) catch NotSaved(reason) {
+    has_rewritten_all = {
+      request = saving.request(child, watched, simulation)
+      request.wait_in_trial(trial.time_limit).files.has_rewritten_all(request.before)
+    } catch NotSaved(reason) {
       if saving.is_timeout(reason) { return :too_slow }
       continue
     }
 
     // A backup that's made while it loads looks like an answer, but leaves the original alone.
-    if has_answered or saved.files.has_rewritten_all(before) { return :passed }
+    if has_answered or has_rewritten_all { return :passed }
     has_answered = true
   }
 }
