@@ -349,7 +349,7 @@ fn run_until(end: End, simulation: Simulation, proves_one: Bool) {
 fn blur_dates(nanos: Int) {
   _ = tasks.sleep(2s)
   top = io.Folder.open_to_edit("/work")
-  for entry in listing.everything.list(top).entries {
+  for entry in listing.all_in(top).entries {
     :file(details) = entry.kind else continue
     modified = system.FileTime.from_seconds(details.modified.seconds, nanos)
     file_details.set_metadata(top, entry.name, modified: modified)

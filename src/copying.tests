@@ -5,7 +5,7 @@ import ./holes { Extent }
 
 with Fs, Disk, FileInfo, FileControl = FakeDisk.new(), Holes = FakeHoles {}
 
-fn list(folder: Path) -> Listing { listing.everything.list(io.Folder.open_to_read(folder)) }
+fn list(folder: Path) -> Listing { listing.all_in(io.Folder.open_to_read(folder)) }
 
 fn copy_a_to_b() {
   copy_all(io.Folder.open_to_read("a"), io.Folder.open_or_create("b"), list("a"))

@@ -25,7 +25,7 @@ pub fn remember_hers(simulation: Simulation) {
   // With no inventory of what a run has made, its folders couldn't be told from new ones of hers.
   if saved is not none and leftovers is :unknown | :being_replaced { return }
 
-  found = listing.nothing.list_the_readable_rest(io.Folder.open_to_read(simulation.folder))
+  found = listing.all_in(io.Folder.open_to_read(simulation.folder), skips_denied: true)
   is_first_start = saved is none and leftovers is :finished_work and shelf.numbers().is_empty()
   (left, in_use) = (inventory.load(shelf), holding(found.within(checkpoint)))
   var names = Set<Text>()
@@ -69,7 +69,7 @@ fn holding(files: Listing) -> Set<Text> {
 // aside with a save, so that a resume from it doesn't take them for a later one's.
 pub fn unused(simulation: Simulation, live: io.Folder) -> Listing {
   (checkpoint, own) = (simulation.checkpoint, hers(simulation.store))
-  var found = checkpoint.list_with_the_way(live)
+  var found = checkpoint.list_reached(live)
   in_use = holding(found.within(checkpoint))
   found.entries.retain(entry => {
     entry.kind is :folder(_)
@@ -91,7 +91,7 @@ pub fn remove_empty(
   claim before io.Folder.remove_tree(_, name, _) { not staying.has(name) }
 
   var changed = Set<Text>()
-  names = cleared.list_with_the_way(top).folders()
+  names = cleared.list_reached(top).folders()
   for name in reverse names {
     if staying.has(name) { continue }
     if restored.has(name) {

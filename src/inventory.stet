@@ -75,7 +75,7 @@ pub fn take_stock(simulation: Simulation, is_judged: Bool = true) -> Leftovers {
   live = io.Folder.open_to_edit(simulation.folder)
   files = simulation.checkpoint.list(live)
   sync(live, files)
-  found = Inventory(simulation.checkpoint, listing.nothing.list_the_readable_rest(live))
+  found = Inventory(simulation.checkpoint, listing.all_in(live, skips_denied: true))
   io.save(simulation.store.path(:inventory), json.encode(found))
   if is_judged { :ours(files.fingerprint()) } else { :unjudged(files.fingerprint()) }
 }

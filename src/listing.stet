@@ -7,11 +7,12 @@ import sha256
 import system { FileTime }
 
 // Names such as "output/restart.*", relative to a folder. One that names a folder takes in all
-// that's below it. If there's a `limit`, a name has to match one of those too.
-pub data Selection { patterns: List<Text>, limit: List<Text>? = none }
-
-pub const everything = Selection { patterns: ["*"] }
-pub const nothing = Selection { patterns: [] }
+// that's below it.
+pub data Selection {
+  patterns: List<Text>,
+  // what `checkpoint` was before an edit, which has to match too
+  earlier_patterns: List<Text>? = none,
+}
 
 pub data Entry { name: Text, kind: Kind }
 pub type Kind = file(Details) | folder(mode: Mode) | link(target: Text)
@@ -42,12 +43,19 @@ fn agrees(pattern: Str, name: Str) -> Bool {
   true
 }
 
-pub fn Selection.shared_with(self, patterns: [Text]) -> Selection {
-  Selection { patterns: @patterns, limit: if patterns == @patterns { none } else { copy patterns } }
+// What both this and an earlier setting of `checkpoint` match.
+pub fn Selection.shared_with(self, earlier: [Text]) -> Selection {
+  Selection {
+    patterns: @patterns,
+    earlier_patterns: if earlier == @patterns { none } else { copy earlier },
+  }
 }
 
 fn Selection.has_pattern(self, fits: fn(Str) -> Bool) -> Bool {
-  if @limit is some(others) and not others.any(pattern => fits(pattern)) { return false }
+  if @earlier_patterns is some(earlier) and not earlier.any(pattern => fits(pattern)) {
+    return false
+  }
+
   @patterns.any(pattern => fits(pattern))
 }
 
@@ -63,32 +71,24 @@ pub fn Selection.spells_out(self, name: Str) -> Bool {
   @patterns.any(pattern => "{pattern}/".starts_with("{name}/"))
 }
 
+// Lists what it covers.
 pub fn Selection.list(self, top: io.Folder) -> Listing {
-  var listing = @list_with_the_way(top)
+  var listing = @list_reached(top)
   listing.entries.retain(entry => @covers(entry.name))
   listing
 }
 
-// Also lists the files that have the names of those in `others`.
-pub fn Selection.list_along_with(self, others: Listing, top: io.Folder) -> Listing {
-  var listing = Listing {}
-  names = others.names()
-  listing.add_below(top, "", name => @reaches(name) or names.has(name))
-  files = Set.of(others.files().map(entry => entry.name))
-  listing.entries.retain(entry => @covers(entry.name) or files.has(entry.name))
-  listing
-}
+// Lists what it covers, and what it could cover something below, such as "output".
+pub fn Selection.list_reached(self, top: io.Folder) -> Listing { walk(top, name => @reaches(name)) }
 
-// Also lists what's on the way to the selected names, such as "output".
-pub fn Selection.list_with_the_way(self, top: io.Folder) -> Listing {
-  var listing = Listing {}
-  listing.add_below(top, "", name => @reaches(name))
-  listing
+// Lists what it doesn't cover.
+pub fn Selection.list_uncovered(self, top: io.Folder, skips_denied: Bool = false) -> Listing {
+  walk(top, name => not @covers(name), skips_denied)
 }
 
 // The first link that could hide a selected name, since a listing follows none.
 pub fn Selection.link_in_the_way(self, top: io.Folder) -> Text? {
-  for entry in @list_with_the_way(top).entries {
+  for entry in @list_reached(top).entries {
     :link(target) = entry.kind else continue
     if @covers(entry.name) { continue }
     if destination(entry.name, target) is some(other) and @treats_alike(entry.name, other) {
@@ -111,31 +111,27 @@ fn Selection.treats_alike(self, link: Str, other: Str) -> Bool {
     and @patterns.all(pattern => agrees(pattern, other) or not agrees(pattern, link))
 }
 
-pub fn Selection.list_the_rest(self, top: io.Folder) -> Listing {
-  var listing = Listing {}
-  listing.add_below(top, "", name => not @covers(name))
-  listing
+pub fn all_in(top: io.Folder, skips_denied: Bool = false) -> Listing {
+  walk(top, _ => true, skips_denied)
 }
 
-// Leaves out what's in a folder that this user can't look in, such as lost+found.
-pub fn Selection.list_the_readable_rest(self, top: io.Folder) -> Listing {
-  var listing = Listing {}
-  listing.add_below(top, "", name => not @covers(name), skips_denied: true)
-  listing
+// Lists what a copy of these files into `top` would write over, and all that `along_with` covers.
+// These have to come with the folders that they're in, as they do from `all_in`.
+pub fn Listing.namesakes_in(self, top: io.Folder, along_with: Selection? = none) -> Listing {
+  (names, files) = (@names(), Set.of(@files().map(entry => entry.name)))
+  var found = walk(top, name => names.has(name) or along_with?.reaches(name) == true)
+  found.entries.retain(entry => files.has(entry.name) or along_with?.covers(entry.name) == true)
+  found
 }
 
-// A running simulation may remove anything meanwhile, which is then left out.
-fn Listing.add_below(
-  edit self,
-  top: io.Folder,
-  start: Str,
-  is_wanted: fn(Str) -> Bool,
-  skips_denied: Bool = false,
-) {
-  var folders: List<Text> = [start]
+// Lists each name that's wanted, and only looks in a folder that is. `skips_denied` leaves out
+// what's in one that this user can't look in, such as lost+found.
+fn walk(top: io.Folder, is_wanted: fn(Str) -> Bool, skips_denied: Bool = false) -> Listing {
+  var listing = Listing {}
+  var folders: List<Text> = [""]
   while folders.pop() is some(folder) {
     children = top.list_names(folder) catch e {
-      if e.reason is :missing or (skips_denied and e.reason is :denied) { continue }
+      if can_skip(e, skips_denied) { continue }
       fail e
     }
 
@@ -143,15 +139,22 @@ fn Listing.add_below(
       name = if folder == "" { copy child } else { "{folder}/{child}" }
       if not is_wanted(name) { continue }
       found = kind_of(top, name) catch e {
-        if e.reason is :missing or (skips_denied and e.reason is :denied) { continue }
+        if can_skip(e, skips_denied) { continue }
         fail e
       }
 
       kind = found else continue
       if kind is :folder(_) { folders.push(name) }
-      @entries.push(Entry { name, kind })
+      listing.entries.push(Entry { name, kind })
     }
   }
+
+  listing
+}
+
+// A running simulation may remove anything while it's being listed.
+fn can_skip(failure: io.Error, skips_denied: Bool) -> Bool {
+  failure.reason is :missing or (skips_denied and failure.reason is :denied)
 }
 
 fn kind_of(top: io.Folder, name: Str) -> Kind? {
@@ -181,6 +184,8 @@ pub fn Listing.within(self, selection: Selection) -> Listing {
 
 pub fn Listing.names(self) -> Set<Text> { Set.of(@entries.map(entry => entry.name)) }
 
+fn Listing.kinds(self) -> Map<Text, Kind> { Map.of(@entries, entry => (entry.name, entry.kind)) }
+
 // The bytes that the files take on the disk now, which leaves out their holes.
 pub fn Listing.allocated(self, top: io.Folder) -> Int {
   var total = 0
@@ -198,13 +203,13 @@ pub fn Listing.allocated(self, top: io.Folder) -> Int {
 
 // Whether a file is new or has changed. Removing old ones doesn't count, as that's not yet a save.
 pub fn Listing.has_writes_since(self, earlier: Listing) -> Bool {
-  was = Map.of(earlier.entries, entry => (entry.name, entry.kind))
+  was = earlier.kinds()
   @entries.any(entry => entry.kind is :file(_) and was.get(entry.name) != entry.kind)
 }
 
 // Whether there were files, and each has been written again. A new link to one doesn't count.
 pub fn Listing.has_rewritten_all(self, earlier: Listing) -> Bool {
-  kinds = Map.of(@entries, entry => (entry.name, entry.kind))
+  kinds = @kinds()
   earlier.has_files() and earlier.entries.all(entry => {
     :file(was) = entry.kind else return true
     kinds.get(entry.name) is some(:file(now)) and now.modified != was.modified
@@ -213,7 +218,7 @@ pub fn Listing.has_rewritten_all(self, earlier: Listing) -> Bool {
 
 // The files and links that are new or have changed.
 pub fn Listing.written_since(self, earlier: Listing) -> List<Text> {
-  was = Map.of(earlier.entries, entry => (entry.name, entry.kind))
+  was = earlier.kinds()
   written =
     @entries.filter(entry => entry.kind is not :folder(_) and was.get(entry.name) != entry.kind)
   written.map(entry => entry.name)

@@ -19,8 +19,19 @@ fn Listing.text(self) -> Text { @entries.map(entry => entry.name).sorted().join(
 
 test "a pattern takes in what's below a folder, and a star doesn't cross a slash" {
   expect look().text() == "a.chk out/restart out/restart/0 out/restart/deep out/restart/deep/1"
-  expect checkpoint.list_the_rest(io.Folder.open_to_read("run")).text()
+  expect checkpoint.list_uncovered(io.Folder.open_to_read("run")).text()
     == "out out/b.chk out/log params"
+}
+
+test "namesakes are the files that a copy would write over, wherever they are" {
+  top = io.Folder.open_to_read("run")
+  for name in ["a.chk", "out/restart/0", "out/restart/deep/1"] { Fs.files["proven/{name}"] = [] }
+  proven = all_in(io.Folder.open_to_read("proven"))
+  io.remove("run/out/restart/0")
+  io.save("run/out/restart/2", "newer")
+  expect proven.namesakes_in(top).text() == "a.chk out/restart/deep/1"
+  expect proven.namesakes_in(top, along_with: Selection { patterns: ["*/log"] }).text()
+    == "a.chk out/log out/restart/deep/1"
 }
 
 test "only a write to the checkpoint counts as one" {

@@ -11,21 +11,21 @@ pub type OtherFiles { ignored: Selection, files: Listing, already_open: Set<Iden
 data Identity { device: Int, inode: Int }
 
 pub fn OtherFiles.new(folder: io.Folder, ignored: Selection) -> OtherFiles {
-  files = ignored.list_the_readable_rest(folder)
+  files = list_beside(ignored, folder)
   already_open = Set.of(open_files(folder, files).map(file => file.1))
   OtherFiles { ignored, files, already_open }
 }
 
 // The name of one that's open for writing, and wasn't at the signal.
 pub fn OtherFiles.newly_open(self, folder: io.Folder) -> Text? {
-  files = open_files(folder, @ignored.list_the_readable_rest(folder))
+  files = open_files(folder, list_beside(@ignored, folder))
   files.first_where(file => not @already_open.has(file.1))?.0
 }
 
 // Warns of those that were written since the signal and are still there, once for each. A file
 // that's been left out of the checkpoint can't be told from a log, so that's all that can be done.
 pub fn OtherFiles.warn(self, simulation_name: Str, folder: io.Folder, edit warned: Set<Text>) {
-  now = @ignored.list_the_readable_rest(folder) catch e {
+  now = list_beside(@ignored, folder) catch e {
     return say(simulation_name, "couldn't look for other files: {e}")
   }
 
@@ -38,6 +38,11 @@ pub fn OtherFiles.warn(self, simulation_name: Str, folder: io.Folder, edit warne
     simulation_name,
     "a resume won't put back {first_few(names)}, which changed during the save. {advice}",
   )
+}
+
+// A folder that can't be read mustn't stop a save.
+fn list_beside(ignored: Selection, folder: io.Folder) -> Listing {
+  ignored.list_uncovered(folder, skips_denied: true)
 }
 
 fn open_files(folder: io.Folder, files: Listing) -> List<(Text, Identity)> {

@@ -12,8 +12,8 @@ pub fn prepare(simulation: Simulation, cleared: Selection) -> Path {
   store = simulation.store
   live = io.Folder.open_to_read(simulation.folder)
   candidate = io.Folder.open_to_read(store.path(:candidate))
-  checkpoint = listing.everything.list(candidate)
-  var rest = simulation.trial.skip.list_the_rest(live)
+  checkpoint = listing.all_in(candidate)
+  var rest = simulation.trial.skip.list_uncovered(live)
   names = checkpoint.names()
   rest.entries.retain(entry => not cleared.covers(entry.name) and not names.has(entry.name))
 

@@ -17,7 +17,7 @@ pub type Signs {
 
 // The output comes last, since a large folder takes a while.
 fn Signs.new(top: io.Folder, stat_output: fn() -> Stat? fails io.Error) -> Signs {
-  files = listing.nothing.list_the_readable_rest(top)
+  files = listing.all_in(top, skips_denied: true)
   var folders: List<FileTime?> = [last_change(top, "")]
   for name in files.folders() { folders.push(last_change(top, name)) }
   Signs { output: stat_output(), files, folders }

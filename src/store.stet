@@ -137,7 +137,7 @@ pub fn Store.newest(self) -> Size? {
 // it.
 pub fn Store.files_of(self, number: Size?) -> Listing {
   proven = @proven(number else return Listing {})
-  listing.everything.list(io.Folder.open_to_read(proven)) catch _ { Listing {} }
+  listing.all_in(io.Folder.open_to_read(proven)) catch _ { Listing {} }
 }
 
 // Copies `files` to be the candidate, provided that they're still the whole checkpoint afterward.
@@ -158,7 +158,7 @@ pub fn Store.set_aside(self, live: io.Folder, checkpoint: Selection, files: List
 // Copies a proven checkpoint to be the candidate again. Returns false if it has been emptied.
 pub fn Store.set_aside_proven(self, number: Size) -> Bool {
   proven = io.Folder.open_to_read(@proven(number))
-  files = listing.everything.list(proven)
+  files = listing.all_in(proven)
   if not files.has_files() { return false }
   @copy_to_candidate(proven, files)
   true
@@ -292,7 +292,7 @@ pub fn Store.restore(self, number: Size, live: io.Folder, cleared: Selection) {
   claim if succeeds { copying.copy_all returned _ }
 
   proven = io.Folder.open_to_read(@proven(number))
-  files = listing.everything.list(proven)
+  files = listing.all_in(proven)
   if not files.has_files() { fail error.other("{@proven(number)} has been emptied") }
 
   // A folder that stays may be a mount point, or have striping that the user chose.
@@ -301,7 +301,7 @@ pub fn Store.restore(self, number: Size, live: io.Folder, cleared: Selection) {
     if not (entry.kind is :folder(_) and names.has(entry.name)) { live.remove_tree(entry.name) }
   }
 
-  remove_files(live, listing.nothing.list_along_with(files, live))
+  remove_files(live, files.namesakes_in(live))
   copying.copy_all(proven, live, files)
 }
 

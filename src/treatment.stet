@@ -53,5 +53,5 @@ fn examine(simulation: Simulation, leftovers: Leftovers) -> Finding {
 
 // The live files that `checkpoint` matches, and any others that a resume from `proven` writes over.
 pub fn at_stake(simulation: Simulation, proven: Listing) -> Listing {
-  simulation.checkpoint.list_along_with(proven, io.Folder.open_to_read(simulation.folder))
+  proven.namesakes_in(io.Folder.open_to_read(simulation.folder), along_with: simulation.checkpoint)
 }
