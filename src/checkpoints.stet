@@ -61,22 +61,18 @@ fn try_files(simulation: Simulation, files: Listing, protected: [Path]) -> Outco
   unused = folders.unused(simulation, live)
   shelf.set_aside(live, simulation.checkpoint, files)
   copying.copy_all(live, io.Folder.open_to_edit(shelf.path(:candidate)), unused)
-  match trial.run(simulation, protected, simulation.checkpoint) {
+  verdict = trial.run(simulation, protected, simulation.checkpoint)
+  match verdict {
     :passed => {
       number = shelf.promote(simulation.keep, record.load(shelf).highest_number)
       say(simulation.name, "checkpoint {number} passed its trial")
       :proven
     }
-    :failed(reason) => {
-      reject(simulation, reason)
-      :failed
+    :failed(_) | :too_slow => {
+      reject(simulation, verdict.describe(simulation))
+      if verdict is :too_slow { :too_slow } else { :failed }
     }
-    :too_slow => {
-      reject(simulation, "it took longer than {simulation.trial.time_limit}")
-      :too_slow
-    }
-    :out_of_room => fail error.other("half of the room on the store's disk went during its trial")
-    :broke_down(reason) => fail error.other(reason)
+    :out_of_room | :broke_down(_) => fail error.other(verdict.describe(simulation))
   }
 }
 

@@ -1,6 +1,5 @@
 // Which folders go with a save's files. A code that restarts from its latest folder would die on an
 // empty one, and another may not start without one that the user made.
-import error
 import io
 import json { Json }
 import ./config { Simulation }
@@ -44,12 +43,7 @@ pub fn remember_hers(simulation: Simulation) {
   }
 }
 
-fn load(store: Store) -> Set<Text>? {
-  saved = io.read(store.path(:own_folders)) catch io.Error { reason: :missing, .. } { return none }
-  json.decode_saved<OwnFolders>(saved).names catch e {
-    fail error.other("{store.path(:own_folders)} is damaged: {e}")
-  }
-}
+fn load(store: Store) -> Set<Text>? { store.load<OwnFolders>(:own_folders)?.names }
 
 // The folders that have any of these somewhere below them.
 fn holding(files: Listing) -> Set<Text> {

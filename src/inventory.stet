@@ -1,6 +1,5 @@
 // The files that were in the live folder when the coordinator last left it, so that the user's own
 // can be told from them. It has them all, since she may edit `checkpoint` to match any.
-import error
 import io
 import json { Json }
 import system { FileTime }
@@ -62,12 +61,7 @@ pub fn Inventory.compare(self, files: Listing, checkpoint: Selection) -> Change 
 }
 
 // It's none before the first start, in a store from an older build, and if she has removed it.
-pub fn load(store: Store) -> Inventory? {
-  saved = io.read(store.path(:inventory)) catch io.Error { reason: :missing, .. } { return none }
-  json.decode_saved<Inventory>(saved) catch e {
-    fail error.other("{store.path(:inventory)} is damaged: {e}")
-  }
-}
+pub fn load(store: Store) -> Inventory? { store.load<Inventory>(:inventory) }
 
 // Saves the inventory of what a run or a start has left in the live folder, and returns the
 // record's entry for it. Unless `is_judged`, that may be a good save that got no verdict.

@@ -1,5 +1,4 @@
 // What's remembered about a simulation between runs, and how each event changes that.
-import error
 import exec
 import io
 import json { Json }
@@ -257,18 +256,12 @@ pub fn Record.remedy(self, rewind_after: RowLength, newest: Size) -> Remedy {
   if @unattended_rewinds < 2 { :search } else { :hold }
 }
 
-fn decode(store: Store, saved: [u8]?) -> Record {
-  contents = saved else return Record {}
-  known = json.decode_saved<Record>(contents) catch e {
-    fail error.other("{store.path(:record)} is damaged: {e}")
-  }
+pub fn load(store: Store) -> Record { with_any_stop(store, store.load<Record>(:record)) }
 
+// A stop is marked by a file's absence too, since the record may have had no room for it.
+fn with_any_stop(store: Store, take saved: Record?) -> Record {
+  known = saved else return Record {}
   if io.exists(store.path(:no_stop)) { known } else { known.after(:shutting_down) }
-}
-
-pub fn load(store: Store) -> Record {
-  saved = io.read(store.path(:record)) catch io.Error { reason: :missing, .. } { return Record {} }
-  decode(store, saved)
 }
 
 // Saves the event durably, and returns the new record. The coordinator's tasks and the user's
@@ -286,7 +279,8 @@ pub fn note(store: Store, event: Event) -> Record {
   if event is :starting(_) { io.save(store.path(:no_stop), "") }
   if event is :shutting_down { io.remove_tree(store.path(:no_stop)) }
   io.update(store.path(:record), saved => {
-    latest = decode(store, saved).after(event)
+    known = saved.map(contents => store.decode<Record>(:record, contents))
+    latest = with_any_stop(store, known).after(event)
     json.encode(latest).into_bytes()
   })
 

@@ -1,3 +1,4 @@
+import error
 import system { FakeDisk }
 import tasks
 import ./inventory { Change }

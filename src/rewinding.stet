@@ -134,15 +134,15 @@ fn search(simulation: Simulation, newest: Size, protected: [Path]) -> Size? {
   numbers = simulation.store.proven_numbers()
   for number in reverse numbers {
     if number >= newest { continue }
-    match try_unless_stopped(simulation, number, protected) {
+    verdict = try_unless_stopped(simulation, number, protected)
+    match verdict {
       :passed => {
         go_back(simulation, number, :coordinator)
         return number
       }
       :failed(_) => {}
-      :too_slow => fail error.other("its trial took longer than {simulation.trial.time_limit}")
-      :out_of_room => fail error.other("half of the room on the store's disk went during its trial")
-      :broke_down(reason) => fail error.other(reason)
+      :too_slow | :out_of_room | :broke_down(_) =>
+        fail error.other(verdict.describe(simulation, subject: "its trial"))
     }
   }
 

@@ -224,6 +224,8 @@ test "it rewinds to the first older one that passes, unless a trial before that 
 
   message = "rewound to checkpoint {newest}, because 1 run crashed from checkpoint 4"
   expect Log.lines.any(line => line.ends_with(message)) == (newest < 4)
+  expect Log.lines.any(line => line.ends_with("cut short: its trial took longer than 120s"))
+    == (fates[last] is :too_slow)
 }
 
 test "a search passes over checkpoints that are withdrawn or have been emptied" {

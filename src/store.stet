@@ -2,6 +2,7 @@
 // so whatever is there after a crash is whole.
 import error
 import io
+import json { Json }
 import ./copying
 import ./listing { Listing, Selection }
 
@@ -52,6 +53,16 @@ pub fn Store.path(self, spare: Spare) -> Path {
     :no_stop => "{@folder}/no-stop"
     :turn => "{@folder}/.lock"
   }
+}
+
+// Reads one of its JSON files. It's none if that's missing.
+pub fn Store.load<T: Json + Owned>(self, spare: Spare) -> T? {
+  saved = io.read(@path(spare)) catch io.Error { reason: :missing, .. } { return none }
+  @decode<T>(spare, saved)
+}
+
+pub fn Store.decode<T: Json + Owned>(self, spare: Spare, saved: [u8]) -> T {
+  json.decode_saved<T>(saved) catch e { fail error.other("{@path(spare)} is damaged: {e}") }
 }
 
 pub spec fn Store.is_spare(self, path: Path) -> Bool {

@@ -46,6 +46,13 @@ test "nothing that's spare is in proven/ or withdrawn/, or has one inside" {
   expect not io.is_within(path, "store/withdrawn") and not io.is_within(store.withdrawn(1), path)
 }
 
+test "a saved file that's missing is none, and one that's damaged is named" {
+  expect store.load<Int>(:inventory) is none
+  Fs.files["store/inventory.json"] = "nonsense".bytes
+  complaint = "{store.load<Int>(:inventory) else 0}" catch e { "{e}" }
+  expect complaint.contains("inventory.json") and complaint.contains("is damaged")
+}
+
 test "the newest are kept" {
   for version in 1..=4 { prove_version(version, keep: 2) }
   expect proven_versions() == "3 4" and store.newest() == 4

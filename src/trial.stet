@@ -18,6 +18,16 @@ import ./scratch
 
 pub type Verdict = passed | failed(LogLine) | too_slow | out_of_room | broke_down(LogLine)
 
+// Says how it went, in the log's words. `subject` is what took too long, if that's how.
+pub fn Verdict.describe(self, simulation: Simulation, subject: LogLine = "it") -> LogLine {
+  match self {
+    :passed => "{subject} passed"
+    :failed(reason) | :broke_down(reason) => reason
+    :too_slow => "{subject} took longer than {simulation.trial.time_limit}"
+    :out_of_room => "half of the room on the store's disk went during its trial"
+  }
+}
+
 // It fails if no trial could be held, which says nothing about the candidate. `protected` has the
 // store and every simulation's folder, and `cleared` is what a resume from it would clear.
 pub fn run(simulation: Simulation, protected: [Path], cleared: Selection) -> Verdict {
@@ -49,13 +59,8 @@ pub fn run(simulation: Simulation, protected: [Path], cleared: Selection) -> Ver
 
   _ = exec.stop(child, :kill, 10s)
   outcome = breach else verdict
-  reason: LogLine = match outcome {
-    :failed(reason) => reason
-    :too_slow => "it took longer than {simulation.trial.time_limit}"
-    :passed | :out_of_room | :broke_down(_) => return outcome
-  }
-
-  if limits.was_tried() { return outcome }
+  if outcome is not :failed(_) | :too_slow or limits.was_tried() { return outcome }
+  reason = outcome.describe(simulation)
   :broke_down("the coordinator didn't get as far as the command: {reason}{printed(simulation)}")
 }
 
