@@ -1,38 +1,17 @@
 import error
-import exec { Exec, FakeExec, FakeStreams, Script, Scripts }
+import exec { Exec, Script }
 import file_details
-import net
-import system { FakeDisk }
+import system
 import tasks
-import unix { FakeMachine, FakeProcess, Machine, Process, ProcessControl }
+import unix { Process }
 import ./config { Words }
-import ./fakes { FakeHoles }
-import ./holes { Holes }
+import ./fakes { merger }
 import ./inventory
 import ./live_folder { Unusable, prepare_start }
+import ./coordinator { note }
 import ./rewinding
 
-fn disk() -> FakeDisk {
-  var fake = FakeDisk.new()
-  fake.files["/work/run/params"] = []
-  fake.files["/proc/version"] = []
-  fake
-}
-
-with Fs, Disk, FileInfo, FileControl = disk(),
-  Holes = FakeHoles {},
-  Exec, Scripts = FakeExec.new(),
-  Net = FakeStreams.new(),
-  unix.Children = exec.FakeChildren.new(),
-  Process, ProcessControl = FakeProcess.new(),
-  Machine = FakeMachine.new()
-
-fn merger() -> Simulation {
-  var simulation = fakes.merger()
-  simulation.trial.command = ["check"]
-  simulation.keep = 1
-  simulation
-}
+with coordinator
 
 // The next trial passes unless this is "garbage".
 fn save(contents: Str) -> Listing {
@@ -43,8 +22,6 @@ fn save(contents: Str) -> Listing {
   merger().checkpoint.list(io.Folder.open_to_read("/work/run"))
 }
 
-fn note(event: record.Event) { _ = record.note(merger().store, event) }
-
 fn crash_after_saving(contents: Str) {
   note(:starting(none))
   _ = save(contents)
@@ -53,14 +30,14 @@ fn crash_after_saving(contents: Str) {
 
 // The command, and the checkpoint that it would find.
 fn next_start() -> Text {
-  command = prepare_start(merger(), []).join(" ")
+  command = prepare_start(merger(keep: 1), []).join(" ")
   found = io.read_text("/work/run/restart/0") catch io.Error { reason: :missing, .. } { "nothing" }
   "{command}: {found}"
 }
 
 test "it resumes from the newest checkpoint that passed" {
   expect next_start() == "sim: nothing"
-  expect vet(merger(), save("1"), []) == :proven and vet(merger(), save("22"), []) == :proven
+  for contents in ["1", "22"] { expect vet(merger(keep: 1), save(contents), []) == :proven }
   garbage = save("garbage")
   expect tasks.cancel_when(() => vet(merger(), garbage, []), fakes.confine) == :failed
   crash_after_saving("torn")
@@ -186,7 +163,7 @@ test "wherever a link leads, files that the simulation would find aren't overloo
 
 fn with_folders(folder: Str, store: Str = "/work/store") -> Simulation {
   Simulation {
-    ..merger(),
+    ..merger(keep: 1),
     folder: system.any_path(folder),
     store: Store { folder: system.any_path("{store}/merger") },
   }
@@ -279,8 +256,7 @@ test "a trial that never gets as far as her command gives no verdict, however it
 test "whichever of the coordinator's own calls fails, a good checkpoint isn't condemned" {
   files = save("good")
   Exec.register("/proc/self/exe", Script { steps: [:sleep(24h)], ignores_signals: true })
-  status = "PPid: 1\nSigBlk: {0.hex(16)}\nSigCgt: {0x200.hex(16)}\n"
-  Fs.files["/proc/{unix.first_child_pid}/status"] = status.into_bytes()
+  Fs.files["/proc/{unix.first_child_pid}/status"] = fakes.status(parent: 1, caught: 0x200)
   var simulation = trying_by(none)
   (simulation.trial.run_time, simulation.quiet_time) = (1s, 20ms)
   calls = each(0..=600)
@@ -308,7 +284,7 @@ test "whichever of the coordinator's own calls fails, a good checkpoint isn't co
 const parts: List<Text> = ["a", "b", "c"]
 
 fn matching(bits: Int) -> Simulation {
-  var simulation = merger()
+  var simulation = merger(keep: 1)
   simulation.checkpoint.patterns = parts.filter(part => has_part(bits, part))
   simulation
 }
@@ -501,7 +477,7 @@ test "a project can still be moved whole if a link in its store stays inside it"
 
 fn stepping(pattern: Str) -> Simulation {
   var simulation = merger()
-  (simulation.checkpoint.patterns, simulation.keep) = ([Text(pattern)], 2)
+  simulation.checkpoint.patterns = [Text(pattern)]
   simulation
 }
 

@@ -6,7 +6,7 @@ import ./fence
 import ./history { Policy }
 import ./holes { Extent, Holes }
 import ./listing { Selection }
-import ./store { Store }
+import ./store { Keep, Store }
 
 // The fake disk doesn't know where its holes are, so this says that every file has these extents.
 pub data FakeHoles { extents: List<Extent> = [Extent { start: 0, end: 1 << 40 }] }
@@ -27,8 +27,22 @@ pub fn confine() {
   }
 }
 
-// It runs in /work/run, and saves the folder "restart".
-pub fn merger() -> Simulation {
+// A process's status file in /proc. Each mask has a bit for each signal.
+pub fn status(
+  parent: Int,
+  caught: u64 = 0,
+  blocked: u64 = 0,
+  kilobytes: Int? = none,
+  is_suspended: Bool = false,
+) -> List<u8> {
+  state = if is_suspended { "State:\tT (stopped)\n" } else { "" }
+  memory = if kilobytes is some(size) { "RssAnon:\t   {size} kB\n" } else { Text("") }
+  masks = "SigBlk:\t{blocked.hex(16)}\nSigCgt:\t{caught.hex(16)}\n"
+  "{state}PPid:\t{parent}\n{memory}{masks}".into_bytes()
+}
+
+// It runs in /work/run, saves the folder "restart" and is tried by a command.
+pub fn merger(keep: Keep = 2) -> Simulation {
   Simulation {
     name: "merger",
     folder: "/work/run",
@@ -39,11 +53,11 @@ pub fn merger() -> Simulation {
     quiet_time: 5s,
     save_timeout: 10m,
     hang_time: none,
-    policy: Policy { assumed_life: 24h.ms(), shortest_interval: 1m.ms() },
-    keep: 2,
+    policy: Policy { assumed_life: 1h.ms(), shortest_interval: 1m.ms() },
+    keep,
     rewind_after: none,
     trial: Trial {
-      command: none,
+      command: ["check"],
       skip: Selection { patterns: ["snapshots/*"] },
       run_time: 10s,
       time_limit: 2m,

@@ -1,36 +1,9 @@
-import exec { Exec, FakeExec, FakeStreams, Script, Scripts }
-import net
+import exec { Exec, Script }
 import sim
-import system { FakeDisk, FakeLog }
-import unix { FakeMachine, FakeProcess, Machine, Process, ProcessControl }
-import ./fakes { FakeHoles }
-import ./holes { Holes }
+import ./fakes { merger }
+import ./coordinator { note }
 
-fn disk() -> FakeDisk {
-  var fake = FakeDisk.new()
-  fake.files["/work/run/params"] = []
-  fake.files["/proc/version"] = []
-  fake
-}
-
-with Fs, Disk, FileInfo, FileControl = disk(),
-  Holes = FakeHoles {},
-  Exec, Scripts = FakeExec.new(),
-  Net = FakeStreams.new(),
-  unix.Children = exec.FakeChildren.new(),
-  Process, ProcessControl = FakeProcess.new(),
-  Machine = FakeMachine.new(),
-  Log = FakeLog.new(),
-  Shutdown = shutdown.Flag {}
-
-fn merger() -> Simulation {
-  var simulation = fakes.merger()
-  simulation.trial.command = ["check"]
-  simulation.keep = 4
-  simulation
-}
-
-fn note(event: record.Event) { _ = record.note(merger().store, event) }
+with coordinator
 
 fn save(contents: Str) { io.save("/work/run/restart", contents) }
 
@@ -40,13 +13,14 @@ fn prove_checkpoints(numbers: [Int]) {
   for number in numbers {
     save("{number}")
     files = merger().checkpoint.list(io.Folder.open_to_read("/work/run"))
-    expect checkpoints.vet(merger(), files, []) == :proven and merger().store.newest() == number
+    expect checkpoints.vet(merger(keep: 4), files, []) == :proven
+      and merger().store.newest() == number
   }
 }
 
 // The checkpoint that a restart would find.
 fn next_start() -> Text {
-  expect live_folder.prepare_start(merger(), []) == merger().restart
+  expect live_folder.prepare_start(merger(keep: 4), []) == merger().restart
   io.read_text("/work/run/restart")
 }
 

@@ -1,37 +1,15 @@
 // These tests follow a run in simulated time. Its trials pass, unless a test says otherwise.
-import exec { FakeExec, FakeStreams, Script, Scripts }
+import exec { Script }
 import file_details
 import sim
-import system { FakeDisk, FakeLog }
-import unix { FakeMachine, FakeProcess, Machine, Process, ProcessControl }
-import ./fakes { FakeHoles }
+import unix { Process }
+import ./fakes { merger }
 import ./history { History }
-import ./holes { Holes }
 import ./listing
+import ./coordinator { note }
 import ./suspension
 
-fn disk() -> FakeDisk {
-  var fake = FakeDisk.new()
-  fake.files["/work/run/params"] = []
-  fake
-}
-
-with Fs, Disk, FileInfo, FileControl = disk(),
-  Holes = FakeHoles {},
-  Exec, Scripts = FakeExec.new(),
-  Net = FakeStreams.new(),
-  unix.Children = exec.FakeChildren.new(),
-  Process, ProcessControl = FakeProcess.new(),
-  Machine = FakeMachine.new(),
-  Log = FakeLog.new(),
-  Shutdown = shutdown.Flag {}
-
-fn merger() -> Simulation {
-  var simulation = fakes.merger()
-  simulation.trial.command = ["check"]
-  simulation.policy.assumed_life = 1h.ms()
-  simulation
-}
+with coordinator
 
 // Plays the part of a simulation that catches SIGUSR1 and SIGTERM, and returns the minutes at which
 // it was asked to save.
@@ -40,9 +18,9 @@ fn play(length: Duration, save: fn() fails io.Error) -> List<Int> {
   var minutes = List<Int>()
   while Clock.monotonic() - began < length and tasks.sleep(1s) is :woke {
     for index, call in copy Exec.calls {
-      status = "PPid: 1\nSigBlk: {0.hex(16)}\nSigCgt: {0x4200.hex(16)}\n".into_bytes()
       if call[0] == "sim" {
-        Fs.files["/proc/{unix.first_child_pid + index}/status"] = status
+        Fs.files["/proc/{unix.first_child_pid + index}/status"] =
+          fakes.status(parent: 1, caught: 0x4200)
       }
     }
 
@@ -117,7 +95,7 @@ test "crashes pull the saves closer" {
 
 // Young's formula gives 11 minutes for these saves and crashes.
 test "a run that's always killed before its interval is over still gets a checkpoint" {
-  _ = record.note(merger().store, :saved(:measured(6m.ms())))
+  note(:saved(:measured(6m.ms())))
   _ = minutes_of_saves(6m, 10m, 3h)
   expect merger().store.newest() is not none
 }
@@ -143,8 +121,8 @@ test "a full disk doesn't end the run, and saves go on once there's room" {
     },
   )
 
-  expect Log.lines.any(line => line.contains("couldn't update its record"))
-  expect Exec.calls.count(call => call[0] == "sim") == 1
+  expect has_logged("couldn't update its record")
+  expect starts() == 1
 
   // The second save writes nothing in its 10 minutes, just as a slow one might.
   expect minutes == [1, 4, 46] and merger().store.newest() == 2
@@ -170,20 +148,18 @@ test "a stop isn't a crash, whatever it interrupts" {
     () => minutes_of_saves(60s, 24h, if is_hold { 6m } else { moment }, Script {
       steps: [:sleep(1m)],
     }),
-    () => if is_hold and tasks.sleep(moment) is :woke {
-      _ = record.note(merger().store, :held(:stopped))
-    },
+    () => if is_hold and tasks.sleep(moment) is :woke { note(:held(:stopped)) },
   )
 
   known = record.load(merger().store)
   expect known.crashes == 0 and known.history.lives.is_empty() and known.phase == :idle
-  expect (known.hold is not none) == is_hold and Exec.calls.count(call => call[0] == "sim") <= 1
+  expect (known.hold is not none) == is_hold and starts() <= 1
 }
 
 // Starts another coordinator, and returns how many crashes it knows of.
 fn crashes_at_next_start() -> Int {
   with Shutdown = shutdown.Flag {} { _ = minutes_of_saves(4s, 24h, 10s) }
-  record.load(merger().store).crashes
+  crashes()
 }
 
 test "stopping the coordinator because the disk is full isn't a crash" {
@@ -218,7 +194,7 @@ test "a stop's last save isn't thrown away because there was no room to try it" 
   leave_no_room_for_trials()
   _ = tasks.all(
     () => minutes_of_saves(4s, 24h, 5m),
-    () => if tasks.sleep(30s) is :woke { _ = record.note(merger().store, :held(:stopped)) },
+    () => if tasks.sleep(30s) is :woke { note(:held(:stopped)) },
   )
 
   _ = live_folder.prepare_start(merger(), [])
@@ -242,7 +218,7 @@ test "a resume only throws away the last save if a trial has judged it" {
   }
 
   _ = minutes_of_saves(if fate is :slow_save { 11m } else { 4s }, 14m + 40s, 15m, script)
-  expect Exec.calls.count(call => call[0] == "sim") == 2
+  expect starts() == 2
   expect has_kept_the_last_save() == (fate is not :passes | :fails_its_trial)
 }
 
@@ -355,7 +331,7 @@ test "a warning names five files in order and counts the rest, and none is warne
     written += 1
   })
 
-  expect Exec.calls.count(call => call[0] == "sim") == 2
+  expect starts() == 2
   expect warnings() == [Text(first), Text("abcdefghi"[count..count + 1])]
 }
 
@@ -412,7 +388,7 @@ test "the two runs may have different coordinators, and a resume gives it two mo
     }
 
     expect starts() == 2 * round and is_held_for_its_signal()
-    _ = record.note(merger().store, :released)
+    note(:released)
   }
 }
 
@@ -497,10 +473,10 @@ test "the row and the count of rewinds outlast the coordinator" {
 
 test "a run that went down with the coordinator doesn't fill a row" {
   prove_old_checkpoints(2)
-  _ = record.note(merger().store, :starting(2))
+  note(:starting(2))
   pretend()
   _ = supervise(5s, () => {}, Simulation { ..merger(), rewind_after: 1 })
-  expect resumes() == "2" and record.load(merger().store).crashes == 1
+  expect resumes() == "2" and crashes() == 1
 }
 
 fn watched(hang_time: Duration) -> Simulation { Simulation { ..merger(), hang_time } }
@@ -585,9 +561,7 @@ test "a stop that comes before a hang is no crash, and one that comes after gets
   ((moment, count), is_hold) = (each((39s, 0), (41s, 1)), each(true, false))
   _ = tasks.all(
     () => supervise_watched(if is_hold { 12m } else { moment }, () => {}, watched(40s)),
-    () => if is_hold and tasks.sleep(moment) is :woke {
-      _ = record.note(merger().store, :held(:stopped))
-    },
+    () => if is_hold and tasks.sleep(moment) is :woke { note(:held(:stopped)) },
   )
 
   expect hangs() == count and crashes() == count and starts() == 1
@@ -598,7 +572,7 @@ test "a run isn't taken for hung while its last save is tried" {
   pretend(trial_script: Script { steps: [:sleep(100s)] })
   _ = tasks.all(
     () => supervise_watched(3m, () => save_stars(), watched(40s)),
-    () => if tasks.sleep(10s) is :woke { _ = record.note(merger().store, :held(:stopped)) },
+    () => if tasks.sleep(10s) is :woke { note(:held(:stopped)) },
   )
 
   expect crashes() == 0 and has_logged("merger: stopped") and merger().store.newest() == 1
@@ -621,8 +595,7 @@ const rank_status = "/proc/77/status"
 // The rank is the run's child, or an orphan that its tracker has adopted.
 fn suspend_a_rank(parent: Int, from: Duration, length: Duration) {
   _ = tasks.sleep(from)
-  masks = "SigBlk: {0.hex(16)}\nSigCgt: {0.hex(16)}"
-  Fs.files[rank_status] = "State:\tT (stopped)\nPPid: {parent}\n{masks}\n".into_bytes()
+  Fs.files[rank_status] = fakes.status(parent, is_suspended: true)
   _ = tasks.sleep(length)
   io.remove("/proc/77/status")
 }
@@ -734,8 +707,8 @@ test "a run that was suspended along with the coordinator gets its time afresh" 
 test "a save that's left out of the cost still ends a row of crashes with no save" {
   pretend()
   for _ in 0..2 {
-    _ = record.note(merger().store, :starting(none))
-    _ = record.note(merger().store, :ended(:crashed, :unknown))
+    note(:starting(none))
+    note(:ended(:crashed, :unknown))
   }
 
   _ = tasks.all(
@@ -753,7 +726,7 @@ test "a save that's left out of the cost still ends a row of crashes with no sav
 test "a hang takes back just the saves that ran out of time since the last sign of life" {
   set_time_limit(120s)
   pretend()
-  for cost in [1, 2, 3, 4, 5] { _ = record.note(merger().store, :saved(:measured(cost))) }
+  for cost in [1, 2, 3, 4, 5] { note(:saved(:measured(cost))) }
   var simulation = Simulation { ..watched(each(75s, 8m)), save_timeout: 10s }
   simulation.policy.assumed_life = 1
   (last_sign, expected) =
@@ -774,7 +747,7 @@ test "a run that deadlocks at every save never has its saves spread out" {
   pretend()
   var simulation = watched(4m)
   simulation.policy.shortest_interval = 1s.ms()
-  _ = record.note(merger().store, :saved(:measured(4s.ms())))
+  note(:saved(:measured(4s.ms())))
   _ = tasks.all(
     () => supervise_watched(1h, () => {}, simulation),
     () => {

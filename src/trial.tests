@@ -28,9 +28,8 @@ const runs_on = Script { steps: [:sleep(24h)], ignores_signals: true }
 fn pretend(script: Script, megabytes: Int = 1) {
   Exec.register("/proc/self/exe", script)
   Fs.files["/work/store/merger/scratch/tried"] = []
-  masks = "SigBlk: {0.hex(16)}\nSigCgt: {0x200.hex(16)}"
-  status = "PPid: 1\nRssAnon: {megabytes * 1024} kB\n{masks}\n"
-  Fs.files["/proc/{first_child_pid}/status"] = status.into_bytes()
+  Fs.files["/proc/{first_child_pid}/status"] =
+    fakes.status(parent: 1, caught: 0x200, kilobytes: megabytes * 1024)
 }
 
 fn outcome(command: config.Words? = none) -> Text {
@@ -121,7 +120,7 @@ test "a restart that takes too much memory fails" {
 test "a memory limit that's meant as no limit is none" {
   pretend(Script {})
   var simulation = merger()
-  (simulation.trial.command, simulation.trial.memory_limit) = (["check"], 999_999 << 40)
+  simulation.trial.memory_limit = 999_999 << 40
   expect run(simulation, [], simulation.checkpoint) is :passed
 }
 
