@@ -2,6 +2,7 @@ import exec { Exec, Script }
 import sim
 import ./fakes { merger }
 import ./coordinator { note }
+import ./runs { prove_live_files }
 
 with coordinator
 
@@ -12,9 +13,8 @@ fn prove_checkpoints(numbers: [Int]) {
   Exec.register("/proc/self/exe", Script {})
   for number in numbers {
     save("{number}")
-    files = merger().checkpoint.list(io.Folder.open_to_read("/work/run"))
-    expect checkpoints.vet(merger(keep: 4), files, []) == :proven
-      and merger().store.newest() == number
+    prove_live_files(merger(keep: 4))
+    expect merger().store.newest() == number
   }
 }
 
