@@ -8,14 +8,14 @@ import ./holes { Holes }
 import ./record
 import ./shutdown { Shutdown }
 
-fn disk() -> FakeDisk {
+pub fn disk() -> FakeDisk {
   var fake = FakeDisk.new()
   fake.files["/work/run/params"] = []
   fake.files["/proc/version"] = []
   fake
 }
 
-with Fs, Disk, FileInfo, FileControl = disk(),
+with Fs, Disk, FileInfo, FileControl = replaceable(disk()),
   Holes = FakeHoles {},
   Exec, Scripts = FakeExec.new(),
   Net = FakeStreams.new(),

@@ -1,11 +1,20 @@
+import exec { Script }
 import file_details
 import io
 import sim
-import system { FakeDisk, FakeLog }
+import system { FakeDisk }
+import unix { Process }
+import ./coordinator { note }
 import ./fakes { merger }
+import ./supervised {
+  crashes, hangs, has_logged, is_held_for_crashing, pretend, prove_old_checkpoints, resumes,
+  save_stars, starts, supervise_watched, watched,
+}
 
-fn disk() -> FakeDisk {
-  var fake = FakeDisk.new()
+with coordinator
+
+fn busy_disk() -> FakeDisk {
+  var fake = coordinator.disk()
   for name in [
     "run/params", "run/snapshots/gas/density", "tables/cooling", "store/merger/output.log",
   ] {
@@ -15,7 +24,7 @@ fn disk() -> FakeDisk {
   fake
 }
 
-with Fs, Disk, FileInfo, FileControl = disk(), Log = FakeLog.new()
+with Fs, Disk, FileInfo, FileControl = busy_disk()
 
 // The second at which a run with a minute's hang_time is taken for hung, if it is within ten
 // minutes.
@@ -136,4 +145,95 @@ test "a folder that can't be read doesn't hide a hang" {
   io.make_folders("/work/run/lost+found")
   file_details.chmod("/work/run/lost+found", 0)
   expect second_of_hang(() => {}, _ => true) == 60 and Log.lines.is_empty()
+}
+
+// Its first save falls due between the two signals.
+test "a hung run gets SIGTERM, no save and SIGKILL 30s later, and is restarted" {
+  pretend()
+  (minutes, _) = tasks.all(
+    () => supervise_watched(80s, () => {}, watched(40s)),
+    () => {
+      _ = tasks.sleep(39.9s)
+      expect Exec.signals.is_empty()
+      _ = tasks.sleep(200ms)
+      expect Exec.signals.has(:term)
+      _ = tasks.sleep(29.8s)
+      expect not Exec.signals.has(:kill)
+      _ = tasks.sleep(200ms)
+      expect Exec.signals.has(:kill)
+    },
+  )
+
+  expect minutes.is_empty() and crashes() == 1 and starts() == 2
+  expect has_logged("merger: crashed: it hung, with no sign of life for 40s") and hangs() == 1
+}
+
+test "a silent run is only taken for hung if it has a hang_time" {
+  pretend()
+  var simulation = merger()
+  simulation.hang_time = each(none, 30m)
+  simulation.policy.shortest_interval = 1h.ms()
+  _ = supervise_watched(31m, () => {}, simulation)
+  is_set = simulation.hang_time is not none
+  expect has_logged("merger: crashed: it hung, with no sign of life for 30m0s") == is_set
+  expect starts() == if is_set { 2 } else { 1 }
+}
+
+test "a save that's silent for longer than hang_time is left to finish" {
+  pretend()
+  _ = supervise_watched(7m, () => save_stars(5m), watched(90s))
+  expect hangs() == 0 and starts() == 1 and merger().store.newest() == 1
+}
+
+// The save runs out of time at 11m.
+test "a deadlock that meets a save is caught when the save runs out of time" {
+  pretend()
+  (length, count) = each((10m + 55s, 0), (11m + 5s, 1))
+  expect supervise_watched(length, () => {}, watched(90s)) == [1]
+  expect hangs() == count and crashes() == count
+}
+
+// Its last sign of life is its save, at 1m. The silent trial goes on until 10m.
+test "a run that hangs during a trial is ended at once, and resumes from what that proves" {
+  pretend(trial_script: Script { steps: [:sleep(9m)] })
+  var simulation = watched(90s)
+  simulation.trial.time_limit = 15m
+  _ = supervise_watched(10m + 30s, () => {
+    save_stars()
+    _ = tasks.sleep(130s)
+    expect hangs() == 1
+  }, simulation)
+
+  expect crashes() == 1 and resumes() == "1"
+}
+
+// It would be taken for hung at 40s.
+test "a stop that comes before a hang is no crash, and one that comes after gets no last save" {
+  pretend()
+  ((moment, count), is_hold) = (each((39s, 0), (41s, 1)), each(true, false))
+  _ = tasks.all(
+    () => supervise_watched(if is_hold { 12m } else { moment }, () => {}, watched(40s)),
+    () => if is_hold and tasks.sleep(moment) is :woke { note(:held(:stopped)) },
+  )
+
+  expect hangs() == count and crashes() == count and starts() == 1
+  expect Process.sent_signals.size == 1 - count
+}
+
+test "a run isn't taken for hung while its last save is tried" {
+  pretend(trial_script: Script { steps: [:sleep(100s)] })
+  _ = tasks.all(
+    () => supervise_watched(3m, () => save_stars(), watched(40s)),
+    () => if tasks.sleep(10s) is :woke { note(:held(:stopped)) },
+  )
+
+  expect crashes() == 0 and has_logged("merger: stopped") and merger().store.newest() == 1
+}
+
+test "a run that always hangs is rewound twice and then held" {
+  prove_old_checkpoints(4)
+  Exec.register("sim", Script { steps: [:sleep(24h)] })
+  Exec.register("/proc/self/exe", Script {})
+  _ = supervise_watched(3m, () => {}, Simulation { ..watched(5s), rewind_after: 2 })
+  expect resumes() == "4 4 3 3 2 2" and is_held_for_crashing() and hangs() == 6
 }
