@@ -15,8 +15,7 @@ for is_linked_first in [True, False]:
 
     if is_linked_first:
         link()
-    saves_once = "trap 'date +%N > a.chk' USR1; until test -d ../checkpoints/a/proven/000001; do sleep 0.05; done; exit"
-    configure(checked("a", saves_once, ["true"]))
+    configure(finishes_after_one_checkpoint("a"))
     assert command("run", "sims.json").returncode == 0 and proven("a")
     if not is_linked_first:
         link()

@@ -7,7 +7,7 @@ deadlocks = """[ -e ran ] && exit 0
 touch ran
 trap '[ -e a.chk ] && { trap : USR1; while :; do sleep 0.1; done; }; echo good > a.chk' USR1
 while :; do echo step; sleep 0.1; done"""
-configure({**checked("a", deadlocks, ["true"]), "hang_time": "3s", "save_timeout": "4s"})
+configure({**script_with_trial_command("a", deadlocks, ["true"]), "hang_time": "3s", "save_timeout": "4s"})
 coordinator = Coordinator()
 coordinator.wait_for("checkpoint 1 passed")
 cost = record("a")["history"]["save_costs"]

@@ -17,7 +17,7 @@ def crash(project, checkpoint, signal):
     """The coordinator gets that signal as the run dies."""
     (top / project).mkdir()
     os.chdir(top / project)
-    simulation = {**checked("a", tears, ["true"]), "checkpoint": checkpoint, "keep": 1}
+    simulation = {**script_with_trial_command("a", tears, ["true"]), "checkpoint": checkpoint, "keep": 1}
     configure(simulation)
     Path("a/signal").write_text(signal)
     coordinator = Coordinator()

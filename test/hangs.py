@@ -29,7 +29,7 @@ alive = {
 
 def simulation(name, first_run):
     text = f"[ -e ran ] && {{ touch done; exit 0; }}\ntouch ran\n{first_run}\nexit 0"
-    fields = checked(name, text, ["test", "-s", "a.chk"], skip=["snapshots/*"])
+    fields = script_with_trial_command(name, text, ["test", "-s", "a.chk"], skip=["snapshots/*"])
     return {**fields, "shortest_interval": "1m", **({} if name == "is_unwatched" else {"hang_time": "3s"})}
 
 

@@ -32,9 +32,15 @@ def script(name, text, **trial):
     return simulation
 
 
-def checked(name, text, command, **trial):
-    """A script that saves *.chk in its own folder, and is tried by a command."""
+def script_with_trial_command(name, text, command, **trial):
+    """A simulation that saves *.chk in its own folder, and whose trial is that command and not a restart."""
     return {**script(name, text, command=command, **trial), "checkpoint": ["*.chk"], "quiet_time": "200ms"}
+
+
+def finishes_after_one_checkpoint(name):
+    """A simulation that runs until its first save has been proven."""
+    waits = f"until test -d ../checkpoints/{name}/proven/000001; do sleep 0.05; done"
+    return script_with_trial_command(name, f"trap 'date +%N > a.chk' USR1; {waits}; exit", ["true"])
 
 
 saves = "trap 'date +%N > out/a.chk' USR1"

@@ -3,7 +3,7 @@
 from lab import *
 
 ranks = "trap 'for rank in 0 1 2; do date +%N > rank$rank; done' USR1"
-configure({**checked("a", ranks, ["true"]), "checkpoint": ["rank0", "rank1"]})
+configure({**script_with_trial_command("a", ranks, ["true"]), "checkpoint": ["rank0", "rank1"]})
 coordinator = Coordinator()
 
 coordinator.wait_for("checkpoint 3 passed")

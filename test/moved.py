@@ -2,13 +2,12 @@
 """An old name with a new folder is refused until she says that it moved. A whole project may move."""
 from lab import *
 
-saves_once = "trap 'date +%N > a.chk' USR1; until test -d ../checkpoints/a/proven/000001; do sleep 0.05; done; exit"
-old = checked("a", saves_once, ["true"])
-new = {**checked("b", "exit", ["true"]), "name": "a", "restart": ["test", "-s", "a.chk"]}
+old = finishes_after_one_checkpoint("a")
+new = {**script_with_trial_command("b", "exit", ["true"]), "name": "a", "restart": ["test", "-s", "a.chk"]}
 configure(old)
 assert command("run", "sims.json").returncode == 0 and proven("a")
 
-configure(checked("other", "touch started; exit", ["true"]), new)
+configure(script_with_trial_command("other", "touch started; exit", ["true"]), new)
 before = everything()
 for words in [["resume", "sims.json", "a"], ["run", "sims.json"], ["rewind", "sims.json", "a", "1"]]:
     result = command(*words)

@@ -2,7 +2,8 @@
 """An older build's run went down in a power cut. It resumes from the proven file, and the torn one is kept."""
 from lab import *
 
-configure(checked("a", "grep -qx good a.chk; grep -qx torn ../checkpoints/a/unproven/1/a.chk; exit", ["true"]))
+checks_its_files = "grep -qx good a.chk; grep -qx torn ../checkpoints/a/unproven/1/a.chk; exit"
+configure(script_with_trial_command("a", checks_its_files, ["true"]))
 Path("a/a.chk").write_text("torn\n")
 store = Path("checkpoints/a")
 (store / "proven/000001").mkdir(parents=True)

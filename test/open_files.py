@@ -8,10 +8,11 @@ trap save USR1"""
 has_saved = ["test", "-s", "a.chk"]
 configure(
     # Its quiet time leaves room for a busy machine to be slow in opening b.tmp.
-    {**checked("renames", renames, ["cmp", "a.chk", "b.chk"]), "quiet_time": "600ms"},
-    checked("logs", "exec 8>> energy.log; trap 'echo new > a.chk; echo saved >&8' USR1", has_saved),
-    checked("skips", "trap 'echo new > a.chk; exec 8>> next.log' USR1", has_saved, skip=["*.log"]),
-    {**checked("stuck", "trap 'exec 8> b.tmp; echo new > a.chk' USR1", has_saved), "save_timeout": "2s"},
+    {**script_with_trial_command("renames", renames, ["cmp", "a.chk", "b.chk"]), "quiet_time": "600ms"},
+    script_with_trial_command("logs", "exec 8>> energy.log; trap 'echo new > a.chk; echo saved >&8' USR1", has_saved),
+    script_with_trial_command("skips", "trap 'echo new > a.chk; exec 8>> next.log' USR1", has_saved, skip=["*.log"]),
+    {**script_with_trial_command("stuck", "trap 'exec 8> b.tmp; echo new > a.chk' USR1", has_saved),
+     "save_timeout": "2s"},
 )
 coordinator = Coordinator()
 

@@ -3,7 +3,7 @@
 import shutil
 from lab import *
 
-configure(checked("a", """
+configure(script_with_trial_command("a", """
 grep -qx first a.chk || exit 9
 if [ -e ran ]; then next=000003; else next=000002; fi
 touch ran

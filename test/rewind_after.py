@@ -4,7 +4,7 @@ from lab import *
 
 # Each save has a name of its own. No trial may read the live one, whichever checkpoint it's given.
 trial = ["sh", "-c", 'grep -q . *.chk && ! cat "$0"/*.chk', str(Path("a").resolve())]
-simulation = checked("a", """
+simulation = script_with_trial_command("a", """
 [ -e 1.chk ] || exit 9
 [ ! -e ran ] || exit 0
 touch ran

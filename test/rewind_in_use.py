@@ -6,7 +6,7 @@ from lab import *
 gate = Path("gate").resolve()
 gate.touch()
 trial = ["sh", "-c", 'until test -e "$0"; do sleep 0.05; done', str(gate)]
-configure({**checked("a", "trap 'date +%N > a.chk' USR1", trial), "keep": 1000})
+configure({**script_with_trial_command("a", "trap 'date +%N > a.chk' USR1", trial), "keep": 1000})
 coordinator = Coordinator()
 
 

@@ -10,7 +10,7 @@ touch ran
 save() { n=$((n + 1)); mkdir step$n; : > step$n/restart; [ $n = $fatal ] && exit 9; echo $n > step$n/restart; }
 trap save USR1"""
 cases = {"a": ("step*/restart", 3, "step2"), "b": ("step*/restart", 1, "nothing"), "c": ("step*", 1, "nothing")}
-configure(*({**checked(name, f"fatal={fatal}\n{dies}", ["true"]), "checkpoint": [pattern]}
+configure(*({**script_with_trial_command(name, f"fatal={fatal}\n{dies}", ["true"]), "checkpoint": [pattern]}
             for name, (pattern, fatal, _) in cases.items()))
 coordinator = Coordinator()
 

@@ -5,7 +5,7 @@ from lab import *
 
 
 def simulation(name, text, **fields):
-    return {**checked(name, f"echo $$ > ../{name}.pid\n{text}", ["true"]), **fields}
+    return {**script_with_trial_command(name, f"echo $$ > ../{name}.pid\n{text}", ["true"]), **fields}
 
 
 def pause(*pids):

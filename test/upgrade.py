@@ -14,7 +14,7 @@ def install():
 
 install()
 lab.PROGRAM = os.path.abspath("bin/main")
-configure(checked("a", "trap 'date +%N > a.chk' USR1", ["true"]))
+configure(script_with_trial_command("a", "trap 'date +%N > a.chk' USR1", ["true"]))
 coordinator = Coordinator()
 coordinator.wait_for("checkpoint 1 passed")
 

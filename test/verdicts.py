@@ -8,7 +8,10 @@ exit"""
 waits_for_rejection = """trap 'echo stars > a.chk' USR1
 until [ -e ../checkpoints/slow/rejected/checkpoint/a.chk ]; do sleep 0.05; done
 exit"""
-configure(script("anew", names_anew), checked("slow", waits_for_rejection, ["sleep", "60"], time_limit="1s"))
+configure(
+    script("anew", names_anew),
+    script_with_trial_command("slow", waits_for_rejection, ["sleep", "60"], time_limit="1s"),
+)
 
 result = command("run", "sims.json")
 assert (result.returncode, result.stdout) == (0, "") and proven("slow") == [], result
